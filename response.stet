@@ -1,0 +1,77 @@
+// Fits a one-way tone response to the measured patches: more ink never prints darker.
+
+// An amount of ink, and the tone that it printed.
+pub data Reading { ink: u16, tone: u16 }
+
+// Patches with neighboring inks that share one fitted tone. Most pools hold a single patch.
+type Pool { first_ink: u16, last_ink: u16, patches: Int, tone_sum: i128 }
+  claim @first_ink <= @last_ink
+  claim @patches >= 1 and 0 <= @tone_sum <= 65535 * @patches
+
+fn Pool.of(reading: Reading) -> Pool {
+  Pool { first_ink: reading.ink, last_ink: reading.ink, patches: 1, tone_sum: reading.tone }
+}
+
+fn Pool.tone(self) -> u16 { u16(@tone_sum / @patches) }
+
+fn Pool.joined(self, next: Pool) -> Pool {
+  proved require @last_ink <= next.first_ink, @patches + next.patches <= Int.max_value()
+
+  Pool {
+    first_ink: @first_ink,
+    last_ink: next.last_ink,
+    patches: @patches + next.patches,
+    tone_sum: @tone_sum + next.tone_sum,
+  }
+}
+
+spec fn is_one_way(pools: [Pool]) -> Bool {
+  every i in 0..pools.size, j in i + 1..pools.size {
+    pools[i].last_ink < pools[j].first_ink and pools[i].tone() <= pools[j].tone()
+  }
+}
+
+pub type Response { pools: List<Pool> }
+  // **One way.** More ink never has a darker fitted tone.
+  claim is_one_way(@pools)
+
+// Returns the one-way response that's closest to the readings, by least squares. This is the
+// pool-adjacent-violators algorithm.
+pub fn Response.fit(readings: [Reading]) -> Response {
+  // Repeats of an ink come lightest first. Otherwise one dark repeat could be pooled with the ink
+  // before it, though their mean is in order.
+  sorted = readings.sorted_by(reading => (reading.ink, 65535 - reading.tone))
+
+  var pools = List<Pool>()
+  for done, reading in sorted {
+    invariant is_one_way(pools)
+    invariant pools.sum(pool => pool.patches) == done
+    invariant every pool in pools { done > 0 and pool.last_ink <= sorted[done - 1].ink }
+
+    add_pool(edit pools, Pool.of(reading))
+  }
+
+  Response { pools }
+}
+
+// Adds a pool at the end, and joins it to each one before it that's lighter or has the same ink.
+fn add_pool(edit pools: List<Pool>, pool: Pool) {
+  proved require is_one_way(pools), every earlier in pools { earlier.last_ink <= pool.first_ink }
+  proved require pools.sum(each => each.patches) + pool.patches <= Int.max_value()
+  claim is_one_way(pools), every each in pools { each.last_ink <= pool.last_ink }
+  claim pools.sum(each => each.patches) == (old pools).sum(each => each.patches) + pool.patches
+
+  var last = pool
+  while pools.last() is some(before)
+      and (before.tone() > last.tone() or before.last_ink == last.first_ink) {
+    invariant is_one_way(pools), every earlier in pools { earlier.last_ink <= last.first_ink }
+    invariant last.last_ink == pool.last_ink
+    invariant pools.sum(each => each.patches) + last.patches
+      == (old pools).sum(each => each.patches) + pool.patches
+
+    last = before.joined(last)
+    _ = pools.pop()
+  }
+
+  pools.push(last)
+}

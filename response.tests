@@ -1,0 +1,66 @@
+// Readings at inks 0, 1000, 2000 and so on.
+fn strip(tones: [u16]) -> List<Reading> {
+  List.filled_by(tones.size, i => Reading { ink: u16(i * 1000), tone: tones[i] })
+}
+
+fn fitted(readings: [Reading]) -> List<u16> {
+  pools = Response.fit(readings).pools
+  readings.map(reading => {
+    pool = pools.first_where(each => each.first_ink <= reading.ink <= each.last_ink)
+    (pool else panic("a patch is in no pool")).tone()
+  })
+}
+
+test "patches that are in order keep their tones" {
+  expect fitted(strip([10, 20, 20, 90])) == [10, 20, 20, 90]
+  expect fitted([]).is_empty()
+}
+
+test "patches in the wrong order share their mean" {
+  expect fitted(strip([10, 50, 30, 90])) == [10, 40, 40, 90]
+  expect fitted(strip([10, 50, 60, 10, 90])) == [10, 40, 40, 40, 90]
+  expect fitted(strip([90, 60, 30])) == [60, 60, 60]
+}
+
+test "repeats of an ink are averaged before their order is judged" {
+  readings = [
+    Reading { ink: 1, tone: 10 },
+    Reading { ink: 0, tone: 40 },
+    Reading { ink: 1, tone: 90 },
+  ]
+  expect fitted(readings) == [50, 40, 50]
+}
+
+// There are few inks, so that they repeat, and tones that are both near each other and far apart.
+data Sample { step: u8, coarse: u8, fine: u8 }
+type Samples = List<Sample> where it.size <= 20
+
+fn readings_of(samples: [Sample]) -> List<Reading> {
+  samples.map(sample => Reading {
+    ink: u16(sample.step % 12) * 5000,
+    tone: u16(sample.coarse) * 256 + sample.fine,
+  })
+}
+
+// The textbook formula for the least-squares fit, which pools nothing: the greatest, over each
+// start, of the least mean of a run of inks from there that includes this one.
+fn model_tone(readings: [Reading], ink: u16) -> Int {
+  var greatest = 0
+  for start in readings.filter(reading => reading.ink <= ink) {
+    var least = 65535
+    for end in readings.filter(reading => reading.ink >= ink) {
+      run = readings.filter(reading => start.ink <= reading.ink <= end.ink)
+      least = min(least, run.sum(reading => Int(reading.tone)) / run.size)
+    }
+
+    greatest = max(greatest, least)
+  }
+
+  greatest
+}
+
+test "the fit is the least-squares one, whatever order the patches come in" (samples: Samples) {
+  readings = readings_of(samples)
+  expect fitted(readings).map(tone => Int(tone))
+    == readings.map(each => model_tone(readings, each.ink))
+}
