@@ -75,3 +75,56 @@ fn add_pool(edit pools: List<Pool>, pool: Pool) {
 
   pools.push(last)
 }
+
+// Two tones can be told apart if they differ by this much, which is 5 levels of 255.
+export const min_step = 1285
+
+// Returns a longest run of fitted tones that can all be told apart, darkest first.
+pub fn Response.distinct_tones(self) -> List<u16> {
+  claim every i in 1..result.size { result[i] - result[i - 1] >= min_step }
+  claim every tone in result {
+    any pool in @pools { pool.tone() == tone }
+  }
+
+  // No run is longer, since these groups cover every tone and it could only have one from each.
+  claim every pool in @pools {
+    any tone in result { tone <= pool.tone() < tone + min_step }
+  }
+
+  var tones = List<u16>()
+  for done, pool in @pools {
+    invariant every i in 1..tones.size { tones[i] - tones[i - 1] >= min_step }
+    invariant every tone in tones {
+      any i in 0..done { @pools[i].tone() == tone }
+    }
+
+    invariant every i in 0..done {
+      any tone in tones { tone <= @pools[i].tone() < tone + min_step }
+    }
+
+    if tones.last() is some(last) and is_alike(last, pool.tone()) { continue }
+    tones.push(pool.tone())
+  }
+
+  tones
+}
+
+fn is_alike(a: u16, b: u16) -> Bool { (Int(a) - b).abs() < min_step }
+
+// Returns whether an ink's fitted tone can't be told from that of some other ink on the strip.
+pub fn Response.is_flat(self, ink: u16) -> Bool {
+  claim every i, pool in @pools {
+    if pool.first_ink <= ink <= pool.last_ink {
+      result
+        == (pool.first_ink < pool.last_ink or any j, other in @pools {
+          j != i and -min_step < other.tone() - pool.tone() < min_step
+        })
+    }
+  }
+
+  at = @pools.partition_point(pool => pool.last_ink < ink)
+  pool = @pools.get(at) else return false
+  pool.first_ink < pool.last_ink
+    or (@pools.get(at - 1) is some(darker) and is_alike(darker.tone(), pool.tone()))
+    or (@pools.get(at + 1) is some(lighter) and is_alike(lighter.tone(), pool.tone()))
+}

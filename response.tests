@@ -64,3 +64,39 @@ test "the fit is the least-squares one, whatever order the patches come in" (sam
   expect fitted(readings).map(tone => Int(tone))
     == readings.map(each => model_tone(readings, each.ink))
 }
+
+test "tones are distinct from 5 levels apart" {
+  expect Response.fit(strip([0, 1284, 1285, 2569, 2570])).distinct_tones() == [0, 1285, 2570]
+  expect Response.fit([]).distinct_tones().is_empty()
+}
+
+test "small steps add up to distinct tones" {
+  gentle = strip(List.filled_by(51, i => u16(i * 257)))
+  expect Response.fit(gentle).distinct_tones().size == 11
+}
+
+fn flat_indexes(readings: [Reading]) -> List<Int> {
+  response = Response.fit(readings)
+  range_of(readings.size).filter(i => response.is_flat(readings[i].ink))
+}
+
+fn range_of(size: Size) -> List<Int> { List.filled_by(size, i => i) }
+
+test "a patch is flat if it's pooled with another ink, or looks like one" {
+  expect flat_indexes(strip([0, 900, 9000, 22_000, 18_000, 30_000, 40_000, 40_000]))
+    == [0, 1, 3, 4, 6, 7]
+  expect flat_indexes(strip([0, 1285, 2570])).is_empty()
+}
+
+test "a repeat doesn't make a patch flat" {
+  expect flat_indexes(strip([0, 9000]) + strip([0, 9000])).is_empty()
+}
+
+test "the flat patches are those that a comparison of every pair finds" (samples: Samples) {
+  readings = readings_of(samples)
+  tones = readings.map(each => model_tone(readings, each.ink))
+  all = range_of(readings.size)
+  expect flat_indexes(readings) == all.filter(
+    i => all.any(j => readings[i].ink != readings[j].ink and (tones[i] - tones[j]).abs() < 5 * 257)
+  )
+}
