@@ -4,15 +4,23 @@
 pub data Reading { ink: u16, tone: u16 }
 
 // Patches with neighboring inks that share one fitted tone. Most pools hold a single patch.
-type Pool { first_ink: u16, last_ink: u16, patches: Int, tone_sum: i128 }
-  claim @first_ink <= @last_ink
-  claim @patches >= 1 and 0 <= @tone_sum <= 65535 * @patches
+type Pool { first_ink: u16, last_ink: u16, patches: Int, ink_sum: i128, tone_sum: i128 }
+  claim @first_ink <= @last_ink and @patches >= 1
+  claim @first_ink * @patches <= @ink_sum <= @last_ink * @patches
+  claim 0 <= @tone_sum <= 65535 * @patches
 
 fn Pool.of(reading: Reading) -> Pool {
-  Pool { first_ink: reading.ink, last_ink: reading.ink, patches: 1, tone_sum: reading.tone }
+  Reading { ink, tone } = reading
+  Pool { first_ink: ink, last_ink: ink, patches: 1, ink_sum: ink, tone_sum: tone }
 }
 
 fn Pool.tone(self) -> u16 { u16(@tone_sum / @patches) }
+
+fn Pool.mean_ink(self) -> u16 {
+  claim @first_ink <= result <= @last_ink
+
+  u16(@ink_sum / @patches)
+}
 
 fn Pool.joined(self, next: Pool) -> Pool {
   proved require @last_ink <= next.first_ink, @patches + next.patches <= Int.max_value()
@@ -21,6 +29,7 @@ fn Pool.joined(self, next: Pool) -> Pool {
     first_ink: @first_ink,
     last_ink: next.last_ink,
     patches: @patches + next.patches,
+    ink_sum: @ink_sum + next.ink_sum,
     tone_sum: @tone_sum + next.tone_sum,
   }
 }
@@ -127,4 +136,48 @@ pub fn Response.is_flat(self, ink: u16) -> Bool {
   pool.first_ink < pool.last_ink
     or (@pools.get(at - 1) is some(darker) and is_alike(darker.tone(), pool.tone()))
     or (@pools.get(at + 1) is some(lighter) and is_alike(lighter.tone(), pool.tone()))
+}
+
+// The points go from a dark end to a light end that has more ink, and never turn back.
+pub spec fn is_rising(points: [Reading]) -> Bool {
+  points.size >= 2
+    and points[0].tone < points[points.size - 1].tone
+    and every i in 0..points.size, j in i + 1..points.size {
+      points[i].ink < points[j].ink and points[i].tone <= points[j].tone
+    }
+}
+
+// Whether a tone can be told from both ends of the response, which keeps those ends apart.
+pub spec fn Response.has_middle_tone(self) -> Bool {
+  any pool in @pools {
+    @pools[0].tone() + min_step <= pool.tone() <= @pools[@pools.size - 1].tone() - min_step
+  }
+}
+
+// Returns the response over its usable range, which runs from the most ink that still looks like
+// the darkest tone to the least that already looks like the lightest.
+pub fn Response.usable_points(self) -> List<Reading> {
+  proved require @has_middle_tone()
+  claim is_rising(result)
+
+  darkest = @pools[0].tone()
+  lightest = @pools[@pools.size - 1].tone()
+  start = @pools.partition_point(pool => is_alike(pool.tone(), darkest)) - 1
+  end = @pools.partition_point(pool => not is_alike(pool.tone(), lightest))
+
+  List.filled_by(end - start + 1, i => {
+    pool = @pools[start + i]
+
+    // A pool between the ends stands at its mean ink. As a level stretch, it would make the ink
+    // jump at one tone, and one stray patch would draw a contour across a smooth sky.
+    ink = if i == 0 {
+      pool.last_ink
+    } else if start + i == end {
+      pool.first_ink
+    } else {
+      pool.mean_ink()
+    }
+
+    Reading { ink, tone: pool.tone() }
+  })
 }

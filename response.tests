@@ -100,3 +100,25 @@ test "the flat patches are those that a comparison of every pair finds" (samples
     i => all.any(j => readings[i].ink != readings[j].ink and (tones[i] - tones[j]).abs() < 5 * 257)
   )
 }
+
+fn usable(tones: [u16]) -> List<(u16, u16)> {
+  Response.fit(strip(tones)).usable_points().map(point => (point.ink, point.tone))
+}
+
+test "a strip with no flat ends is all usable" {
+  expect usable([0, 1285, 2570]) == [(0, 0), (1000, 1285), (2000, 2570)]
+}
+
+test "the usable range leaves out blocked shadows and blank highlights" {
+  expect usable([5000, 5000, 6284, 20_000, 50_000, 50_100, 51_284])
+    == [(2000, 6284), (3000, 20_000), (4000, 50_000)]
+}
+
+test "a pool at an end of the range counts from its inner edge" {
+  expect usable([5200, 5100, 5000, 20_000, 50_200, 50_000])
+    == [(2000, 5100), (3000, 20_000), (4000, 50_100)]
+}
+
+test "a pool inside the range stands at its mean ink" {
+  expect usable([0, 22_000, 18_000, 50_000]) == [(0, 0), (1500, 20_000), (3000, 50_000)]
+}
