@@ -138,10 +138,10 @@ pub fn Response.is_flat(self, ink: u16) -> Bool {
     or (@pools.get(at + 1) is some(lighter) and is_alike(lighter.tone(), pool.tone()))
 }
 
-// The points go from a dark end to a light end that has more ink, and never turn back.
+// Each point has more ink than the one before and is no darker, and only the last is the lightest.
 pub spec fn is_rising(points: [Reading]) -> Bool {
   points.size >= 2
-    and points[0].tone < points[points.size - 1].tone
+    and points[points.size - 2].tone < points[points.size - 1].tone
     and every i in 0..points.size, j in i + 1..points.size {
       points[i].ink < points[j].ink and points[i].tone <= points[j].tone
     }

@@ -1,0 +1,67 @@
+// Inverts a tone response, and applies the result to a photograph.
+
+import ./response { Reading, is_rising }
+
+const white = 65535
+
+// The ink for each tone of a photograph.
+pub type Curve { inks: List<u16> }
+  claim @inks.size == white + 1
+  claim every darker in 0..=white, lighter in darker..=white { @inks[darker] <= @inks[lighter] }
+
+// Returns the curve that spreads a photograph's tones evenly from the first point's tone to the
+// last's.
+pub fn Curve.invert(points: [Reading]) -> Curve {
+  proved require is_rising(points)
+
+  // **Usable range.**
+  claim result.ink_for(0) == points[0].ink and result.ink_for(white) == points[points.size - 1].ink
+
+  prove every darker: u16, lighter: u16 {
+    if darker <= lighter {
+      ink_to_print(points, darker) <= ink_to_print(points, lighter)
+    }
+  } by {
+    ink_never_falls(points, darker, lighter)
+  }
+
+  Curve { inks: List.filled_by(white + 1, tone => ink_to_print(points, u16(tone))) }
+}
+
+// Returns the ink that prints a photograph's tone, along straight lines between the points.
+fn ink_to_print(points: [Reading], tone: u16) -> u16 {
+  proved require is_rising(points)
+
+  // Printed tones are scaled by `white` here, so that a faint strip loses nothing to rounding.
+  darkest = Int(points[0].tone)
+  lightest = Int(points[points.size - 1].tone)
+  target = darkest * white + (lightest - darkest) * tone
+
+  at = points.partition_point(point => Int(point.tone) * white < target)
+  if at == 0 { return points[0].ink }
+  (below, above) = (points[at - 1], points[at])
+  between(
+    below.ink,
+    above.ink,
+    target - Int(below.tone) * white,
+    (Int(above.tone) - below.tone) * white,
+  )
+}
+
+// Returns the ink that's `part / whole` of the way from `low` to `high`, rounded down.
+fn between(low: u16, high: u16, part: Int, whole: Int) -> u16 {
+  proved require low <= high, 0 < part <= whole <= white * white
+  claim low <= result <= high
+
+  low + u16(Int(high - low) * part / whole)
+}
+
+proof fn ink_never_falls(points: [Reading], darker: u16, lighter: u16) {
+  require is_rising(points)
+  claim if darker <= lighter {
+    ink_to_print(points, darker) <= ink_to_print(points, lighter)
+  }
+}
+
+// Returns the ink for a tone, where 0 is black or clear film, and 65535 is white or full ink.
+export fn Curve.ink_for(self, tone: u16) -> u16 { @inks[tone] }

@@ -1,0 +1,23 @@
+fn curve_through(points: [(u16, u16)]) -> Curve {
+  Curve.invert(points.map(((ink, tone)) => Reading { ink, tone }))
+}
+
+test "an even response needs no correction" {
+  curve = curve_through([(0, 9000), (21_845, 10_285), (65_535, 12_855)])
+  for tone in 0..=white { expect curve.ink_for(u16(tone)) == tone }
+}
+
+test "the ink rises slowly where the paper responds quickly" {
+  // A third of the way in tone takes only a tenth of the ink.
+  curve = curve_through([(10_000, 5000), (14_000, 20_000), (50_000, 50_000)])
+  expect curve.ink_for(0) == 10_000
+  expect curve.ink_for(4369) == 10_800
+  expect curve.ink_for(21_845) == 14_000
+  expect curve.ink_for(43_690) == 32_000
+  expect curve.ink_for(65_535) == 50_000
+}
+
+test "the ink skips a stretch where the paper doesn't respond" {
+  curve = curve_through([(0, 0), (21_845, 10_000), (40_000, 10_000), (50_000, 30_000)])
+  expect curve.ink_for(21_845) == 21_845 and curve.ink_for(21_846) == 40_000
+}
