@@ -1,6 +1,7 @@
 // Inverts a tone response, and applies the result to a photograph.
 
 import ./response { Reading, is_rising }
+import ./scan { level }
 
 const white = 65535
 
@@ -65,3 +66,39 @@ proof fn ink_never_falls(points: [Reading], darker: u16, lighter: u16) {
 
 // Returns the ink for a tone, where 0 is black or clear film, and 65535 is white or full ink.
 export fn Curve.ink_for(self, tone: u16) -> u16 { @inks[tone] }
+
+// A negative is a picture like any other, so a lower value is darker and has more ink.
+pub spec fn keeps_order<T: Exact + Ordered>(photo: [T], negative: [T]) -> Bool {
+  negative.size == photo.size and every i in 0..photo.size, j in 0..photo.size {
+    if photo[i] > photo[j] { negative[i] <= negative[j] }
+  }
+}
+
+pub spec fn keeps_equals<T: Exact + Equal>(photo: [T], negative: [T]) -> Bool {
+  negative.size == photo.size and every i in 0..photo.size, j in 0..photo.size {
+    if photo[i] == photo[j] { negative[i] == negative[j] }
+  }
+}
+
+// Rewrites a 16-bit gray photograph, or any part of one, as a negative, in which 0 is full ink and
+// 65535 is clear film.
+export fn Curve.convert16(self, edit photo: [u16]) {
+  claim keeps_order(old photo, photo), keeps_equals(old photo, photo)
+  claim every i, tone in old photo { photo[i] == 65535 - @ink_for(tone) }
+
+  for edit pixel in photo { pixel = white - @inks[pixel] }
+}
+
+// Rewrites an 8-bit gray photograph, or any part of one, as a negative, in which 0 is full ink and
+// 255 is clear film.
+export fn Curve.convert8(self, edit photo: [u8]) {
+  claim keeps_order(old photo, photo), keeps_equals(old photo, photo)
+
+  // Each pixel gets the nearest ink that 8 bits can hold.
+  claim every i, tone in old photo {
+    -128 <= (255 - Int(photo[i])) * 257 - @ink_for(u16(tone) * 257) <= 128
+  }
+
+  values = List.filled_by(256, tone => u8(255 - (Int(@inks[tone * level]) + level / 2) / level))
+  for edit pixel in photo { pixel = values[pixel] }
+}

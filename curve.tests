@@ -21,3 +21,21 @@ test "the ink skips a stretch where the paper doesn't respond" {
   curve = curve_through([(0, 0), (21_845, 10_000), (40_000, 10_000), (50_000, 30_000)])
   expect curve.ink_for(21_845) == 21_845 and curve.ink_for(21_846) == 40_000
 }
+
+test "a photograph's black gets the least usable ink, and its white the most" {
+  curve = curve_through([(51 * 257, 5000), (102 * 257, 35_000), (204 * 257, 50_000)])
+
+  var narrow: List<u8> = [0, 85, 170, 255, 85]
+  curve.convert8(edit narrow)
+  expect narrow == [204, 179, 153, 51, 179]
+
+  var wide: List<u16> = [0, 21_845, 43_690, 65_535, 21_845]
+  curve.convert16(edit wide)
+  expect wide == [52_428, 45_875, 39_321, 13_107, 45_875]
+}
+
+test "an even response gives a plain negative" (photo: List<u8>) {
+  var negative = copy photo
+  curve_through([(0, 0), (65_535, 65_535)]).convert8(edit negative)
+  expect negative == photo.map(tone => 255 - tone)
+}
