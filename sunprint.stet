@@ -3,16 +3,90 @@
 // A panic would end the artist's tool, so no input may cause one.
 must not panic
 
+import ./curve { Curve }
+import ./response { Reading, Response }
 import ./scan { Patch, Scan }
+
+// A strip has to show this many distinguishable tones.
+export const min_tones = 5
+
+// How many tones of a strip can be told apart, and which patches can't be told from one with a
+// different ink. Those are listed by their indexes in the caller's array, in rising order.
+pub data Findings { tones: Size, flat_patches: List<Size> }
 
 // Why a strip can't be used. A patch is named by its index in the caller's array.
 pub type Refusal =
   | bad_scan_size    // The rows are longer than the stride, or don't all fit in the pixels.
   | bad_patch(Size)  // This patch is empty, or isn't wholly inside the scan.
+  | too_few_tones(Findings)
 
-// Returns the tone of each patch, from 0 for black to 65535 for white.
-export fn measure(scan: Scan, patches: [Patch]) -> List<u16> fails Refusal {
+// What a usable strip showed. `darkest` and `lightest` are the ends of its usable range, and
+// `curve` converts any number of photographs.
+pub data Calibration { curve: Curve, darkest: Reading, lightest: Reading, findings: Findings }
+
+// Returns each patch's ink, and the tone that it printed.
+export fn measure(scan: Scan, patches: [Patch]) -> List<Reading> fails Refusal {
+  claim succeeds == (scan.has_all_its_rows() and patches.all(patch => scan.contains(patch)))
+
   if not scan.has_all_its_rows() { fail :bad_scan_size }
   if patches.find_where(patch => not scan.contains(patch)) is some(index) { fail :bad_patch(index) }
-  patches.map(patch => scan.tone_of(patch))
+  patches.map(patch => Reading { ink: patch.ink, tone: scan.tone_of(patch) })
+}
+
+// Reads a strip, and returns the correction for the paper that it was printed on. The patches may
+// come in any order, and an ink may be repeated.
+export fn calibrate(scan: Scan, patches: [Patch]) -> Calibration fails Refusal {
+  calibration_from(measure(scan, patches))
+}
+
+fn calibration_from(readings: [Reading]) -> Calibration fails Refusal {
+  spec fitted = Response.fit(readings)
+
+  // **Too few tones.** Such a strip is refused, with its flat patches, and no other is.
+  claim fails == (fitted.distinct_tones().size < 5)
+  claim if fails {
+    fails :too_few_tones(found) and every index in 0..readings.size {
+      found.flat_patches.has(index) == fitted.is_flat(readings[index].ink)
+    }
+  }
+
+  // **Usable range.** The negative is never blank.
+  claim if succeeds {
+    result.darkest.ink < result.lightest.ink
+      and result.curve.ink_for(0) == result.darkest.ink
+      and result.curve.ink_for(65535) == result.lightest.ink
+  }
+
+  response = Response.fit(readings)
+  findings = Findings {
+    tones: response.distinct_tones().size,
+    flat_patches: flat_patches(response, readings),
+  }
+
+  if findings.tones < min_tones { fail :too_few_tones(findings) }
+
+  points = response.usable_points()
+  Calibration {
+    curve: Curve.invert(points),
+    darkest: points[0],
+    lightest: points[points.size - 1],
+    findings,
+  }
+}
+
+fn flat_patches(response: Response, readings: [Reading]) -> List<Size> {
+  claim every index in 0..readings.size {
+    result.has(index) == response.is_flat(readings[index].ink)
+  }
+
+  var flat = List<Size>()
+  for index, reading in readings {
+    invariant every i in 0..readings.size {
+      flat.has(i) == (i < index and response.is_flat(readings[i].ink))
+    }
+
+    if response.is_flat(reading.ink) { flat.push(index) }
+  }
+
+  flat
 }
