@@ -3,7 +3,7 @@
 // A panic would end the artist's tool, so no input may cause one.
 must not panic
 
-import ./curve { Curve }
+import ./curve { Curve, keeps_equals, keeps_order }
 import ./response { Reading, Response }
 import ./scan { Patch, Scan }
 
@@ -30,13 +30,53 @@ export fn measure(scan: Scan, patches: [Patch]) -> List<Reading> fails Refusal {
 
   if not scan.has_all_its_rows() { fail :bad_scan_size }
   if patches.find_where(patch => not scan.contains(patch)) is some(index) { fail :bad_patch(index) }
-  patches.map(patch => Reading { ink: patch.ink, tone: scan.tone_of(patch) })
+  readings_of(scan, patches)
 }
 
 // Reads a strip, and returns the correction for the paper that it was printed on. The patches may
 // come in any order, and an ink may be repeated.
 export fn calibrate(scan: Scan, patches: [Patch]) -> Calibration fails Refusal {
   calibration_from(measure(scan, patches))
+}
+
+// Reads a strip, and rewrites an 8-bit gray photograph as its corrected negative. If the strip is
+// refused, the photograph is untouched. It mustn't share memory with the scan.
+export fn make_negative8(scan: Scan, patches: [Patch], edit photo: [u8]) -> Calibration
+    fails Refusal {
+  claim succeeds == is_usable(scan, patches)
+  claim if fails { photo == old photo }
+  claim keeps_equals(old photo, photo)
+  claim if succeeds { keeps_order(old photo, photo) }
+
+  calibration = calibrate(scan, patches)
+  calibration.curve.convert8(edit photo)
+  calibration
+}
+
+// Reads a strip, and rewrites a 16-bit gray photograph as its corrected negative. If the strip is
+// refused, the photograph is untouched. It mustn't share memory with the scan.
+export fn make_negative16(scan: Scan, patches: [Patch], edit photo: [u16]) -> Calibration
+    fails Refusal {
+  claim succeeds == is_usable(scan, patches)
+  claim if fails { photo == old photo }
+  claim keeps_equals(old photo, photo)
+  claim if succeeds { keeps_order(old photo, photo) }
+
+  calibration = calibrate(scan, patches)
+  calibration.curve.convert16(edit photo)
+  calibration
+}
+
+spec fn is_usable(scan: Scan, patches: [Patch]) -> Bool {
+  scan.has_all_its_rows()
+    and patches.all(patch => scan.contains(patch))
+    and Response.fit(readings_of(scan, patches)).distinct_tones().size >= 5
+}
+
+fn readings_of(scan: Scan, patches: [Patch]) -> List<Reading> {
+  proved require scan.has_all_its_rows(), every patch in patches { scan.contains(patch) }
+
+  patches.map(patch => Reading { ink: patch.ink, tone: scan.tone_of(patch) })
 }
 
 fn calibration_from(readings: [Reading]) -> Calibration fails Refusal {

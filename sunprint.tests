@@ -1,3 +1,5 @@
+import random
+
 const six_pixels: List<u8> = [10, 10, 200, 10, 10, 200]
 
 fn small_scan() -> Scan {
@@ -73,4 +75,95 @@ test "flat patches are named by their places in the caller's array" {
     tones: 3,
     flat_patches: [2, 3],
   })
+}
+
+test "a refused strip leaves the photograph untouched" (narrow: List<u8>, wide: List<u16>) {
+  scan = scan_of([40, 40, 40, 130, 230, 230])
+  patches = row_of_patches(each(6, 7))  // The seventh is outside the scan.
+  var narrow_after = copy narrow, wide_after = copy wide
+  expect make_negative8(scan, patches, edit narrow_after) fails _
+  expect make_negative16(scan, patches, edit wide_after) fails _
+  expect narrow_after == narrow and wide_after == wide
+}
+
+type AnyTones = List<u8> where it.size <= 30
+
+test "however wild the strip, its negative is in order and fills the usable range" (
+  middle: AnyTones,
+) {
+  // These ends leave room for five tones, whatever comes between them.
+  tones: List<u8> =
+    [0, 0, 0, 0, 0, 0, 0, 0, 30, 60] + middle.map(tone => 80 + tone / 3) + [190, 220, 255, 255]
+  var ramp = List.filled_by(256, tone => u8(tone))
+  result = make_negative8(scan_of(tones), row_of_patches(tones.size), edit ramp)
+  expect ramp.reversed().is_sorted()
+  expect ramp[0] == 255 - 27 and ramp[255] == 255 - (Int(result.lightest.ink) + 128) / 257
+  expect result.darkest.ink == 7000 and result.lightest.ink == (tones.size - 2) * 1000
+}
+
+// A simulated paper, which stays dark up to the `toe` ink and is blank from the `shoulder` on.
+// Between them it follows a lopsided S. Inks and tones go from 0 to 1.
+data Paper { toe: F64, shoulder: F64, skew: F64 }
+
+fn Paper.tone(self, ink: u16) -> F64 {
+  x = ((F64(ink) / 65535.0 - @toe) / (@shoulder - @toe)).clamp(0.0, 1.0).pow(@skew)
+  0.15 + 0.75 * x * x * (3.0 - 2.0 * x)
+}
+
+const side = 20
+
+// Prints and scans square patches, one above the other. Each has grain, a white streak across a
+// fifth of it, and a black streak down a tenth.
+fn Paper.scan_pixels(self, patches: [Patch], edit rng: random.Rng) -> List<u16> {
+  var pixels = List<u16>()
+  for patch in patches {
+    (missed, puddle) = (rng.below(side - 4), rng.below(side - 2))
+    for y in 0..side {
+      for x in 0..side {
+        grain = (rng.float() - 0.5) * 0.03
+        tone = if missed <= y < missed + 4 {
+          1.0
+        } else if puddle <= x < puddle + 2 {
+          0.0
+        } else {
+          @tone(patch.ink) + grain
+        }
+
+        pixels.push(u16((tone * 65535.0).to_int_clamped(0, 65535)))
+      }
+    }
+  }
+
+  pixels
+}
+
+test "a ramp prints evenly on the paper that the strip was printed on" (seed: u32) {
+  var rng = random.new(seed)
+  paper = Paper {
+    toe: 0.25 * rng.float(),
+    shoulder: 0.75 + 0.25 * rng.float(),
+    skew: 0.8 + 0.7 * rng.float(),
+  }
+
+  patches = List.filled_by(21, i => Patch {
+    x: 0,
+    y: u32(i * side),
+    width: side,
+    height: side,
+    ink: u16(i * 65535 / 20),
+  })
+
+  pixels = paper.scan_pixels(patches, edit rng)
+  scan = Scan { width: side, height: 21 * side, stride: side, pixels: :gray16(pixels) }
+
+  var ramp = List.filled_by(256, step => u16(step * 257))
+  _ = make_negative16(scan, patches, edit ramp)
+  print = ramp.map(value => paper.tone(65535 - value))
+
+  // It reaches within 2.5% of each of the paper's ends, and keeps within 1% of a straight line.
+  expect print[0] < 0.175 and print[255] > 0.875
+  for step, tone in print {
+    even = print[0] + (print[255] - print[0]) * F64(step) / 255.0
+    expect (tone - even).abs() < 0.01
+  }
 }
