@@ -24,6 +24,7 @@ fn Pool.mean_ink(self) -> u16 {
 
 fn Pool.joined(self, next: Pool) -> Pool {
   proved require @last_ink <= next.first_ink, @patches + next.patches <= Int.max_value()
+  claim min(@tone(), next.tone()) <= result.tone() <= max(@tone(), next.tone())
 
   Pool {
     first_ink: @first_ink,
@@ -40,6 +41,14 @@ spec fn is_one_way(pools: [Pool]) -> Bool {
   }
 }
 
+spec fn covers(pools: [Pool], ink: u16) -> Bool {
+  any pool in pools { pool.first_ink <= ink <= pool.last_ink }
+}
+
+spec fn lie_between(pools: [Pool], low: u16, high: u16) -> Bool {
+  every pool in pools { low <= pool.tone() <= high }
+}
+
 pub type Response { pools: List<Pool> }
   // **One way.** More ink never has a darker fitted tone.
   claim is_one_way(@pools)
@@ -47,6 +56,12 @@ pub type Response { pools: List<Pool> }
 // Returns the one-way response that's closest to the readings, by least squares. This is the
 // pool-adjacent-violators algorithm.
 pub fn Response.fit(readings: [Reading]) -> Response {
+  // No patch is left out, and pooling never makes up a tone beyond those that were measured.
+  claim every reading in readings { covers(result.pools, reading.ink) }
+  claim every low: u16, high: u16 {
+    if readings.all(reading => low <= reading.tone <= high) { lie_between(result.pools, low, high) }
+  }
+
   // Repeats of an ink come lightest first. Otherwise one dark repeat could be pooled with the ink
   // before it, though their mean is in order.
   sorted = readings.sorted_by(reading => (reading.ink, 65535 - reading.tone))
@@ -56,6 +71,11 @@ pub fn Response.fit(readings: [Reading]) -> Response {
     invariant is_one_way(pools)
     invariant pools.sum(pool => pool.patches) == done
     invariant every pool in pools { done > 0 and pool.last_ink <= sorted[done - 1].ink }
+
+    invariant every i in 0..done { covers(pools, sorted[i].ink) }
+    invariant every low: u16, high: u16 {
+      if readings.all(each => low <= each.tone <= high) { lie_between(pools, low, high) }
+    }
 
     add_pool(edit pools, Pool.of(reading))
   }
@@ -69,6 +89,13 @@ fn add_pool(edit pools: List<Pool>, pool: Pool) {
   proved require pools.sum(each => each.patches) + pool.patches <= Int.max_value()
   claim is_one_way(pools), every each in pools { each.last_ink <= pool.last_ink }
   claim pools.sum(each => each.patches) == (old pools).sum(each => each.patches) + pool.patches
+  claim every ink: u16 {
+    if covers(old pools + [pool], ink) { covers(pools, ink) }
+  }
+
+  claim every low: u16, high: u16 {
+    if lie_between(old pools + [pool], low, high) { lie_between(pools, low, high) }
+  }
 
   var last = pool
   while pools.last() is some(before)
@@ -77,6 +104,14 @@ fn add_pool(edit pools: List<Pool>, pool: Pool) {
     invariant last.last_ink == pool.last_ink
     invariant pools.sum(each => each.patches) + last.patches
       == (old pools).sum(each => each.patches) + pool.patches
+
+    invariant every ink: u16 {
+      if covers(old pools + [pool], ink) { covers(pools + [last], ink) }
+    }
+
+    invariant every low: u16, high: u16 {
+      if lie_between(old pools + [pool], low, high) { lie_between(pools + [last], low, high) }
+    }
 
     last = before.joined(last)
     _ = pools.pop()
@@ -100,8 +135,16 @@ pub fn Response.distinct_tones(self) -> List<u16> {
     any tone in result { tone <= pool.tone() < tone + min_step }
   }
 
+  // Many tones need a wide range.
+  claim every low: u16, high: u16 {
+    if lie_between(@pools, low, high) and result.size > 0 {
+      (result.size - 1) * min_step <= high - low
+    }
+  }
+
   var tones = List<u16>()
   for done, pool in @pools {
+    invariant if tones.last() is some(last) { (tones.size - 1) * min_step <= last - tones[0] }
     invariant every i in 1..tones.size { tones[i] - tones[i - 1] >= min_step }
     invariant every tone in tones {
       any i in 0..done { @pools[i].tone() == tone }

@@ -40,12 +40,26 @@ pub fn Scan.tone_of(self, patch: Patch) -> u16 {
   median(@pixels_in(patch))
 }
 
+spec fn Scan.tone_at(self, x: Int, y: Int) -> Int {
+  match @pixels {
+    :gray8(pixels) => Int(pixels.get(y * @stride + x) else 0) * 257
+    :gray16(pixels) => Int(pixels.get(y * @stride + x) else 0)
+  }
+}
+
 fn Scan.pixels_in(self, patch: Patch) -> List<u16> {
   proved require @has_all_its_rows(), @contains(patch)
+  claim result.size == Int(patch.width) * patch.height
+  claim every row in 0..Int(patch.height), column in 0..Int(patch.width) {
+    result[row * patch.width + column] == @tone_at(column + patch.x, row + patch.y)
+  }
 
   var tones = List<u16>()
   for row in 0..Int(patch.height) {
     invariant tones.size == row * patch.width
+    invariant every done in 0..row, column in 0..Int(patch.width) {
+      tones[done * patch.width + column] == @tone_at(column + patch.x, done + patch.y)
+    }
 
     start = (row + patch.y) * @stride + patch.x
     match @pixels {

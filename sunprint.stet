@@ -90,6 +90,11 @@ fn calibration_from(readings: [Reading]) -> Calibration fails Refusal {
     }
   }
 
+  // However the tones are counted, a strip that spans less than 20 levels of 255 is never used.
+  claim every low: u16, high: u16 {
+    if high - low < 20 * 257 and readings.all(reading => low <= reading.tone <= high) { fails }
+  }
+
   // **Usable range.** The negative is never blank.
   claim if succeeds {
     result.darkest.ink < result.lightest.ink
