@@ -1,0 +1,140 @@
+// Calls the library as an artist's tool would.
+#include <pthread.h>
+#include <stdio.h>
+#include <stdlib.h>
+#include <string.h>
+#include "sunprint.h"
+
+#define EXPECT(condition) \
+  do { \
+    if (!(condition)) { \
+      fprintf(stderr, "%s:%d: failed: %s\n", __FILE__, __LINE__, #condition); \
+      exit(1); \
+    } \
+  } while (0)
+
+// These strips have one pixel for each patch.
+static const uint8_t good_strip[] = {40, 40, 60, 140, 200, 240};
+static const uint8_t flat_strip[] = {40, 40, 41, 140, 240, 238};
+static const sunprint_Patch six_patches[] = {
+  {.x = 0, .width = 1, .height = 1, .ink = 0 * 257},
+  {.x = 1, .width = 1, .height = 1, .ink = 51 * 257},
+  {.x = 2, .width = 1, .height = 1, .ink = 102 * 257},
+  {.x = 3, .width = 1, .height = 1, .ink = 153 * 257},
+  {.x = 4, .width = 1, .height = 1, .ink = 204 * 257},
+  {.x = 5, .width = 1, .height = 1, .ink = 255 * 257},
+};
+static const sunprint_PatchSlice patches = {six_patches, 6};
+
+static sunprint_Scan scan_of(const uint8_t *strip) {
+  sunprint_Pixels pixels = {.kind = sunprint_Pixels_gray8, .gray8 = {strip, 6}};
+  return (sunprint_Scan){.width = 6, .height = 1, .stride = 6, .pixels = pixels};
+}
+
+static void test_a_photograph_becomes_its_negative(void) {
+  sunprint_Scan scan = scan_of(good_strip);
+  uint8_t photo[] = {0, 204, 255, 204};
+  sunprint_CalibrationOrRefusal result =
+    sunprint_make_negative8(&scan, patches, (sunprint_MutableBytes){photo, 4});
+
+  // 204 is four fifths of the way to white, as the patch that printed 200 is from 40 to 240.
+  EXPECT(result.kind == sunprint_CalibrationOrRefusal_ok);
+  EXPECT(memcmp(photo, (uint8_t[]){255 - 51, 255 - 204, 0, 255 - 204}, 4) == 0);
+  EXPECT(result.ok.darkest.ink == 51 * 257 && result.ok.lightest.ink == 65535);
+  EXPECT(result.ok.findings.tones == 5);
+  sunprint_drop_Calibration(&result.ok);
+}
+
+// Returns why a strip is refused, and checks that the photograph wasn't touched.
+static sunprint_Refusal refusal_of(sunprint_Scan scan, sunprint_PatchSlice some_patches) {
+  uint16_t photo[] = {1, 2, 3};
+  sunprint_CalibrationOrRefusal result =
+    sunprint_make_negative16(&scan, some_patches, (sunprint_MutableU16Slice){photo, 3});
+  EXPECT(result.kind == sunprint_CalibrationOrRefusal_failed);
+  EXPECT(photo[0] == 1 && photo[1] == 2 && photo[2] == 3);
+  return result.failed;
+}
+
+static void test_a_flat_strip_lists_its_flat_patches(void) {
+  sunprint_Refusal refusal = refusal_of(scan_of(flat_strip), patches);
+  EXPECT(refusal.kind == sunprint_Refusal_too_few_tones && refusal.too_few_tones.tones == 3);
+  sunprint_IntList flat = refusal.too_few_tones.flat_patches;
+  EXPECT(flat.size == 5 && memcmp(flat.data, (int64_t[]){0, 1, 2, 4, 5}, 5 * sizeof(int64_t)) == 0);
+  sunprint_drop_Refusal(&refusal);
+}
+
+static void test_mistakes_are_refused(void) {
+  sunprint_Scan scan = scan_of(good_strip);
+  scan.height = 2;
+  EXPECT(refusal_of(scan, patches).kind == sunprint_Refusal_bad_scan_size);
+
+  scan = scan_of(good_strip);
+  scan.width = 5;
+  sunprint_Refusal refusal = refusal_of(scan, patches);
+  EXPECT(refusal.kind == sunprint_Refusal_bad_patch && refusal.bad_patch == 5);
+
+  refusal = refusal_of((sunprint_Scan){0}, (sunprint_PatchSlice){NULL, 0});
+  EXPECT(refusal.kind == sunprint_Refusal_too_few_tones && refusal.too_few_tones.tones == 0);
+  sunprint_drop_Refusal(&refusal);
+}
+
+typedef struct {
+  const sunprint_Curve *curve;
+  sunprint_MutableU16Slice pixels;
+} Band;
+
+static void *convert_band(void *argument) {
+  Band *band = argument;
+  sunprint_Curve_convert16(band->curve, band->pixels);
+  return NULL;
+}
+
+// An A4 sheet at 600 dpi with 256 patches on it, and a photograph of 100 megapixels that four
+// threads convert with one curve.
+static void test_full_size(void) {
+  enum { WIDTH = 4960, HEIGHT = 7008, COLUMN = WIDTH / 16, ROW = HEIGHT / 16, BAND = 25000000 };
+  uint16_t *sheet = malloc(sizeof(uint16_t) * WIDTH * HEIGHT);
+  uint16_t *photo = malloc(sizeof(uint16_t) * 4 * BAND);
+  EXPECT(sheet && photo);
+
+  // The paper is even, and every fifth row is a white streak.
+  sunprint_Patch grid[256];
+  for (int i = 0; i < 256; i++) {
+    grid[i] = (sunprint_Patch){
+      .x = i % 16 * COLUMN, .y = i / 16 * ROW, .width = COLUMN, .height = ROW, .ink = i * 257};
+  }
+  for (int y = 0; y < HEIGHT; y++) {
+    for (int x = 0; x < WIDTH; x++) {
+      sheet[y * WIDTH + x] = y % 5 == 0 ? 65535 : grid[y / ROW * 16 + x / COLUMN].ink;
+    }
+  }
+  for (int i = 0; i < 4 * BAND; i++) photo[i] = i % 65536;
+
+  sunprint_Pixels pixels = {.kind = sunprint_Pixels_gray16, .gray16 = {sheet, WIDTH * HEIGHT}};
+  sunprint_Scan scan = {.width = WIDTH, .height = HEIGHT, .stride = WIDTH, .pixels = pixels};
+  sunprint_CalibrationOrRefusal result = sunprint_calibrate(&scan, (sunprint_PatchSlice){grid, 256});
+  EXPECT(result.kind == sunprint_CalibrationOrRefusal_ok);
+
+  pthread_t threads[4];
+  Band bands[4];
+  for (int i = 0; i < 4; i++) {
+    bands[i] = (Band){&result.ok.curve, {photo + i * BAND, BAND}};
+    EXPECT(pthread_create(&threads[i], NULL, convert_band, &bands[i]) == 0);
+  }
+  for (int i = 0; i < 4; i++) EXPECT(pthread_join(threads[i], NULL) == 0);
+
+  // The four patches next to each end look like that end, so the usable inks are 4 to 251.
+  for (int i = 0; i < 4 * BAND; i++) EXPECT(photo[i] == 65535 - (4 * 257 + i % 65536 * 247 / 255));
+
+  sunprint_drop_Calibration(&result.ok);
+  free(photo);
+  free(sheet);
+}
+
+int main(void) {
+  test_a_photograph_becomes_its_negative();
+  test_a_flat_strip_lists_its_flat_patches();
+  test_mistakes_are_refused();
+  test_full_size();
+  puts("The library's C tests passed.");
+}

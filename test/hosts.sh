@@ -1,0 +1,13 @@
+#!/bin/sh
+set -e
+# Builds the library for C, and runs the C tests. It runs in the package's folder.
+
+stet build --lib c sunprint.stet -o dist/c
+
+compile() {
+  cc -O2 -Wall -Wextra -Werror -iquote dist/c "hosts/c/$1.c" dist/c/sunprint_rt.c \
+    dist/c/libsunprint.a -pthread -o "dist/$1"
+}
+
+compile test_library
+dist/test_library
