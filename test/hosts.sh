@@ -1,6 +1,6 @@
 #!/bin/sh
 set -e
-# Builds the library for C, and runs the C tests. It runs in the package's folder.
+# Builds the library for C, and tests it and its caller. It runs in the package's folder.
 
 stet build --lib c sunprint.stet -o dist/c
 
@@ -11,3 +11,6 @@ compile() {
 
 compile test_library
 dist/test_library
+
+compile negative
+python3 -B hosts/c/test_negative.py

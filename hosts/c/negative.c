@@ -1,0 +1,182 @@
+// A small artist's tool. It keeps the files, and leaves the tones to the library.
+//
+//     negative SCAN.pgm PATCHES.txt PHOTO.pgm NEGATIVE.pgm
+//
+// It exits with 0 if it wrote the negative, 1 if the strip has too few tones, and 2 for bad input.
+#include <ctype.h>
+#include <errno.h>
+#include <stdio.h>
+#include <stdlib.h>
+#include <string.h>
+#include "sunprint.h"
+
+static _Noreturn void give_up(const char *path, const char *why) {
+  fprintf(stderr, "negative: %s: %s\n", path, why);
+  exit(2);
+}
+
+static FILE *open_file(const char *path, const char *mode) {
+  FILE *file = fopen(path, mode);
+  if (!file) give_up(path, strerror(errno));
+  return file;
+}
+
+// Reads a whole number that's followed by white space, and passes over any comments before it.
+static bool read_number(FILE *file, uint32_t *number) {
+  int c;
+  while (isspace(c = getc(file)) || c == '#') {
+    if (c == '#') while ((c = getc(file)) != '\n' && c != EOF) {}
+  }
+
+  uint64_t value = 0;
+  for (; isdigit(c) && value <= UINT32_MAX; c = getc(file)) value = value * 10 + (c - '0');
+  *number = (uint32_t)value;
+  return isspace(c) && value <= UINT32_MAX;
+}
+
+// ---- Pictures, as binary PGM files ----
+
+typedef struct {
+  uint32_t width, height, white;
+  size_t size;
+  void *pixels;  // These are uint8_t if white is 255, and uint16_t if it's 65535.
+} Picture;
+
+static size_t pixel_bytes(const Picture *picture) { return picture->white == 255 ? 1 : 2; }
+
+// Turns 16-bit pixels from the file's byte order to this machine's, or back.
+static void swap_byte_order(Picture *picture) {
+  if (picture->white == 255) return;
+  const uint8_t *bytes = picture->pixels;
+  uint16_t *pixels = picture->pixels;
+  for (size_t i = 0; i < picture->size; i++) pixels[i] = bytes[2 * i] << 8 | bytes[2 * i + 1];
+}
+
+static Picture read_picture(const char *path) {
+  FILE *file = open_file(path, "rb");
+  Picture picture;
+  bool has_header = getc(file) == 'P' && getc(file) == '5' && read_number(file, &picture.width) &&
+    read_number(file, &picture.height) && read_number(file, &picture.white);
+  if (!has_header || picture.width == 0 || picture.height == 0) give_up(path, "not a binary PGM");
+  if (picture.white != 255 && picture.white != 65535) give_up(path, "not 8 or 16 bits deep");
+
+  picture.size = (size_t)picture.width * picture.height;
+  picture.pixels = calloc(picture.size, pixel_bytes(&picture));
+  if (!picture.pixels) give_up(path, "too large for memory");
+  if (fread(picture.pixels, pixel_bytes(&picture), picture.size, file) != picture.size) {
+    give_up(path, "ends before its last pixel");
+  }
+
+  fclose(file);
+  swap_byte_order(&picture);
+  return picture;
+}
+
+// This leaves the pixels in the file's byte order.
+static void write_picture(const char *path, Picture *picture) {
+  FILE *file = open_file(path, "wb");
+  swap_byte_order(picture);
+  fprintf(file, "P5\n%u %u\n%u\n", picture->width, picture->height, picture->white);
+  fwrite(picture->pixels, pixel_bytes(picture), picture->size, file);
+  if (ferror(file) || fclose(file) != 0) give_up(path, strerror(errno));
+}
+
+// ---- Patches, one on each line: x, y, width, height, and ink in percent ----
+
+static bool parse_patch(const char *line, sunprint_Patch *patch) {
+  double box[4], percent;
+  char extra;
+  if (sscanf(line, "%lf %lf %lf %lf %lf %c", box, box + 1, box + 2, box + 3, &percent, &extra) != 5) {
+    return false;
+  }
+  for (int i = 0; i < 4; i++) {
+    if (!(box[i] >= 0 && box[i] <= UINT32_MAX) || box[i] != (uint32_t)box[i]) return false;
+  }
+  if (!(percent >= 0 && percent <= 100)) return false;
+
+  *patch = (sunprint_Patch){
+    .x = box[0], .y = box[1], .width = box[2], .height = box[3], .ink = percent * 655.35 + 0.5};
+  return true;
+}
+
+static sunprint_PatchSlice read_patches(const char *path) {
+  FILE *file = open_file(path, "r");
+  sunprint_Patch *patches = NULL;
+  size_t count = 0, capacity = 0;
+  char *line = NULL;
+  for (size_t number = 1; getline(&line, &capacity, file) >= 0; number++) {
+    line[strcspn(line, "#")] = '\0';
+    if (line[strspn(line, " \t\r\n")] == '\0') continue;
+
+    patches = realloc(patches, (count + 1) * sizeof *patches);
+    if (!patches) give_up(path, "too large for memory");
+    if (!parse_patch(line, &patches[count++])) {
+      char why[100];
+      snprintf(why, sizeof why, "line %zu isn't x, y, width, height and ink from 0 to 100", number);
+      give_up(path, why);
+    }
+  }
+
+  if (ferror(file)) give_up(path, strerror(errno));
+  free(line);
+  fclose(file);
+  return (sunprint_PatchSlice){patches, count};
+}
+
+// ---- The call ----
+
+static sunprint_CalibrationOrRefusal convert(const Picture *strip, sunprint_PatchSlice patches, Picture *photo) {
+  sunprint_Scan scan = {.width = strip->width, .height = strip->height, .stride = strip->width};
+  scan.pixels = strip->white == 255
+    ? (sunprint_Pixels){.kind = sunprint_Pixels_gray8, .gray8 = {strip->pixels, strip->size}}
+    : (sunprint_Pixels){.kind = sunprint_Pixels_gray16, .gray16 = {strip->pixels, strip->size}};
+
+  return photo->white == 255
+    ? sunprint_make_negative8(&scan, patches, (sunprint_MutableBytes){photo->pixels, photo->size})
+    : sunprint_make_negative16(&scan, patches, (sunprint_MutableU16Slice){photo->pixels, photo->size});
+}
+
+static double percent_of(uint16_t ink) { return ink / 655.35; }
+
+static void print_flat_patches(sunprint_IntList flat, sunprint_PatchSlice patches) {
+  printf("Flat patches:%s", flat.size == 0 ? " none" : "");
+  for (size_t i = 0; i < flat.size; i++) {
+    size_t index = flat.data[i];
+    printf("%s %zu (%.0f%%)", i == 0 ? "" : ",", index + 1, percent_of(patches.data[index].ink));
+  }
+  printf("\n");
+}
+
+int main(int argc, char **argv) {
+  if (argc != 5) give_up("usage", "negative SCAN.pgm PATCHES.txt PHOTO.pgm NEGATIVE.pgm");
+  Picture strip = read_picture(argv[1]);
+  sunprint_PatchSlice patches = read_patches(argv[2]);
+  Picture photo = read_picture(argv[3]);
+
+  sunprint_CalibrationOrRefusal result = convert(&strip, patches, &photo);
+  bool is_made = result.kind == sunprint_CalibrationOrRefusal_ok;
+  if (is_made) {
+    write_picture(argv[4], &photo);
+    printf("Distinguishable tones: %lld\n", (long long)result.ok.findings.tones);
+    printf("Usable ink: %.0f%% to %.0f%%\n", percent_of(result.ok.darkest.ink), percent_of(result.ok.lightest.ink));
+    print_flat_patches(result.ok.findings.flat_patches, patches);
+    sunprint_drop_Calibration(&result.ok);
+  } else if (result.failed.kind == sunprint_Refusal_too_few_tones) {
+    sunprint_Findings found = result.failed.too_few_tones;
+    printf("Distinguishable tones: %lld. A negative needs %d, so none was made.\n", (long long)found.tones,
+      sunprint_min_tones);
+    print_flat_patches(found.flat_patches, patches);
+    sunprint_drop_Refusal(&result.failed);
+  } else if (result.failed.kind == sunprint_Refusal_bad_patch) {
+    char why[100];
+    snprintf(why, sizeof why, "patch %zu is empty, or isn't inside the scan", (size_t)result.failed.bad_patch + 1);
+    give_up(argv[2], why);
+  } else {
+    give_up(argv[1], "its size doesn't match its pixels");
+  }
+
+  free(strip.pixels);
+  free((void *)patches.data);
+  free(photo.pixels);
+  return is_made ? 0 : 1;
+}

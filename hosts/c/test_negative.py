@@ -1,0 +1,80 @@
+"""Runs the built tool, dist/negative, on files."""
+import subprocess
+import tempfile
+import unittest
+from pathlib import Path
+
+TOOL = Path("dist/negative").resolve()
+SIX_PATCHES = "# x y width height ink\n\n" + "".join(f"{i} 0 1 1 {i * 20}  # a step\n" for i in range(6))
+GOOD_STRIP = [40, 40, 60, 140, 200, 240]
+
+
+def row(values, white=255):
+    """Returns a PGM file with one row of pixels."""
+    pixels = b"".join(value.to_bytes(1 if white == 255 else 2, "big") for value in values)
+    return b"P5\n%d 1\n%d\n" % (len(values), white) + pixels
+
+
+def run(scan=row(GOOD_STRIP), patches=SIX_PATCHES, photo=row([0, 204, 255]), out="negative.pgm"):
+    """Returns the tool's exit code, what it printed, and the negative, if it wrote one."""
+    with tempfile.TemporaryDirectory() as name:
+        folder = Path(name)
+        (folder / "scan.pgm").write_bytes(scan)
+        (folder / "patches.txt").write_text(patches)
+        (folder / "photo.pgm").write_bytes(photo)
+        done = subprocess.run(
+            [TOOL, "scan.pgm", "patches.txt", "photo.pgm", out], cwd=folder, capture_output=True, text=True
+        )
+        negative = folder / out
+        return done.returncode, done.stdout + done.stderr, negative.read_bytes() if negative.exists() else None
+
+
+class Tool(unittest.TestCase):
+    def test_a_good_strip_gives_a_negative(self):
+        report = "Distinguishable tones: 5\nUsable ink: 20% to 100%\nFlat patches: 1 (0%), 2 (20%)\n"
+        self.assertEqual(run(), (0, report, row([204, 51, 0])))
+
+    def test_depths_can_be_mixed(self):
+        deep_scan = row([tone * 256 + 1 for tone in GOOD_STRIP], 65535)
+        self.assertEqual(run(scan=deep_scan)[2], row([204, 51, 0]))
+
+        # Each step from black takes two of ink, since the paper is slow there.
+        self.assertEqual(run(photo=row([0, 1, 65535], 65535))[2], row([52428, 52426, 0], 65535))
+
+    def test_a_header_may_have_comments(self):
+        self.assertEqual(run(photo=b"P5\n# from a scanner\n1 1\n255\n\0")[2], row([204]))
+
+    def test_a_flat_strip_gives_no_negative(self):
+        report = (
+            "Distinguishable tones: 3. A negative needs 5, so none was made.\n"
+            "Flat patches: 1 (0%), 2 (20%), 3 (40%), 5 (80%), 6 (100%)\n"
+        )
+        self.assertEqual(run(scan=row([40, 40, 41, 140, 240, 238])), (1, report, None))
+
+    def test_a_bad_picture_is_refused(self):
+        for photo, why in [
+            (b"", "not a binary PGM"),
+            (b"P6\n1 1\n255\nrgb", "not a binary PGM"),
+            (b"P5\n-1 1\n255\nx", "not a binary PGM"),
+            (b"P5\n4294967297 1\n255\nx", "not a binary PGM"),
+            (b"P5\n1 1\n1023\nxx", "not 8 or 16 bits deep"),
+            (b"P5\n2 1\n255\nx", "ends before its last pixel"),
+            (b"P5\n4294967295 4294967295\n65535\nx", "too large for memory"),
+        ]:
+            self.assertEqual(run(photo=photo), (2, f"negative: photo.pgm: {why}\n", None))
+
+    def test_a_bad_line_is_named(self):
+        message = "negative: patches.txt: line 9 isn't x, y, width, height and ink from 0 to 100\n"
+        for line in ["0 0 1 1", "0 0 1 1 5 5", "-1 0 1 1 5", "0.5 0 1 1 5", "0 0 1 1 101", "0 0 1 1 nan"]:
+            self.assertEqual(run(patches=SIX_PATCHES + line), (2, message, None))
+
+    def test_a_patch_outside_the_scan_is_named(self):
+        message = "negative: patches.txt: patch 7 is empty, or isn't inside the scan\n"
+        self.assertEqual(run(patches=SIX_PATCHES + "6 0 1 1 50"), (2, message, None))
+
+    def test_a_negative_that_cannot_be_saved_is_reported(self):
+        self.assertEqual(run(out="no/such.pgm"), (2, "negative: no/such.pgm: No such file or directory\n", None))
+
+
+if __name__ == "__main__":
+    unittest.main()
