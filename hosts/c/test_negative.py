@@ -1,5 +1,6 @@
 """Runs the built tool, dist/negative, on files."""
 import subprocess
+import sys
 import tempfile
 import unittest
 from pathlib import Path
@@ -74,6 +75,24 @@ class Tool(unittest.TestCase):
 
     def test_a_negative_that_cannot_be_saved_is_reported(self):
         self.assertEqual(run(out="no/such.pgm"), (2, "negative: no/such.pgm: No such file or directory\n", None))
+
+
+class Demo(unittest.TestCase):
+    def test_the_sample_prints_evenly(self):
+        def darkroom(*args):
+            subprocess.run([sys.executable, "examples/darkroom.py", *args], check=True)
+
+        with tempfile.TemporaryDirectory() as name:
+            folder = Path(name)
+            darkroom("samples", folder)
+            files = [folder / file for file in ["scan.pgm", "patches.txt", "photo.pgm", "negative.pgm"]]
+            subprocess.run([TOOL, *files], check=True, capture_output=True)
+            darkroom("print", folder / "negative.pgm", folder / "print.ppm")
+            ramp = (folder / "print.ppm").read_bytes()[-512 * 3 :: 3]  # The red of the last row.
+
+        # The paper goes from 8 to 244. A plain negative's ramp strays by 61, and the sample's
+        # clouded patch accounts for most of what's left.
+        self.assertLessEqual(max(abs(red - (8 + 236 * x / 511)) for x, red in enumerate(ramp)), 8)
 
 
 if __name__ == "__main__":
