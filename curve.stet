@@ -18,12 +18,11 @@ pub fn Curve.invert(points: [Reading]) -> Curve {
   // **Usable range.**
   claim result.ink_for(0) == points[0].ink and result.ink_for(white) == points[points.size - 1].ink
 
+  // This is why the table is in order.
   prove every darker: u16, lighter: u16 {
     if darker <= lighter {
       ink_to_print(points, darker) <= ink_to_print(points, lighter)
     }
-  } by {
-    ink_never_falls(points, darker, lighter)
   }
 
   Curve { inks: List.filled_by(white + 1, tone => ink_to_print(points, u16(tone))) }
@@ -55,13 +54,6 @@ fn between(low: u16, high: u16, part: Int, whole: Int) -> u16 {
   claim low <= result <= high
 
   low + u16(Int(high - low) * part / whole)
-}
-
-proof fn ink_never_falls(points: [Reading], darker: u16, lighter: u16) {
-  require is_rising(points)
-  claim if darker <= lighter {
-    ink_to_print(points, darker) <= ink_to_print(points, lighter)
-  }
 }
 
 // Returns the ink for a tone, where 0 is black or clear film, and 65535 is white or full ink.

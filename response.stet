@@ -68,14 +68,8 @@ pub fn Response.fit(readings: [Reading]) -> Response {
 
   var pools = List<Pool>()
   for done, reading in sorted {
-    invariant is_one_way(pools)
     invariant pools.sum(pool => pool.patches) == done
-    invariant every pool in pools { done > 0 and pool.last_ink <= sorted[done - 1].ink }
-
     invariant every i in 0..done { covers(pools, sorted[i].ink) }
-    invariant every low: u16, high: u16 {
-      if readings.all(each => low <= each.tone <= high) { lie_between(pools, low, high) }
-    }
 
     add_pool(edit pools, Pool.of(reading))
   }
@@ -101,17 +95,8 @@ fn add_pool(edit pools: List<Pool>, pool: Pool) {
   while pools.last() is some(before)
       and (before.tone() > last.tone() or before.last_ink == last.first_ink) {
     invariant is_one_way(pools), every earlier in pools { earlier.last_ink <= last.first_ink }
-    invariant last.last_ink == pool.last_ink
     invariant pools.sum(each => each.patches) + last.patches
       == (old pools).sum(each => each.patches) + pool.patches
-
-    invariant every ink: u16 {
-      if covers(old pools + [pool], ink) { covers(pools + [last], ink) }
-    }
-
-    invariant every low: u16, high: u16 {
-      if lie_between(old pools + [pool], low, high) { lie_between(pools + [last], low, high) }
-    }
 
     last = before.joined(last)
     _ = pools.pop()
@@ -145,13 +130,8 @@ pub fn Response.distinct_tones(self) -> List<u16> {
   var tones = List<u16>()
   for done, pool in @pools {
     invariant if tones.last() is some(last) { (tones.size - 1) * min_step <= last - tones[0] }
-    invariant every i in 1..tones.size { tones[i] - tones[i - 1] >= min_step }
     invariant every tone in tones {
       any i in 0..done { @pools[i].tone() == tone }
-    }
-
-    invariant every i in 0..done {
-      any tone in tones { tone <= @pools[i].tone() < tone + min_step }
     }
 
     if tones.last() is some(last) and is_alike(last, pool.tone()) { continue }

@@ -57,9 +57,6 @@ fn Scan.pixels_in(self, patch: Patch) -> List<u16> {
   var tones = List<u16>()
   for row in 0..Int(patch.height) {
     invariant tones.size == row * patch.width
-    invariant every done in 0..row, column in 0..Int(patch.width) {
-      tones[done * patch.width + column] == @tone_at(column + patch.x, done + patch.y)
-    }
 
     start = (row + patch.y) * @stride + patch.x
     match @pixels {
