@@ -72,11 +72,23 @@ pub spec fn keeps_equals<T: Exact + Equal>(photo: [T], negative: [T]) -> Bool {
   }
 }
 
+// Each pixel has the curve's ink for its tone.
+pub spec fn Curve.gives16(self, photo: [u16], negative: [u16]) -> Bool {
+  negative.size == photo.size and every i, tone in photo { negative[i] == 65535 - @ink_for(tone) }
+}
+
+// Each pixel has the nearest ink to the curve's that 8 bits can hold.
+pub spec fn Curve.gives8(self, photo: [u8], negative: [u8]) -> Bool {
+  negative.size == photo.size and every i, tone in photo {
+    -128 <= (255 - Int(negative[i])) * 257 - @ink_for(u16(tone) * 257) <= 128
+  }
+}
+
 // Rewrites a 16-bit gray photograph, or any part of one, as a negative, in which 0 is full ink and
 // 65535 is clear film.
 export fn Curve.convert16(self, edit photo: [u16]) {
   claim keeps_order(old photo, photo), keeps_equals(old photo, photo)
-  claim every i, tone in old photo { photo[i] == 65535 - @ink_for(tone) }
+  claim @gives16(old photo, photo)
 
   for edit pixel in photo { pixel = white - @inks[pixel] }
 }
@@ -85,11 +97,7 @@ export fn Curve.convert16(self, edit photo: [u16]) {
 // 255 is clear film.
 export fn Curve.convert8(self, edit photo: [u8]) {
   claim keeps_order(old photo, photo), keeps_equals(old photo, photo)
-
-  // Each pixel gets the nearest ink that 8 bits can hold.
-  claim every i, tone in old photo {
-    -128 <= (255 - Int(photo[i])) * 257 - @ink_for(u16(tone) * 257) <= 128
-  }
+  claim @gives8(old photo, photo)
 
   values = List.filled_by(256, tone => u8(255 - (Int(@inks[tone * level]) + level / 2) / level))
   for edit pixel in photo { pixel = values[pixel] }

@@ -33,9 +33,20 @@ pub fn Scan.contains(self, patch: Patch) -> Bool {
     and Int(patch.y) + patch.height <= @height
 }
 
+// **Streaks.** If most of a patch lies between two tones, so does its reading, whatever the rest
+// is.
+spec fn ignores_streaks(tones: [u16], reading: u16) -> Bool {
+  every darkest: u16, lightest: u16 {
+    if 2 * tones.count(tone => darkest <= tone <= lightest) > tones.size {
+      darkest <= reading <= lightest
+    }
+  }
+}
+
 // Returns a patch's tone, from 0 for black to 65535 for white.
 pub fn Scan.tone_of(self, patch: Patch) -> u16 {
   proved require @has_all_its_rows(), @contains(patch)
+  claim ignores_streaks(@pixels_in(patch), result)
 
   median(@pixels_in(patch))
 }
@@ -72,13 +83,7 @@ fn Scan.pixels_in(self, patch: Patch) -> List<u16> {
 // they can't move the median out of the clean tones. It bisects the range of tones, since 16 vector
 // passes take less time than a sort.
 simd fn median(tones: [u16]) -> u16 {
-  // **Streaks.** If most of a patch lies between two tones, so does its reading, whatever the rest
-  // is.
-  claim every darkest: u16, lightest: u16 {
-    if 2 * tones.count(tone => darkest <= tone <= lightest) > tones.size {
-      darkest <= result <= lightest
-    }
-  }
+  claim ignores_streaks(tones, result)
 
   var low: u16 = 0, high: u16 = 65535
   while low < high {

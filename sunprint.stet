@@ -27,6 +27,11 @@ pub data Calibration { curve: Curve, darkest: Reading, lightest: Reading, findin
 // Returns each patch's ink, and the tone that it printed.
 export fn measure(scan: Scan, patches: [Patch]) -> List<Reading> fails Refusal {
   claim succeeds == (scan.has_all_its_rows() and patches.all(patch => scan.contains(patch)))
+  claim if succeeds {
+    result.size == patches.size and every i, patch in patches {
+      result[i].ink == patch.ink and result[i].tone == scan.tone_of(patch)
+    }
+  }
 
   if not scan.has_all_its_rows() { fail :bad_scan_size }
   if patches.find_where(patch => not scan.contains(patch)) is some(index) { fail :bad_patch(index) }
@@ -47,6 +52,7 @@ export fn make_negative8(scan: Scan, patches: [Patch], edit photo: [u8]) -> Cali
   claim if fails { photo == old photo }
   claim keeps_equals(old photo, photo)
   claim if succeeds { keeps_order(old photo, photo) }
+  claim if succeeds { result.curve.gives8(old photo, photo) }
 
   calibration = calibrate(scan, patches)
   calibration.curve.convert8(edit photo)
@@ -61,6 +67,7 @@ export fn make_negative16(scan: Scan, patches: [Patch], edit photo: [u16]) -> Ca
   claim if fails { photo == old photo }
   claim keeps_equals(old photo, photo)
   claim if succeeds { keeps_order(old photo, photo) }
+  claim if succeeds { result.curve.gives16(old photo, photo) }
 
   calibration = calibrate(scan, patches)
   calibration.curve.convert16(edit photo)
