@@ -15,4 +15,15 @@ The brief leaves these open. Each has the answer that the library uses today.
 4. Brush streaks that cover less than half of a patch never pull its reading outside the tones of the rest of it.
 5. My negative uses the whole usable range of ink, and nothing outside it.
 6. The negative prints evenly on paper that behaves as my strip did.
-7. A wrong patch position or scan size is refused, and never crashes my tool or harms my photograph.
+7. A patch outside the scan, or a scan that lacks pixels, is refused, and never crashes my tool or harms my photograph.
+
+## Other rules
+- A patch is flat if its fitted tone can't be told from that of a patch with a different ink. So patches that were pooled for being out of order are flat, and so is every patch of a strip whose steps are very fine. Small steps still add up to distinguishable tones, and flat patches alone never cause a refusal.
+- A strip with fewer than five different inks is refused for too few tones, and its list of flat patches may be empty.
+- Patches may come in any order, and may overlap. Repeats of an ink are averaged. Each patch counts once, whatever its size.
+- A patch with an even number of pixels reads as the darker of its two middle tones.
+- The usable range runs from the most ink that still looks like the darkest fitted tone, to the least that already looks like the lightest.
+- Between patches, the response is taken to be straight. A pool inside the range counts as one point at its mean ink. Where neighboring patches printed exactly alike, the negative skips the inks between them.
+- The photograph's own range isn't stretched: 0 is black and the depth's largest value is white.
+- The negative isn't mirrored. That's part of printing, which the tool keeps.
+- The C tool numbers patches from 1, and the library from 0.
