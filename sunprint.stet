@@ -26,7 +26,8 @@ pub data Calibration { curve: Curve, darkest: Reading, lightest: Reading, findin
 
 // Returns each patch's ink, and the tone that it printed.
 export fn measure(scan: Scan, patches: [Patch]) -> List<Reading> fails Refusal {
-  claim succeeds == (scan.has_all_its_rows() and patches.all(patch => scan.contains(patch)))
+  claim succeeds == is_readable(scan, patches)
+  claim if fails why { explains(why, scan, patches) }
   claim if succeeds {
     result.size == patches.size and every i, patch in patches {
       result[i].ink == patch.ink and result[i].tone == scan.tone_of(patch)
@@ -41,6 +42,11 @@ export fn measure(scan: Scan, patches: [Patch]) -> List<Reading> fails Refusal {
 // Reads a strip, and returns the correction for the paper that it was printed on. The patches may
 // come in any order, and an ink may be repeated.
 export fn calibrate(scan: Scan, patches: [Patch]) -> Calibration fails Refusal {
+  claim succeeds == is_usable(scan, patches)
+  claim if fails why { explains(why, scan, patches) }
+  claim if succeeds { calibrates(result, readings_of(scan, patches)) }
+  claim if is_washed_out(scan, patches) { fails }
+
   calibration_from(measure(scan, patches))
 }
 
@@ -49,6 +55,9 @@ export fn calibrate(scan: Scan, patches: [Patch]) -> Calibration fails Refusal {
 export fn make_negative8(scan: Scan, patches: [Patch], edit photo: [u8]) -> Calibration
     fails Refusal {
   claim succeeds == is_usable(scan, patches)
+  claim if fails why { explains(why, scan, patches) }
+  claim if succeeds { calibrates(result, readings_of(scan, patches)) }
+  claim if is_washed_out(scan, patches) { fails }
   claim if fails { photo == old photo }
   claim keeps_equals(old photo, photo)
   claim if succeeds { keeps_order(old photo, photo) }
@@ -64,6 +73,9 @@ export fn make_negative8(scan: Scan, patches: [Patch], edit photo: [u8]) -> Cali
 export fn make_negative16(scan: Scan, patches: [Patch], edit photo: [u16]) -> Calibration
     fails Refusal {
   claim succeeds == is_usable(scan, patches)
+  claim if fails why { explains(why, scan, patches) }
+  claim if succeeds { calibrates(result, readings_of(scan, patches)) }
+  claim if is_washed_out(scan, patches) { fails }
   claim if fails { photo == old photo }
   claim keeps_equals(old photo, photo)
   claim if succeeds { keeps_order(old photo, photo) }
@@ -74,12 +86,6 @@ export fn make_negative16(scan: Scan, patches: [Patch], edit photo: [u16]) -> Ca
   calibration
 }
 
-spec fn is_usable(scan: Scan, patches: [Patch]) -> Bool {
-  scan.has_all_its_rows()
-    and patches.all(patch => scan.contains(patch))
-    and Response.fit(readings_of(scan, patches)).distinct_tones().size >= 5
-}
-
 fn readings_of(scan: Scan, patches: [Patch]) -> List<Reading> {
   proved require scan.has_all_its_rows(), every patch in patches { scan.contains(patch) }
 
@@ -87,27 +93,10 @@ fn readings_of(scan: Scan, patches: [Patch]) -> List<Reading> {
 }
 
 fn calibration_from(readings: [Reading]) -> Calibration fails Refusal {
-  spec fitted = Response.fit(readings)
-
-  // **Too few tones.** Such a strip is refused, with its flat patches, and no other is.
-  claim fails == (fitted.distinct_tones().size < 5)
-  claim if fails {
-    fails :too_few_tones(found) and every index in 0..readings.size {
-      found.flat_patches.has(index) == fitted.is_flat(readings[index].ink)
-    }
-  }
-
-  // However the tones are counted, a strip that spans less than 20 levels of 255 is never used.
-  claim every low: u16, high: u16 {
-    if high - low < 20 * 257 and readings.all(reading => low <= reading.tone <= high) { fails }
-  }
-
-  // **Usable range.** The negative is never blank.
-  claim if succeeds {
-    result.darkest.ink < result.lightest.ink
-      and result.curve.ink_for(0) == result.darkest.ink
-      and result.curve.ink_for(65535) == result.lightest.ink
-  }
+  claim succeeds == has_enough_tones(readings)
+  claim if fails { fails :too_few_tones(found) and reports(found, readings) }
+  claim if succeeds { calibrates(result, readings) }
+  claim if spans_too_little(readings) { fails }
 
   response = Response.fit(readings)
   findings = Findings {
@@ -127,12 +116,14 @@ fn calibration_from(readings: [Reading]) -> Calibration fails Refusal {
 }
 
 fn flat_patches(response: Response, readings: [Reading]) -> List<Size> {
+  claim lists_in_order(result, readings.size)
   claim every index in 0..readings.size {
     result.has(index) == response.is_flat(readings[index].ink)
   }
 
   var flat = List<Size>()
   for index, reading in readings {
+    invariant lists_in_order(flat, index)
     invariant every i in 0..readings.size {
       flat.has(i) == (i < index and response.is_flat(readings[i].ink))
     }
@@ -141,4 +132,67 @@ fn flat_patches(response: Response, readings: [Reading]) -> List<Size> {
   }
 
   flat
+}
+
+// The rest of this file defines the words that the claims above use. Its limits are written out as
+// NOTES.md gives them, so that a slip in one of the code's constants breaks a proof.
+
+spec fn is_readable(scan: Scan, patches: [Patch]) -> Bool {
+  scan.has_all_its_rows() and patches.all(patch => scan.contains(patch))
+}
+
+spec fn is_usable(scan: Scan, patches: [Patch]) -> Bool {
+  is_readable(scan, patches) and has_enough_tones(readings_of(scan, patches))
+}
+
+spec fn has_enough_tones(readings: [Reading]) -> Bool {
+  Response.fit(readings).distinct_tones().size >= 5
+}
+
+// However the tones are counted, a strip that spans less than 20 levels of 255 is never used.
+spec fn is_washed_out(scan: Scan, patches: [Patch]) -> Bool {
+  is_readable(scan, patches) and spans_too_little(readings_of(scan, patches))
+}
+
+spec fn spans_too_little(readings: [Reading]) -> Bool {
+  any low: u16, high: u16 {
+    high - low < 20 * 257 and readings.all(reading => low <= reading.tone <= high)
+  }
+}
+
+// **Refusals.** Each names the first thing that's wrong.
+spec fn explains(why: Refusal, scan: Scan, patches: [Patch]) -> Bool {
+  match why {
+    :bad_scan_size => not scan.has_all_its_rows()
+    :bad_patch(index) => index < patches.size
+      and is_readable(scan, patches[..index])
+      and not scan.contains(patches[index])
+    :too_few_tones(found) =>
+      is_readable(scan, patches) and found.tones < 5 and reports(found, readings_of(scan, patches))
+  }
+}
+
+// **Findings.** The tones are counted, and just the flat patches are listed.
+spec fn reports(found: Findings, readings: [Reading]) -> Bool {
+  fitted = Response.fit(readings)
+  found.tones == fitted.distinct_tones().size
+    and lists_in_order(found.flat_patches, readings.size)
+    and every index, reading in readings {
+      found.flat_patches.has(index) == fitted.is_flat(reading.ink)
+    }
+}
+
+// Each index is in the caller's array, and comes once, in rising order.
+spec fn lists_in_order(indexes: [Size], count: Int) -> Bool {
+  (every index in indexes { index < count })
+    and every i in 0..indexes.size, j in i + 1..indexes.size { indexes[i] < indexes[j] }
+}
+
+// **Usable range.** Black and white get the inks at its ends, which differ.
+spec fn calibrates(calibration: Calibration, readings: [Reading]) -> Bool {
+  Calibration { curve, darkest, lightest, findings } = calibration
+  reports(findings, readings)
+    and darkest.ink < lightest.ink
+    and curve.ink_for(0) == darkest.ink
+    and curve.ink_for(65535) == lightest.ink
 }
