@@ -23,10 +23,27 @@ fn Pixels.size(self) -> Size {
 
 // The last row needs no padding, so a scan can be a window on a larger picture.
 pub fn Scan.has_all_its_rows(self) -> Bool {
+  // Rows don't overlap, and each one ends within the pixels.
+  claim result
+    == (@width <= @stride and every y in 0..Int(@height) { y * @stride + @width <= @pixel_count() })
+
   @width <= @stride and (i128(@height) - 1) * @stride + @width <= @pixels.size()
 }
 
+spec fn Scan.pixel_count(self) -> Int {
+  match @pixels {
+    :gray8(pixels) => pixels.size
+    :gray16(pixels) => pixels.size
+  }
+}
+
 pub fn Scan.contains(self, patch: Patch) -> Bool {
+  // The patch has a pixel, and each of its columns and rows is one of the scan's.
+  claim result
+    == (patch.width * patch.height > 0
+      and (every column in 0..Int(patch.width) { column + patch.x < @width })
+      and every row in 0..Int(patch.height) { row + patch.y < @height })
+
   patch.width > 0
     and patch.height > 0
     and Int(patch.x) + patch.width <= @width
@@ -43,10 +60,16 @@ spec fn ignores_streaks(tones: [u16], reading: u16) -> Bool {
   }
 }
 
+// Fewer than half of the tones are darker than the reading, and at most half are lighter.
+spec fn is_middle(tones: [u16], reading: u16) -> Bool {
+  2 * tones.count(tone => tone < reading) < tones.size
+    and 2 * tones.count(tone => tone > reading) <= tones.size
+}
+
 // Returns a patch's tone, from 0 for black to 65535 for white.
 pub fn Scan.tone_of(self, patch: Patch) -> u16 {
   proved require @has_all_its_rows(), @contains(patch)
-  claim ignores_streaks(@pixels_in(patch), result)
+  claim is_middle(@pixels_in(patch), result), ignores_streaks(@pixels_in(patch), result)
 
   median(@pixels_in(patch))
 }
@@ -83,11 +106,12 @@ fn Scan.pixels_in(self, patch: Patch) -> List<u16> {
 // they can't move the median out of the clean tones. It bisects the range of tones, since 16 vector
 // passes take less time than a sort.
 simd fn median(tones: [u16]) -> u16 {
+  claim if tones.size > 0 { is_middle(tones, result) }
   claim ignores_streaks(tones, result)
 
   var low: u16 = 0, high: u16 = 65535
   while low < high {
-    invariant 2 * tones.count(tone => tone < low) <= tones.size
+    invariant tones.size == 0 or 2 * tones.count(tone => tone < low) < tones.size
     invariant 2 * tones.count(tone => tone > high) <= tones.size
 
     middle = low + (high - low) / 2

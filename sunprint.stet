@@ -28,6 +28,7 @@ pub data Calibration { curve: Curve, darkest: Reading, lightest: Reading, findin
 export fn measure(scan: Scan, patches: [Patch]) -> List<Reading> fails Refusal {
   claim succeeds == is_readable(scan, patches)
   claim if fails why { explains(why, scan, patches) }
+  claim if succeeds { result == readings_of(scan, patches) }
   claim if succeeds {
     result.size == patches.size and every i, patch in patches {
       result[i].ink == patch.ink and result[i].tone == scan.tone_of(patch)

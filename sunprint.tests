@@ -31,6 +31,13 @@ test "a patch that's empty or outside the scan is named" {
   expect measure(small_scan(), [corner, bad, bad]) fails :bad_patch(1)
 }
 
+test "a patch that fills a scan is read, though the last row has no padding" {
+  window = Scan { ..small_scan(), width: 2, stride: 4 }
+  whole = Patch { x: 0, y: 0, width: 2, height: 2, ink: 7 }
+  expect measure(window, [whole]) == [Reading { ink: 7, tone: 10 * 257 }]
+  expect measure(Scan { ..window, pixels: :gray8(six_pixels[..5]) }, [whole]) fails :bad_scan_size
+}
+
 // A scan with one pixel for each patch.
 fn scan_of(tones: [u8]) -> Scan {
   Scan { width: u32(tones.size), height: 1, stride: u32(tones.size), pixels: :gray8(tones) }
