@@ -1,30 +1,77 @@
 // Fits a one-way tone response to the measured patches: more ink never prints darker.
 
+part proofs/response
+
 // An amount of ink, and the tone that it printed.
 pub data Reading { ink: u16, tone: u16 }
 
 // Patches with neighboring inks that share one fitted tone. Most pools hold a single patch.
-type Pool { first_ink: u16, last_ink: u16, patches: Int, ink_sum: i128, tone_sum: i128 }
+type Pool {
+  first_ink: u16,
+  last_ink: u16,
+  patches: Int,
+  ink_sum: i128,
+  tone_sum: i128,
+  members: ProofOnly<List<Reading>>,
+}
   claim @first_ink <= @last_ink and @patches >= 1
   claim @first_ink * @patches <= @ink_sum <= @last_ink * @patches
   claim 0 <= @tone_sum <= 65535 * @patches
 
-fn Pool.of(reading: Reading) -> Pool {
-  Reading { ink, tone } = reading
-  Pool { first_ink: ink, last_ink: ink, patches: 1, ink_sum: ink, tone_sum: tone }
+  // The numbers are those of its members.
+  claim @patches == @members.size and @tone_sum == tone_total(@members)
+  claim @ink_sum == @members.sum(member => member.ink)
+  claim @first_ink == @members[0].ink and @last_ink == @members[@patches - 1].ink
+  claim every i in 0..@patches, j in i..@patches { @members[i].ink <= @members[j].ink }
+
+  // **Pooling.** Patches are only pooled if they have to be.
+  claim is_out_of_order(@members)
+
+spec fn tone_total(readings: [Reading]) -> Int { readings.sum(reading => reading.tone) }
+
+// Wherever the readings are cut in two, the first part's mean is no darker than the mean of them
+// all, and it's lighter if the cut is between two inks. So no one-way fit is closer than one tone.
+spec fn is_out_of_order(readings: [Reading]) -> Bool {
+  every cut in 1..readings.size {
+    excess = tone_total(readings[..cut]) * readings.size - tone_total(readings) * cut
+    excess > 0 or (excess == 0 and readings[cut - 1].ink == readings[cut].ink)
+  }
 }
 
-fn Pool.tone(self) -> u16 { u16(@tone_sum / @patches) }
+fn Pool.of(reading: Reading) -> Pool {
+  Reading { ink, tone } = reading
+  Pool {
+    first_ink: ink,
+    last_ink: ink,
+    patches: 1,
+    ink_sum: ink,
+    tone_sum: tone,
+    members: proof_only([reading]),
+  }
+}
+
+fn Pool.tone(self) -> u16 {
+  claim result == tone_total(@members) / @members.size
+
+  u16(@tone_sum / @patches)
+}
 
 fn Pool.mean_ink(self) -> u16 {
   claim @first_ink <= result <= @last_ink
+  claim result == @members.sum(member => member.ink) / @members.size
 
   u16(@ink_sum / @patches)
 }
 
 fn Pool.joined(self, next: Pool) -> Pool {
   proved require @last_ink <= next.first_ink, @patches + next.patches <= Int.max_value()
+  proved require @tone() > next.tone() or @is_repeated_by(next)
   claim min(@tone(), next.tone()) <= result.tone() <= max(@tone(), next.tone())
+  claim result.members == @members + next.members
+
+  proof mean_is_between(@tone_sum, @patches, next.tone_sum, next.patches)
+  proof means_are_out_of_order(self, next)
+  proof join_is_out_of_order(@members, next.members)
 
   Pool {
     first_ink: @first_ink,
@@ -32,8 +79,18 @@ fn Pool.joined(self, next: Pool) -> Pool {
     patches: @patches + next.patches,
     ink_sum: @ink_sum + next.ink_sum,
     tone_sum: @tone_sum + next.tone_sum,
+    members: proof_only(@members + next.members),
   }
 }
+
+// The next pool is one more patch of this one's last ink, and is no lighter than its last patch.
+spec fn Pool.is_repeated_by(self, next: Pool) -> Bool {
+  next.patches == 1
+    and next.first_ink == @last_ink
+    and next.members[0].tone <= @members[@patches - 1].tone
+}
+
+spec fn members_of(pools: [Pool]) -> [Reading] { pools.flat_map(pool => pool.members) }
 
 spec fn is_one_way(pools: [Pool]) -> Bool {
   every i in 0..pools.size, j in i + 1..pools.size {
@@ -56,6 +113,9 @@ pub type Response { pools: List<Pool> }
 // Returns the one-way response that's closest to the readings, by least squares. This is the
 // pool-adjacent-violators algorithm.
 pub fn Response.fit(readings: [Reading]) -> Response {
+  // Each patch counts once.
+  claim is_permutation(members_of(result.pools), readings)
+
   // No patch is left out, and pooling never makes up a tone beyond those that were measured.
   claim every reading in readings { covers(result.pools, reading.ink) }
   claim every low: u16, high: u16 {
@@ -70,6 +130,10 @@ pub fn Response.fit(readings: [Reading]) -> Response {
   for done, reading in sorted {
     invariant pools.sum(pool => pool.patches) == done
     invariant every i in 0..done { covers(pools, sorted[i].ink) }
+    invariant members_of(pools) == sorted[..done]
+    invariant if pools.last() is some(last) {
+      done > 0 and last.members[last.patches - 1] == sorted[done - 1]
+    }
 
     add_pool(edit pools, Pool.of(reading))
   }
@@ -81,6 +145,12 @@ pub fn Response.fit(readings: [Reading]) -> Response {
 fn add_pool(edit pools: List<Pool>, pool: Pool) {
   proved require is_one_way(pools), every earlier in pools { earlier.last_ink <= pool.first_ink }
   proved require pools.sum(each => each.patches) + pool.patches <= Int.max_value()
+  proved require if pools.last() is some(before) {
+    before.last_ink < pool.first_ink or before.is_repeated_by(pool)
+  }
+
+  claim members_of(pools) == members_of(old pools) + pool.members
+  claim pools.last() is some(end) and end.members[end.patches - 1] == pool.members[pool.patches - 1]
   claim is_one_way(pools), every each in pools { each.last_ink <= pool.last_ink }
   claim pools.sum(each => each.patches) == (old pools).sum(each => each.patches) + pool.patches
   claim every ink: u16 {
@@ -97,6 +167,11 @@ fn add_pool(edit pools: List<Pool>, pool: Pool) {
     invariant is_one_way(pools), every earlier in pools { earlier.last_ink <= last.first_ink }
     invariant pools.sum(each => each.patches) + last.patches
       == (old pools).sum(each => each.patches) + pool.patches
+    invariant members_of(pools) + last.members == members_of(old pools) + pool.members
+    invariant last.members[last.patches - 1] == pool.members[pool.patches - 1]
+    invariant if pools.last() is some(earlier) {
+      earlier.last_ink < last.first_ink or earlier.is_repeated_by(last)
+    }
 
     last = before.joined(last)
     _ = pools.pop()

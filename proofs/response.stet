@@ -1,0 +1,88 @@
+// Lemmas for the claims in response.stet.
+
+part of response
+
+// A pool that's joined to the next has a lighter mean, or a repeat of its ink that's no lighter.
+proof fn means_are_out_of_order(pool: Pool, next: Pool) {
+  require pool.tone() > next.tone() or pool.is_repeated_by(next)
+  claim pool.tone_sum * next.patches > next.tone_sum * pool.patches
+    or (pool.tone_sum * next.patches == next.tone_sum * pool.patches
+      and pool.last_ink == next.first_ink)
+
+  if pool.is_repeated_by(next) {
+    prove pool.tone_sum
+      == tone_total(pool.members[..pool.patches - 1]) + pool.members[pool.patches - 1].tone
+    prove pool.members[pool.patches - 1].tone * pool.patches <= pool.tone_sum
+  } else {
+    prove pool.tone_sum >= pool.tone() * pool.patches
+    prove next.tone_sum < pool.tone() * next.patches
+    scaling_keeps_order(pool.tone() * pool.patches, pool.tone_sum, next.patches)
+    scaling_keeps_order(next.tone_sum, pool.tone() * next.patches, pool.patches)
+  }
+}
+
+// `a` and `b` are the totals of `m` and `n` tones.
+proof fn mean_is_between(a: Int, m: Int, b: Int, n: Int) {
+  require 0 <= a, 0 < m, 0 <= b, 0 < n
+  claim min(a / m, b / n) <= (a + b) / (m + n) <= max(a / m, b / n)
+
+  (low, high) = (min(a / m, b / n), max(a / m, b / n))
+  prove low * m <= a < (high + 1) * m
+  prove low * n <= b < (high + 1) * n
+  prove low * (m + n) <= a + b < (high + 1) * (m + n)
+}
+
+proof fn join_is_out_of_order(a: [Reading], b: [Reading]) {
+  require a.size > 0, b.size > 0, is_out_of_order(a), is_out_of_order(b)
+  require tone_total(a) * b.size > tone_total(b) * a.size
+    or (tone_total(a) * b.size == tone_total(b) * a.size and a[a.size - 1].ink == b[0].ink)
+  claim is_out_of_order(a + b)
+
+  both = a + b
+  prove tone_total(both) == tone_total(a) + tone_total(b)
+  prove every cut in 1..both.size {
+    excess = tone_total(both[..cut]) * both.size - tone_total(both) * cut
+    excess > 0 or (excess == 0 and both[cut - 1].ink == both[cut].ink)
+  } by {
+    if cut <= a.size {
+      prove both[..cut] == a[..cut]
+      cut_in_first(tone_total(a), a.size, tone_total(b), b.size, tone_total(a[..cut]), cut)
+    } else {
+      prove both[..cut] == a + b[..cut - a.size]
+      prove tone_total(both[..cut]) == tone_total(a) + tone_total(b[..cut - a.size])
+      cut_in_second(
+        tone_total(a),
+        a.size,
+        tone_total(b),
+        b.size,
+        tone_total(b[..cut - a.size]),
+        cut - a.size,
+      )
+    }
+  }
+}
+
+// `a` and `b` are the totals of `m` and `n` tones, and `part` is the total of the first `cut` of
+// a's.
+proof fn cut_in_first(a: Int, m: Int, b: Int, n: Int, part: Int, cut: Int) {
+  require 0 < cut <= m, 0 < n, a * n >= b * m, part * m >= a * cut
+  claim part * (m + n) >= (a + b) * cut
+  claim if part * m > a * cut or a * n > b * m { part * (m + n) > (a + b) * cut }
+
+  prove (part * (m + n) - (a + b) * cut) * m
+    == (part * m - a * cut) * (m + n) + (a * n - b * m) * cut
+}
+
+// Here `part` is the total of the first `cut` of b's.
+proof fn cut_in_second(a: Int, m: Int, b: Int, n: Int, part: Int, cut: Int) {
+  require 0 < cut < n, 0 < m, a * n >= b * m, part * n >= b * cut
+  claim (a + part) * (m + n) >= (a + b) * (m + cut)
+  claim if part * n > b * cut { (a + part) * (m + n) > (a + b) * (m + cut) }
+
+  prove ((a + part) * (m + n) - (a + b) * (m + cut)) * n
+    == (part * n - b * cut) * (m + n) + (a * n - b * m) * (n - cut)
+
+  scaling_keeps_order(b * cut, part * n, m + n)
+  scaling_keeps_order(b * m, a * n, n - cut)
+  scaling_keeps_order((a + part) * (m + n), (a + b) * (m + cut), n)
+}
