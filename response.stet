@@ -185,14 +185,14 @@ export const min_step = 1285
 
 // Returns a longest run of fitted tones that can all be told apart, darkest first.
 pub fn Response.distinct_tones(self) -> List<u16> {
-  claim every i in 1..result.size { result[i] - result[i - 1] >= min_step }
+  claim every i in 1..result.size { result[i] - result[i - 1] >= 5 * 257 }
   claim every tone in result {
     any pool in @pools { pool.tone() == tone }
   }
 
   // No run is longer, since these groups cover every tone and it could only have one from each.
   claim every pool in @pools {
-    any tone in result { tone <= pool.tone() < tone + min_step }
+    any tone in result { tone <= pool.tone() < tone + 5 * 257 }
   }
 
   // Many tones need a wide range.
@@ -218,14 +218,16 @@ pub fn Response.distinct_tones(self) -> List<u16> {
 
 fn is_alike(a: u16, b: u16) -> Bool { (Int(a) - b).abs() < min_step }
 
+// The claims have their own copy of that rule, so that a slip in the code's breaks a proof.
+pub spec fn look_alike(a: Int, b: Int) -> Bool { -5 * 257 < a - b < 5 * 257 }
+
 // Returns whether an ink's fitted tone can't be told from that of some other ink on the strip.
 pub fn Response.is_flat(self, ink: u16) -> Bool {
   claim every i, pool in @pools {
     if pool.first_ink <= ink <= pool.last_ink {
       result
-        == (pool.first_ink < pool.last_ink or any j, other in @pools {
-          j != i and -min_step < other.tone() - pool.tone() < min_step
-        })
+        == (pool.first_ink < pool.last_ink
+          or any j, other in @pools { j != i and look_alike(other.tone(), pool.tone()) })
     }
   }
 
@@ -252,11 +254,29 @@ pub spec fn Response.has_middle_tone(self) -> Bool {
   }
 }
 
+// **Usable range.** It starts at a patch, with its fitted tone. That patch and all those with less
+// ink look like the darkest tone, and no others do.
+pub spec fn Response.starts_at(self, point: Reading) -> Bool {
+  (any pool in @pools { pool.last_ink == point.ink and pool.tone() == point.tone })
+    and every pool in @pools {
+      look_alike(pool.tone(), @pools[0].tone()) == (pool.first_ink <= point.ink)
+    }
+}
+
+// It ends at a patch too. That and all those with more ink look like the lightest, and no others.
+pub spec fn Response.ends_at(self, point: Reading) -> Bool {
+  (any pool in @pools { pool.first_ink == point.ink and pool.tone() == point.tone })
+    and every pool in @pools {
+      look_alike(pool.tone(), @pools[@pools.size - 1].tone()) == (pool.last_ink >= point.ink)
+    }
+}
+
 // Returns the response over its usable range, which runs from the most ink that still looks like
 // the darkest tone to the least that already looks like the lightest.
 pub fn Response.usable_points(self) -> List<Reading> {
   proved require @has_middle_tone()
   claim is_rising(result)
+  claim @starts_at(result[0]), @ends_at(result[result.size - 1])
 
   darkest = @pools[0].tone()
   lightest = @pools[@pools.size - 1].tone()

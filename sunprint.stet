@@ -189,10 +189,13 @@ spec fn lists_in_order(indexes: [Size], count: Int) -> Bool {
     and every i in 0..indexes.size, j in i + 1..indexes.size { indexes[i] < indexes[j] }
 }
 
-// **Usable range.** Black and white get the inks at its ends, which differ.
+// **Usable range.** It ends where the strip says, and black and white get the inks at its ends.
 spec fn calibrates(calibration: Calibration, readings: [Reading]) -> Bool {
   Calibration { curve, darkest, lightest, findings } = calibration
+  fitted = Response.fit(readings)
   reports(findings, readings)
+    and fitted.starts_at(darkest)
+    and fitted.ends_at(lightest)
     and darkest.ink < lightest.ink
     and curve.ink_for(0) == darkest.ink
     and curve.ink_for(65535) == lightest.ink
