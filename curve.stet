@@ -10,6 +10,36 @@ pub type Curve { inks: List<u16> }
   claim @inks.size == white + 1
   claim every darker in 0..=white, lighter in darker..=white { @inks[darker] <= @inks[lighter] }
 
+// Where an even print puts a photograph's tone, between two printed tones. It's scaled by 65535.
+pub spec fn even_tone(darkest: Int, lightest: Int, tone: Int) -> Int {
+  darkest * (65535 - tone) + lightest * tone
+}
+
+// Take a paper that responds along the straight line from `a` to `b`. On it, this ink prints no
+// lighter than the wanted tone, and the next ink up prints no darker.
+pub spec fn prints_as(a: Reading, b: Reading, ink: Int, wanted: Int) -> Bool {
+  printed = a.tone * (b.ink - ink) + b.tone * (ink - a.ink)  // It's scaled by b.ink - a.ink.
+  printed * 65535 <= wanted * (b.ink - a.ink) <= (printed + b.tone - a.tone) * 65535
+}
+
+// The ink is within one step of printing the tone evenly, on the paper that the points describe.
+spec fn is_even_ink(points: [Reading], tone: Int, ink: Int) -> Bool {
+  if points.size == 0 { return false }
+  (darkest, lightest) = (points[0], points[points.size - 1])
+  darkest.ink <= ink <= lightest.ink
+    and (ink == lightest.ink) == (tone == 65535)
+    and every i in 1..points.size {
+      if points[i - 1].ink <= ink < points[i].ink {
+        prints_as(points[i - 1], points[i], ink, even_tone(darkest.tone, lightest.tone, tone))
+      }
+    }
+}
+
+// **Evenness.**
+pub spec fn Curve.prints_evenly(self, points: [Reading]) -> Bool {
+  every tone: u16 { is_even_ink(points, tone, @ink_for(tone)) }
+}
+
 // Returns the curve that spreads a photograph's tones evenly from the first point's tone to the
 // last's.
 pub fn Curve.invert(points: [Reading]) -> Curve {
@@ -17,6 +47,7 @@ pub fn Curve.invert(points: [Reading]) -> Curve {
 
   // **Usable range.**
   claim result.ink_for(0) == points[0].ink and result.ink_for(white) == points[points.size - 1].ink
+  claim result.prints_evenly(points)
 
   // This is why the table is in order.
   prove every darker: u16, lighter: u16 {
@@ -31,6 +62,7 @@ pub fn Curve.invert(points: [Reading]) -> Curve {
 // Returns the ink that prints a photograph's tone, along straight lines between the points.
 fn ink_to_print(points: [Reading], tone: u16) -> u16 {
   proved require is_rising(points)
+  claim is_even_ink(points, tone, result)
 
   // Printed tones are scaled by `white` here, so that a faint strip loses nothing to rounding.
   darkest = Int(points[0].tone)
@@ -52,6 +84,7 @@ fn ink_to_print(points: [Reading], tone: u16) -> u16 {
 fn between(low: u16, high: u16, part: Int, whole: Int) -> u16 {
   proved require low <= high, 0 < part <= whole <= white * white
   claim low <= result <= high
+  claim (result - low) * whole <= (high - low) * part < (result - low + 1) * whole
 
   low + u16(Int(high - low) * part / whole)
 }

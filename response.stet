@@ -271,12 +271,31 @@ pub spec fn Response.ends_at(self, point: Reading) -> Bool {
     }
 }
 
+// The points are the ends of the usable range, and each pool between them at its mean ink.
+pub spec fn Response.is_traced_by(self, points: [Reading]) -> Bool {
+  if points.size < 2 { return false }
+  (darkest, lightest) = (points[0], points[points.size - 1])
+  @starts_at(darkest)
+    and @ends_at(lightest)
+    and (every pool in @pools {
+      if darkest.ink < pool.first_ink and pool.last_ink < lightest.ink {
+        any point in points { pool.stands_at(point) }
+      }
+    })
+    and every i in 1..points.size - 1 {
+      any pool in @pools { pool.stands_at(points[i]) }
+    }
+}
+
+spec fn Pool.stands_at(self, point: Reading) -> Bool {
+  point.ink == @mean_ink() and point.tone == @tone()
+}
+
 // Returns the response over its usable range, which runs from the most ink that still looks like
 // the darkest tone to the least that already looks like the lightest.
 pub fn Response.usable_points(self) -> List<Reading> {
   proved require @has_middle_tone()
-  claim is_rising(result)
-  claim @starts_at(result[0]), @ends_at(result[result.size - 1])
+  claim is_rising(result), @is_traced_by(result)
 
   darkest = @pools[0].tone()
   lightest = @pools[@pools.size - 1].tone()

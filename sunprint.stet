@@ -190,6 +190,7 @@ spec fn lists_in_order(indexes: [Size], count: Int) -> Bool {
 }
 
 // **Usable range.** It ends where the strip says, and black and white get the inks at its ends.
+// **Evenness.** Each tone between them prints where it should, on the fitted response.
 spec fn calibrates(calibration: Calibration, readings: [Reading]) -> Bool {
   Calibration { curve, darkest, lightest, findings } = calibration
   fitted = Response.fit(readings)
@@ -199,4 +200,6 @@ spec fn calibrates(calibration: Calibration, readings: [Reading]) -> Bool {
     and darkest.ink < lightest.ink
     and curve.ink_for(0) == darkest.ink
     and curve.ink_for(65535) == lightest.ink
+    and fitted.has_middle_tone()
+    and curve.prints_evenly(fitted.usable_points())
 }
