@@ -110,11 +110,37 @@ pub type Response { pools: List<Pool> }
   // **One way.** More ink never has a darker fitted tone.
   claim is_one_way(@pools)
 
+// No patch of a clean strip came out in the wrong order, and its repeats agree.
+pub spec fn is_clean(readings: [Reading]) -> Bool {
+  every a in readings, b in readings {
+    if a.ink <= b.ink { a.tone <= b.tone }
+  }
+}
+
+// Each pool is just one of the readings, and each reading is a pool.
+pub spec fn Response.keeps(self, readings: [Reading]) -> Bool {
+  (every pool in @pools {
+    any reading in readings { pool.is_just(reading) }
+  })
+    and every reading in readings {
+      any pool in @pools { pool.is_just(reading) }
+    }
+}
+
+spec fn Pool.is_just(self, reading: Reading) -> Bool {
+  @first_ink == reading.ink and @last_ink == reading.ink and @tone() == reading.tone
+}
+
 // Returns the one-way response that's closest to the readings, by least squares. This is the
 // pool-adjacent-violators algorithm.
 pub fn Response.fit(readings: [Reading]) -> Response {
   // Each patch counts once.
   claim is_permutation(members_of(result.pools), readings)
+
+  // A clean strip is taken as it is.
+  claim if is_clean(readings) { result.keeps(readings) } by {
+    clean_strip_is_kept(result, readings)
+  }
 
   // No patch is left out, and pooling never makes up a tone beyond those that were measured.
   claim every reading in readings { covers(result.pools, reading.ink) }

@@ -3,9 +3,11 @@
 // A panic would end the artist's tool, so no input may cause one.
 must not panic
 
-import ./curve { Curve, keeps_equals, keeps_order }
-import ./response { Reading, Response }
+import ./curve { Curve, even_tone, keeps_equals, keeps_order, prints_as }
+import ./response { Reading, Response, clean_strip_is_traced, is_clean, is_rising }
 import ./scan { Patch, Scan }
+
+part proofs/sunprint
 
 // A strip has to show this many distinguishable tones.
 export const min_tones = 5
@@ -108,12 +110,21 @@ fn calibration_from(readings: [Reading]) -> Calibration fails Refusal {
   if findings.tones < min_tones { fail :too_few_tones(findings) }
 
   points = response.usable_points()
-  Calibration {
+  calibration = Calibration {
     curve: Curve.invert(points),
     darkest: points[0],
     lightest: points[points.size - 1],
     findings,
   }
+
+  prove if is_clean(readings) {
+    wastes_no_range(calibration, readings) and follows_the_patches(calibration, readings)
+  } by {
+    clean_strip_is_traced(response, readings, points)
+    neighbors_are_points(calibration, readings, points)
+  }
+
+  calibration
 }
 
 fn flat_patches(response: Response, readings: [Reading]) -> List<Size> {
@@ -202,4 +213,34 @@ spec fn calibrates(calibration: Calibration, readings: [Reading]) -> Bool {
     and curve.ink_for(65535) == lightest.ink
     and fitted.has_middle_tone()
     and curve.prints_evenly(fitted.usable_points())
+    and if is_clean(readings) {
+      wastes_no_range(calibration, readings) and follows_the_patches(calibration, readings)
+    }
+}
+
+// These last two say what the artist sees on a clean strip, with no word of the fit. The range
+// ends at two patches, and leaves out just those that look as dark or as light as any.
+spec fn wastes_no_range(calibration: Calibration, readings: [Reading]) -> Bool {
+  Calibration { darkest, lightest, .. } = calibration
+  readings.has(darkest) and readings.has(lightest) and every reading in readings {
+    (reading.ink <= darkest.ink)
+        == (every other in readings { reading.tone - other.tone < 5 * 257 })
+      and (reading.ink >= lightest.ink)
+        == (every other in readings { other.tone - reading.tone < 5 * 257 })
+  }
+}
+
+// A tone whose ink falls between two neighboring patches prints evenly, on a paper that's straight
+// between them.
+spec fn follows_the_patches(calibration: Calibration, readings: [Reading]) -> Bool {
+  Calibration { curve, darkest, lightest, .. } = calibration
+  every tone in 0..65535, a in readings, b in readings {
+    if a.ink <= curve.ink_for(u16(tone)) < b.ink and are_neighbors(a, b, readings) {
+      prints_as(a, b, curve.ink_for(u16(tone)), even_tone(darkest.tone, lightest.tone, tone))
+    }
+  }
+}
+
+spec fn are_neighbors(a: Reading, b: Reading, readings: [Reading]) -> Bool {
+  every other in readings { not (a.ink < other.ink < b.ink) }
 }

@@ -86,3 +86,73 @@ proof fn cut_in_second(a: Int, m: Int, b: Int, n: Int, part: Int, cut: Int) {
   scaling_keeps_order(b * m, a * n, n - cut)
   scaling_keeps_order((a + part) * (m + n), (a + b) * (m + cut), n)
 }
+
+proof fn clean_strip_is_kept(response: Response, readings: [Reading]) {
+  require is_clean(readings), is_permutation(members_of(response.pools), readings)
+  claim response.keeps(readings)
+
+  pools_hold_the_members(response.pools)
+  prove every pool in response.pools, member in pool.members { readings.has(member) }
+  prove every pool in response.pools {
+    every member in pool.members { pool.is_just(member) }
+  } by {
+    prove is_clean(pool.members)
+    clean_pool_is_one_reading(pool)
+  }
+
+  prove every pool in response.pools {
+    readings.has(pool.members[0]) and pool.is_just(pool.members[0])
+  }
+
+  prove every reading in readings { members_of(response.pools).has(reading) }
+}
+
+proof fn pools_hold_the_members(pools: [Pool]) {
+  claim every pool in pools, member in pool.members { members_of(pools).has(member) }
+  claim every member in members_of(pools) {
+    any pool in pools { pool.members.has(member) }
+  }
+}
+
+// No part of a clean pool can be lighter than what follows it, so all of its members are the same.
+proof fn clean_pool_is_one_reading(pool: Pool) {
+  require is_clean(pool.members)
+  claim every member in pool.members { pool.is_just(member) }
+
+  members = pool.members
+  first = members[0]
+  prove every member in members { first.tone <= member.tone }
+  prove tone_total(members[..1]) == first.tone
+  prove tone_total(members) <= first.tone * members.size
+  prove every i in 0..members.size { members[i].tone == first.tone } by {
+    sum_without(members, i, reading => reading.tone)
+    sum_bounds(members.without(i), reading => reading.tone, first.tone, 65535)
+  }
+
+  prove tone_total(members) == first.tone * members.size
+  prove every cut in 1..members.size { members[cut - 1].ink == members[cut].ink } by {
+    sum_bounds(members[..cut], reading => reading.tone, first.tone, first.tone)
+    prove tone_total(members[..cut]) == first.tone * cut
+  }
+
+  prove every i in 0..members.size { members[i].ink == first.ink }
+}
+
+// A clean strip's usable points are its own readings, from one end of the range to the other.
+pub proof fn clean_strip_is_traced(response: Response, readings: [Reading], points: [Reading]) {
+  require response.keeps(readings), response.is_traced_by(points)
+  claim every point in points { readings.has(point) }
+  claim every reading in readings {
+    if points[0].ink <= reading.ink <= points[points.size - 1].ink { points.has(reading) }
+  }
+
+  claim every reading in readings {
+    (reading.ink <= points[0].ink)
+      == every other in readings { reading.tone - other.tone < 5 * 257 }
+  }
+
+  claim every reading in readings {
+    (reading.ink >= points[points.size - 1].ink)
+      == every other in readings { other.tone - reading.tone < 5 * 257 }
+  }
+}

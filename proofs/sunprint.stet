@@ -1,0 +1,30 @@
+// A lemma for the claims in sunprint.stet.
+
+part of sunprint
+
+// If the points are the strip's own readings, patches that are neighbors are neighboring points.
+proof fn neighbors_are_points(calibration: Calibration, readings: [Reading], points: [Reading]) {
+  require is_rising(points), calibration.curve.prints_evenly(points)
+  require calibration.darkest == points[0], calibration.lightest == points[points.size - 1]
+  require every point in points { readings.has(point) }
+  require every reading in readings {
+    if points[0].ink <= reading.ink <= points[points.size - 1].ink { points.has(reading) }
+  }
+
+  claim follows_the_patches(calibration, readings)
+
+  Calibration { curve, darkest, lightest, .. } = calibration
+  prove every tone in 0..65535, a in readings, b in readings {
+    if a.ink <= curve.ink_for(u16(tone)) < b.ink and are_neighbors(a, b, readings) {
+      prints_as(a, b, curve.ink_for(u16(tone)), even_tone(darkest.tone, lightest.tone, tone))
+    }
+  } by {
+    prove darkest.ink <= curve.ink_for(u16(tone)) < lightest.ink
+    prove darkest.ink <= a.ink and b.ink <= lightest.ink
+    i = points.find(a) else 0
+    j = points.find(b) else 0
+    prove points[i] == a and points[j] == b and i < j
+    prove readings.has(points[i + 1])
+    prove j == i + 1
+  }
+}
