@@ -1,4 +1,5 @@
 import random
+import ./scan { Pixels }
 
 const six_pixels: List<u8> = [10, 10, 200, 10, 10, 200]
 
@@ -112,6 +113,14 @@ test "however wild the strip, its negative is in order and fills the usable rang
 // Between them it follows a lopsided S. Inks and tones go from 0 to 1.
 data Paper { toe: F64, shoulder: F64, skew: F64 }
 
+fn Paper.random(edit rng: random.Rng) -> Paper {
+  Paper {
+    toe: 0.25 * rng.float(),
+    shoulder: 0.75 + 0.25 * rng.float(),
+    skew: 0.8 + 0.7 * rng.float(),
+  }
+}
+
 fn Paper.tone(self, ink: u16) -> F64 {
   x = ((F64(ink) / 65535.0 - @toe) / (@shoulder - @toe)).clamp(0.0, 1.0).pow(@skew)
   0.15 + 0.75 * x * x * (3.0 - 2.0 * x)
@@ -146,12 +155,7 @@ fn Paper.scan_pixels(self, patches: [Patch], edit rng: random.Rng) -> List<u16> 
 
 test "a ramp prints evenly on the paper that the strip was printed on" (seed: u32) {
   var rng = random.new(seed)
-  paper = Paper {
-    toe: 0.25 * rng.float(),
-    shoulder: 0.75 + 0.25 * rng.float(),
-    skew: 0.8 + 0.7 * rng.float(),
-  }
-
+  paper = Paper.random(edit rng)
   patches = List.filled_by(21, i => Patch {
     x: 0,
     y: u32(i * side),
@@ -173,4 +177,91 @@ test "a ramp prints evenly on the paper that the strip was printed on" (seed: u3
     even = print[0] + (print[255] - print[0]) * F64(step) / 255.0
     expect (tone - even).abs() < 0.01
   }
+}
+
+// How a strip's inks are chosen: in equal steps, in steps that are finer at the dark end, or in
+// steps that each stray by up to a quarter of their size.
+type Spacing = equal | graded | ragged
+
+// A strip that an artist might make. Each ink is printed one to three times, in any order.
+fn shuffled_strip(inks: Size, spacing: Spacing, edit rng: random.Rng) -> List<Patch> {
+  var chosen = List<u16>()
+  for i in 0..inks {
+    step = F64(i) / F64(inks - 1)
+    ink = match spacing {
+      :equal => step
+      :graded => step.pow(1.5)
+      :ragged => if 0 < i < inks - 1 {
+        step + (rng.float() - 0.5) / F64(2 * (inks - 1))
+      } else {
+        step
+      }
+    }
+
+    chosen.grow_by(1 + rng.below(3), u16((ink * 65535.0).to_int_clamped(0, 65535)))
+  }
+
+  rng.shuffle(edit chosen)
+  List.filled_by(chosen.size, i => Patch {
+    x: 0,
+    y: u32(i * side),
+    width: side,
+    height: side,
+    ink: chosen[i],
+  })
+}
+
+// Returns how far the paper strays from straight lines between a strip's inks. The strip can't
+// show that, so no library could correct it.
+fn Paper.sag(self, patches: [Patch]) -> F64 {
+  inks = patches.map(patch => patch.ink).sorted()
+  var sag = 0.0
+  for i in 1..inks.size {
+    (low, high) = (inks[i - 1], inks[i])
+    for ink in Int(low)..Int(high) by 64 {
+      line = @tone(low) + (@tone(high) - @tone(low)) * F64(ink - low) / F64(high - low)
+      sag = max(sag, (@tone(u16(ink)) - line).abs())
+    }
+  }
+
+  sag
+}
+
+fn expect_an_even_print(seed: u32, inks: Size, spacing: Spacing, is_deep: Bool) {
+  var rng = random.new(seed)
+  paper = Paper.random(edit rng)
+  patches = shuffled_strip(inks, spacing, edit rng)
+  wide = paper.scan_pixels(patches, edit rng)
+  narrow = wide.map(tone => u8((Int(tone) + 128) / 257))
+  pixels = if is_deep { Pixels.gray16(wide) } else { Pixels.gray8(narrow) }
+  scan = Scan { width: side, height: u32(patches.size * side), stride: side, pixels }
+
+  var ramp = List.filled_by(256, step => u16(step * 257))
+  _ = make_negative16(scan, patches, edit ramp)
+  print = ramp.map(value => paper.tone(65535 - value))
+
+  // Grain, streaks and an 8-bit scan's rounding may add 0.8% to what the strip can't show.
+  allowed = paper.sag(patches) + 0.008
+  expect print[0] < 0.175 and print[255] > 0.875
+  for step, tone in print {
+    even = print[0] + (print[255] - print[0]) * F64(step) / 255.0
+    expect (tone - even).abs() < allowed
+  }
+}
+
+// With fewer inks, the steepest of these papers can rightly be refused for too few tones.
+type InkCount = Int where 11 <= it <= 64
+
+test "a ramp prints evenly from a strip with uneven steps and repeats, at either depth" (
+  seed: u32,
+  inks: InkCount,
+  spacing: Spacing,
+  is_deep: Bool,
+) {
+  set_time_limit(120s)
+  expect_an_even_print(seed, inks, spacing, is_deep)
+}
+
+test "a ramp prints evenly from a strip whose steps are finer than its grain" {
+  expect_an_even_print(1, 256, each(Spacing.all), each(true, false))
 }
