@@ -122,3 +122,17 @@ test "a pool at an end of the range counts from its inner edge" {
 test "a pool inside the range stands at its mean ink" {
   expect usable([0, 22_000, 18_000, 50_000]) == [(0, 0), (1500, 20_000), (3000, 50_000)]
 }
+
+test "the usable range is the one that a comparison of every pair finds" (samples: Samples) {
+  // These darken the start and lighten the end, so that most strips have a range.
+  ends = [Reading { ink: 0, tone: 0 }, Reading { ink: 60_000, tone: 65_535 }]
+  readings = readings_of(samples) + ends
+  all = readings.map(each => Reading { ink: each.ink, tone: u16(model_tone(readings, each.ink)) })
+  dark = all.filter(each => all.all(other => Int(each.tone) - other.tone < 5 * 257))
+  light = all.filter(each => all.all(other => Int(other.tone) - each.tone < 5 * 257))
+  if all.all(each => dark.has(each) or light.has(each)) { return }
+
+  points = Response.fit(readings).usable_points()
+  expect points.first() == dark.max_by(each => each.ink)
+  expect points.last() == light.min_by(each => each.ink)
+}

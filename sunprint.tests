@@ -109,6 +109,57 @@ test "however wild the strip, its negative is in order and fills the usable rang
   expect result.darkest.ink == 7000 and result.lightest.ink == (tones.size - 2) * 1000
 }
 
+// A strip that mostly rises, with few inks so that they repeat, and with tones that stray enough to
+// be pooled.
+data Swatch { step: u8, stray: u8 }
+type Swatches = List<Swatch> where it.size <= 30
+
+// Returns a strip's findings, and a ramp after the call, which is its negative unless it's refused.
+fn outcome_of(swatches: [Swatch]) -> (Findings, List<u8>) {
+  tones = swatches.map(swatch => swatch.step % 12 * 17 + swatch.stray % 40)
+  patches = List.filled_by(swatches.size, i => Patch {
+    x: u32(i),
+    y: 0,
+    width: 1,
+    height: 1,
+    ink: u16(swatches[i].step % 12) * 5000,
+  })
+
+  var ramp = List.filled_by(256, tone => u8(tone))
+  calibration = make_negative8(scan_of(tones), patches, edit ramp) catch :too_few_tones(found) {
+    return (found, ramp)
+  }
+
+  (calibration.findings, ramp)
+}
+
+test "the order of the patches only changes how they're numbered" (swatches: Swatches, seed: u32) {
+  var order = List.filled_by(swatches.size, i => i), rng = random.new(seed)
+  rng.shuffle(edit order)
+  (found, ramp) = outcome_of(swatches)
+  (found_shuffled, ramp_shuffled) = outcome_of(order.map(i => swatches[i]))
+
+  expect ramp_shuffled == ramp and found_shuffled.tones == found.tones
+  expect found_shuffled.flat_patches.map(i => order[i]).sorted()
+    == found.flat_patches.map(i => Int(i))
+}
+
+test "a strip with more inks than tones always has flat patches to show for it" (
+  swatches: Swatches,
+) {
+  inks = Set.of(swatches.map(swatch => swatch.step % 12)).size
+  (found, _) = outcome_of(swatches)
+  expect found.tones <= inks
+  expect found.flat_patches.is_empty() == (found.tones == inks)
+}
+
+test "an 8-bit negative is blank if the whole range of ink lies within one of its levels" {
+  patches = row_of_patches(5).map(patch => Patch { ..patch, ink: patch.ink / 40 })
+  var photo: List<u8> = [0, 128, 255]
+  result = make_negative8(scan_of([40, 80, 120, 160, 200]), patches, edit photo)
+  expect result.darkest.ink == 0 and result.lightest.ink == 100 and photo == [255, 255, 255]
+}
+
 // A simulated paper, which stays dark up to the `toe` ink and is blank from the `shoulder` on.
 // Between them it follows a lopsided S. Inks and tones go from 0 to 1.
 data Paper { toe: F64, shoulder: F64, skew: F64 }
