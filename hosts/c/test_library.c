@@ -45,6 +45,28 @@ static void test_a_photograph_becomes_its_negative(void) {
   sunprint_drop_Calibration(&result.ok);
 }
 
+static void test_a_strip_is_measured_and_its_curve_reused(void) {
+  sunprint_Scan scan = scan_of(good_strip);
+  sunprint_ReadingListOrRefusal readings = sunprint_measure(&scan, patches);
+  EXPECT(readings.kind == sunprint_ReadingListOrRefusal_ok && readings.ok.size == 6);
+  for (int i = 0; i < 6; i++) {
+    EXPECT(readings.ok.data[i].ink == six_patches[i].ink && readings.ok.data[i].tone == good_strip[i] * 257);
+  }
+  sunprint_drop_ReadingList(&readings.ok);
+
+  sunprint_CalibrationOrRefusal result = sunprint_calibrate(&scan, patches);
+  EXPECT(result.kind == sunprint_CalibrationOrRefusal_ok);
+  sunprint_IntList flat = result.ok.findings.flat_patches;
+  EXPECT(flat.size == 2 && flat.data[0] == 0 && flat.data[1] == 1);
+
+  // 153 should print 160, which is a third of the way from the patch of 140 to that of 200.
+  EXPECT(sunprint_Curve_ink_for(&result.ok.curve, 153 * 257) == 170 * 257);
+  uint8_t photo[] = {0, 153, 255};
+  sunprint_Curve_convert8(&result.ok.curve, (sunprint_MutableBytes){photo, 2});
+  EXPECT(memcmp(photo, (uint8_t[]){255 - 51, 255 - 170, 255}, 3) == 0);  // The last wasn't passed.
+  sunprint_drop_Calibration(&result.ok);
+}
+
 // Returns why a strip is refused, and checks that the photograph wasn't touched.
 static sunprint_Refusal refusal_of(sunprint_Scan scan, sunprint_PatchSlice some_patches) {
   uint16_t photo[] = {1, 2, 3};
@@ -76,6 +98,19 @@ static void test_mistakes_are_refused(void) {
   refusal = refusal_of((sunprint_Scan){0}, (sunprint_PatchSlice){NULL, 0});
   EXPECT(refusal.kind == sunprint_Refusal_too_few_tones && refusal.too_few_tones.tones == 0);
   sunprint_drop_Refusal(&refusal);
+}
+
+// These mistakes stop a call, which would abort the process outside sunprint_TRY.
+static void test_a_stopped_call_harms_nothing(void) {
+  uint8_t photo[6];
+  memcpy(photo, good_strip, 6);
+  sunprint_Scan in_the_photo = scan_of(photo), of_no_kind = scan_of(good_strip);
+  of_no_kind.pixels.kind = 2;
+
+  sunprint_MutableBytes pixels = {photo, 6};
+  EXPECT(sunprint_TRY(NULL, sunprint_make_negative8(&in_the_photo, patches, pixels)) == sunprint_PANICKED);
+  EXPECT(sunprint_TRY(NULL, sunprint_make_negative8(&of_no_kind, patches, pixels)) == sunprint_PANICKED);
+  EXPECT(memcmp(photo, good_strip, 6) == 0);
 }
 
 typedef struct {
@@ -133,8 +168,10 @@ static void test_full_size(void) {
 
 int main(void) {
   test_a_photograph_becomes_its_negative();
+  test_a_strip_is_measured_and_its_curve_reused();
   test_a_flat_strip_lists_its_flat_patches();
   test_mistakes_are_refused();
+  test_a_stopped_call_harms_nothing();
   test_full_size();
   puts("The library's C tests passed.");
 }
