@@ -49,6 +49,7 @@ export fn calibrate(scan: Scan, patches: [Patch]) -> Calibration fails Refusal {
   claim if fails why { explains(why, scan, patches) }
   claim if succeeds { calibrates(result, readings_of(scan, patches)) }
   claim if is_washed_out(scan, patches) { fails }
+  claim terminates
 
   calibration_from(measure(scan, patches))
 }
@@ -61,6 +62,7 @@ export fn make_negative8(scan: Scan, patches: [Patch], edit photo: [u8]) -> Cali
   claim if fails why { explains(why, scan, patches) }
   claim if succeeds { calibrates(result, readings_of(scan, patches)) }
   claim if is_washed_out(scan, patches) { fails }
+  claim terminates
   claim if fails { photo == old photo }
   claim keeps_equals(old photo, photo)
   claim if succeeds { keeps_order(old photo, photo) }
@@ -79,6 +81,7 @@ export fn make_negative16(scan: Scan, patches: [Patch], edit photo: [u16]) -> Ca
   claim if fails why { explains(why, scan, patches) }
   claim if succeeds { calibrates(result, readings_of(scan, patches)) }
   claim if is_washed_out(scan, patches) { fails }
+  claim terminates
   claim if fails { photo == old photo }
   claim keeps_equals(old photo, photo)
   claim if succeeds { keeps_order(old photo, photo) }
