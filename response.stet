@@ -30,7 +30,8 @@ type Pool {
 spec fn tone_total(readings: [Reading]) -> Int { readings.sum(reading => reading.tone) }
 
 // Wherever the readings are cut in two, the first part's mean is no darker than the mean of them
-// all, and it's lighter if the cut is between two inks. So no one-way fit is closer than one tone.
+// all, and it's lighter if the cut is between two inks. So no cut leaves two parts that are in
+// order.
 spec fn is_out_of_order(readings: [Reading]) -> Bool {
   every cut in 1..readings.size {
     excess = tone_total(readings[..cut]) * readings.size - tone_total(readings) * cut

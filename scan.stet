@@ -111,6 +111,7 @@ simd fn median(tones: [u16]) -> u16 {
 
   var low: u16 = 0, high: u16 = 65535
   while low < high {
+    // The median stays between low and high.
     invariant tones.size == 0 or 2 * tones.count(tone => tone < low) < tones.size
     invariant 2 * tones.count(tone => tone > high) <= tones.size
 

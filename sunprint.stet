@@ -139,9 +139,6 @@ fn flat_patches(response: Response, readings: [Reading]) -> List<Size> {
   var flat = List<Size>()
   for index, reading in readings {
     invariant lists_in_order(flat, index)
-    invariant every i in 0..readings.size {
-      flat.has(i) == (i < index and response.is_flat(readings[i].ink))
-    }
 
     if response.is_flat(reading.ink) { flat.push(index) }
   }

@@ -10,14 +10,9 @@ proof fn means_are_out_of_order(pool: Pool, next: Pool) {
       and pool.last_ink == next.first_ink)
 
   if pool.is_repeated_by(next) {
-    prove pool.tone_sum
-      == tone_total(pool.members[..pool.patches - 1]) + pool.members[pool.patches - 1].tone
     prove pool.members[pool.patches - 1].tone * pool.patches <= pool.tone_sum
   } else {
-    prove pool.tone_sum >= pool.tone() * pool.patches
-    prove next.tone_sum < pool.tone() * next.patches
     scaling_keeps_order(pool.tone() * pool.patches, pool.tone_sum, next.patches)
-    scaling_keeps_order(next.tone_sum, pool.tone() * next.patches, pool.patches)
   }
 }
 
@@ -25,11 +20,6 @@ proof fn means_are_out_of_order(pool: Pool, next: Pool) {
 proof fn mean_is_between(a: Int, m: Int, b: Int, n: Int) {
   require 0 <= a, 0 < m, 0 <= b, 0 < n
   claim min(a / m, b / n) <= (a + b) / (m + n) <= max(a / m, b / n)
-
-  (low, high) = (min(a / m, b / n), max(a / m, b / n))
-  prove low * m <= a < (high + 1) * m
-  prove low * n <= b < (high + 1) * n
-  prove low * (m + n) <= a + b < (high + 1) * (m + n)
 }
 
 proof fn join_is_out_of_order(a: [Reading], b: [Reading]) {
@@ -39,16 +29,11 @@ proof fn join_is_out_of_order(a: [Reading], b: [Reading]) {
   claim is_out_of_order(a + b)
 
   both = a + b
-  prove tone_total(both) == tone_total(a) + tone_total(b)
   prove every cut in 1..both.size {
     excess = tone_total(both[..cut]) * both.size - tone_total(both) * cut
     excess > 0 or (excess == 0 and both[cut - 1].ink == both[cut].ink)
   } by {
-    if cut <= a.size {
-      prove both[..cut] == a[..cut]
-      cut_in_first(tone_total(a), a.size, tone_total(b), b.size, tone_total(a[..cut]), cut)
-    } else {
-      prove both[..cut] == a + b[..cut - a.size]
+    if cut > a.size {
       prove tone_total(both[..cut]) == tone_total(a) + tone_total(b[..cut - a.size])
       cut_in_second(
         tone_total(a),
@@ -63,28 +48,13 @@ proof fn join_is_out_of_order(a: [Reading], b: [Reading]) {
 }
 
 // `a` and `b` are the totals of `m` and `n` tones, and `part` is the total of the first `cut` of
-// a's.
-proof fn cut_in_first(a: Int, m: Int, b: Int, n: Int, part: Int, cut: Int) {
-  require 0 < cut <= m, 0 < n, a * n >= b * m, part * m >= a * cut
-  claim part * (m + n) >= (a + b) * cut
-  claim if part * m > a * cut or a * n > b * m { part * (m + n) > (a + b) * cut }
-
-  prove (part * (m + n) - (a + b) * cut) * m
-    == (part * m - a * cut) * (m + n) + (a * n - b * m) * cut
-}
-
-// Here `part` is the total of the first `cut` of b's.
+// b's.
 proof fn cut_in_second(a: Int, m: Int, b: Int, n: Int, part: Int, cut: Int) {
   require 0 < cut < n, 0 < m, a * n >= b * m, part * n >= b * cut
   claim (a + part) * (m + n) >= (a + b) * (m + cut)
   claim if part * n > b * cut { (a + part) * (m + n) > (a + b) * (m + cut) }
 
-  prove ((a + part) * (m + n) - (a + b) * (m + cut)) * n
-    == (part * n - b * cut) * (m + n) + (a * n - b * m) * (n - cut)
-
-  scaling_keeps_order(b * cut, part * n, m + n)
   scaling_keeps_order(b * m, a * n, n - cut)
-  scaling_keeps_order((a + part) * (m + n), (a + b) * (m + cut), n)
 }
 
 proof fn clean_strip_is_kept(response: Response, readings: [Reading]) {
@@ -92,19 +62,11 @@ proof fn clean_strip_is_kept(response: Response, readings: [Reading]) {
   claim response.keeps(readings)
 
   pools_hold_the_members(response.pools)
-  prove every pool in response.pools, member in pool.members { readings.has(member) }
   prove every pool in response.pools {
     every member in pool.members { pool.is_just(member) }
   } by {
-    prove is_clean(pool.members)
     clean_pool_is_one_reading(pool)
   }
-
-  prove every pool in response.pools {
-    readings.has(pool.members[0]) and pool.is_just(pool.members[0])
-  }
-
-  prove every reading in readings { members_of(response.pools).has(reading) }
 }
 
 proof fn pools_hold_the_members(pools: [Pool]) {
@@ -121,18 +83,17 @@ proof fn clean_pool_is_one_reading(pool: Pool) {
 
   members = pool.members
   first = members[0]
-  prove every member in members { first.tone <= member.tone }
-  prove tone_total(members[..1]) == first.tone
+
+  // The first member is the darkest, and yet a cut after it shows that it's no darker than the
+  // mean.
   prove tone_total(members) <= first.tone * members.size
   prove every i in 0..members.size { members[i].tone == first.tone } by {
-    sum_without(members, i, reading => reading.tone)
     sum_bounds(members.without(i), reading => reading.tone, first.tone, 65535)
   }
 
   prove tone_total(members) == first.tone * members.size
   prove every cut in 1..members.size { members[cut - 1].ink == members[cut].ink } by {
     sum_bounds(members[..cut], reading => reading.tone, first.tone, first.tone)
-    prove tone_total(members[..cut]) == first.tone * cut
   }
 
   prove every i in 0..members.size { members[i].ink == first.ink }

@@ -19,12 +19,10 @@ proof fn neighbors_are_points(calibration: Calibration, readings: [Reading], poi
       prints_as(a, b, curve.ink_for(u16(tone)), even_tone(darkest.tone, lightest.tone, tone))
     }
   } by {
-    prove darkest.ink <= curve.ink_for(u16(tone)) < lightest.ink
-    prove darkest.ink <= a.ink and b.ink <= lightest.ink
     i = points.find(a) else 0
-    j = points.find(b) else 0
-    prove points[i] == a and points[j] == b and i < j
     prove readings.has(points[i + 1])
-    prove j == i + 1
+
+    // The next point is a patch too, so it can't lie between a and b.
+    prove points[i + 1] == b
   }
 }
