@@ -7,6 +7,7 @@ The brief leaves these open. Each has the answer that the library uses today.
 - **When are two tones distinguishable?** When they're at least 5 levels of 255 apart in the scan, which is about 2%.
 - **What is "evenly"?** Equal steps in the photograph become equal steps in a scan of the print. No gamma or color profile is applied, so the scan should be encoded as the photograph is.
 - **What about color?** Scans and photographs are gray, with 8 or 16 bits. The tool turns a blue scan to gray before it calls.
+- **What does rule 5 mean for an 8-bit negative?** It gets the nearest ink that 8 bits hold, which may be half a level outside the usable range. So if the whole range rounds to one level, as when a caller gives inks from 0 to 100 and not to 65535, the negative is blank, and the strip isn't refused.
 
 ## Rules that must always hold
 1. A lighter tone in my photograph never gets less ink in the negative.

@@ -64,17 +64,23 @@ int main(void) {
 The header, dist/c/sunprint.h, describes each type. An A4 scan at 1200 dpi takes under a second to read, and a photograph of 100 megapixels about a tenth of that to convert.
 
 ## What's proved
-For every scan, list of patches and photograph:
-- A lighter tone never gets less ink, and equal values give equal values.
-- A refusal leaves the photograph untouched. A strip is refused just when its scan lacks pixels, a patch is empty or outside it, or its fitted tones have fewer than five that can be told apart. In that last case, the patches that are listed are just those whose fitted tone can't be told from another ink's.
-- A strip whose readings span less than 20 levels of 255 is always refused.
-- If more than half of a patch lies between two tones, so does its reading.
-- Black gets the ink at the dark end of the reported usable range, white gets the greater ink at its light end, and the other tones fall between. An 8-bit negative has the nearest inks that it can hold.
-- The library doesn't panic. The process can still abort if memory runs out, if `pixels.kind` is invalid, or if the photograph shares memory with the scan or the patches. Make the call inside `sunprint_TRY` to survive those.
+These hold for every scan, list of patches and photograph, of `calibrate` and both `make_negative` calls. The numbers are those of the rules in NOTES.md.
+- **Order (1, 2).** A lighter tone never gets less ink, and equal values give equal values. That's also true of `Curve_convert8` and `Curve_convert16`.
+- **Refusals (3, 7).** A refusal leaves the photograph untouched. A strip is refused just when its rows overlap or lack pixels, a patch is empty or outside the scan, or its fitted tones have fewer than five that can be told apart. The refusal names the first of those that applies, and the first bad patch. A strip whose readings span less than 20 levels of 255 is always refused.
+- **Findings (3).** Whether a strip is accepted or has too few tones, the count of its tones is right, and the patches that are listed are just those whose fitted tone can't be told from another ink's. Each comes once, in rising order.
+- **Streaks (4).** A patch reads as the median of its own pixels, here and in `measure`. So if more than half of it lies between two tones, so does its reading.
+- **The fit.** Each patch counts once, in one pool. Its fitted tone is that pool's mean, rounded down, and more ink never has a darker one. Different inks share a pool only if, wherever it's cut between them, the side with less ink printed lighter on average.
+- **The usable range (5).** It runs from the most ink on the strip whose fitted tone looks like the darkest, to the least whose fitted tone looks like the lightest. Black gets the first of those inks, white gets the second, and the other tones fall between.
+- **Evenness (6).** Take a paper that responds in straight lines from one end of the range, through each pool at its mean ink, to the other end. On it, each tone's ink is within one step in 65535 of an ink that would print that tone evenly.
+- **A clean strip (5, 6).** If no patch is out of order and repeats agree, the last two hold of the readings themselves, with no fit in between.
+- **No crash (7).** The library doesn't panic, and those three calls always end.
+
+The proofs stop at these places:
+- The range and evenness are about 16-bit inks. An 8-bit negative is proved to have the nearest inks that it can hold, which may be half a level off, even past an end of the range.
+- They take C's pointers and sizes to be true. It's checked on every call that `pixels.kind` is valid, and that the photograph shares no memory with the scan or the patches. The process aborts if that check fails or memory runs out, unless the call is inside `sunprint_TRY`.
 
 ## What's only tested
-- That the fitted tones are the least-squares ones, which is compared with a textbook formula.
-- Where the usable range ends.
-- The checks of a scan's size and a patch's position. They're proved to keep every read inside the pixels, but that they draw the line in the right place is tested.
-- That the negative prints evenly. On simulated papers with grain, streaks and 21 patches, a ramp keeps within 1% of full scale of a straight line. No real print has been measured.
-- The C tool, and calls from C. test/hosts.sh builds and tests both, and needs cc and python3.
+- That the negative prints evenly on a paper that curves between its patches. The simulated papers have grain and streaks. With 21 equal steps, a 16-bit ramp keeps within 1% of full scale of a straight line. With 11 to 256 inks, uneven steps, repeats and either depth of scan, it strays by at most 0.8% more than the paper bends between its patches. No real print has been measured.
+- That a fit with those properties is the least-squares one, which is compared with a textbook formula.
+- That the order of the patches changes only how they're numbered.
+- The C tool, and calls from C, including those from several threads. test/hosts.sh builds and tests both, and needs cc and python3.
