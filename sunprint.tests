@@ -153,11 +153,18 @@ test "a strip with more inks than tones always has flat patches to show for it" 
   expect found.flat_patches.is_empty() == (found.tones == inks)
 }
 
-test "an 8-bit negative is blank if the whole range of ink lies within one of its levels" {
-  patches = row_of_patches(5).map(patch => Patch { ..patch, ink: patch.ink / 40 })
-  var photo: List<u8> = [0, 128, 255]
-  result = make_negative8(scan_of([40, 80, 120, 160, 200]), patches, edit photo)
-  expect result.darkest.ink == 0 and result.lightest.ink == 100 and photo == [255, 255, 255]
+// Five patches in equal steps, from clear film to `most` ink.
+fn patches_up_to(most: Int) -> List<Patch> {
+  row_of_patches(5).map(patch => Patch { ..patch, ink: u16(patch.x * most / 4) })
+}
+
+test "inks that are given in percent, or out of 255, don't wipe out the photograph" {
+  scan = scan_of([40, 80, 120, 160, 200])
+  patches = patches_up_to(each(100, 255))
+  var narrow: List<u8> = [0, 128, 255], wide: List<u16> = [0, 32_768, 65_535]
+  expect make_negative8(scan, patches, edit narrow) fails _
+  expect make_negative16(scan, patches, edit wide) fails _
+  expect narrow == [0, 128, 255] and wide == [0, 32_768, 65_535]
 }
 
 // A simulated paper, which stays dark up to the `toe` ink and is blank from the `shoulder` on.
