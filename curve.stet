@@ -10,6 +10,9 @@ pub type Curve { inks: List<u16> }
   claim @inks.size == white + 1
   claim every darker in 0..=white, lighter in darker..=white { @inks[darker] <= @inks[lighter] }
 
+  // No curve makes a blank negative: its inks span at least five of the levels that 8 bits hold.
+  claim @inks[white] - @inks[0] >= 4 * 257
+
 // Where an even print puts a photograph's tone, between two printed tones. It's scaled by 65535.
 pub spec fn even_tone(darkest: Int, lightest: Int, tone: Int) -> Int {
   darkest * (65535 - tone) + lightest * tone
@@ -105,6 +108,13 @@ pub spec fn keeps_equals<T: Exact + Equal>(photo: [T], negative: [T]) -> Bool {
   }
 }
 
+// Even in 8 bits, black and white are far enough apart to have three values between them.
+pub spec fn keeps_contrast(photo: [u8], negative: [u8]) -> Bool {
+  negative.size == photo.size and every i in 0..photo.size, j in 0..photo.size {
+    if photo[i] == 0 and photo[j] == 255 { negative[i] - negative[j] >= 4 }
+  }
+}
+
 // Each pixel has the curve's ink for its tone.
 pub spec fn Curve.gives16(self, photo: [u16], negative: [u16]) -> Bool {
   negative.size == photo.size and every i, tone in photo { negative[i] == 65535 - @ink_for(tone) }
@@ -130,6 +140,7 @@ export fn Curve.convert16(self, edit photo: [u16]) {
 // 255 is clear film.
 export fn Curve.convert8(self, edit photo: [u8]) {
   claim keeps_order(old photo, photo), keeps_equals(old photo, photo)
+  claim keeps_contrast(old photo, photo)
   claim @gives8(old photo, photo)
 
   values = List.filled_by(256, tone => u8(255 - (Int(@inks[tone * level]) + level / 2) / level))

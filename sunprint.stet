@@ -3,7 +3,7 @@
 // A panic would end the artist's tool, so no input may cause one.
 must not panic
 
-import ./curve { Curve, even_tone, keeps_equals, keeps_order, prints_as }
+import ./curve { Curve, even_tone, keeps_contrast, keeps_equals, keeps_order, prints_as }
 import ./response { Reading, Response, clean_strip_is_traced, is_clean, is_rising }
 import ./scan { Patch, Scan }
 
@@ -66,6 +66,7 @@ export fn make_negative8(scan: Scan, patches: [Patch], edit photo: [u8]) -> Cali
   claim if fails { photo == old photo }
   claim keeps_equals(old photo, photo)
   claim if succeeds { keeps_order(old photo, photo) }
+  claim if succeeds { keeps_contrast(old photo, photo) }
   claim if succeeds { result.curve.gives8(old photo, photo) }
 
   calibration = calibrate(scan, patches)
