@@ -7,7 +7,8 @@ The brief leaves these open. Each has the answer that the library uses today.
 - **When are two tones distinguishable?** When they're at least 5 levels of 255 apart in the scan, which is about 2%.
 - **What is "evenly"?** Equal steps in the photograph become equal steps in a scan of the print. No gamma or color profile is applied, so the scan should be encoded as the photograph is.
 - **What about color?** Scans and photographs are gray, with 8 or 16 bits. The tool turns a blue scan to gray before it calls.
-- **What does rule 5 mean for an 8-bit negative?** It gets the nearest ink that 8 bits hold, which may be half a level outside the usable range. So if the whole range rounds to one level, as when a caller gives inks from 0 to 100 and not to 65535, the negative is blank, and the strip isn't refused.
+- **What does rule 5 mean for an 8-bit negative?** It gets the nearest ink that 8 bits hold, which may be half a level outside the usable range.
+- **How narrow a range of ink is too narrow?** Less than 4 levels of 255, which is about 1.6%, since an 8-bit negative then has no room for five tones. It's refused at either depth, because one curve serves both. That catches inks that were given out of 100, 255 or 1023 and not 65535. Inks out of 4095 can pass, and give a very thin negative.
 
 ## Rules that must always hold
 1. A lighter tone in my photograph never gets less ink in the negative.
@@ -17,6 +18,7 @@ The brief leaves these open. Each has the answer that the library uses today.
 5. My negative uses the whole usable range of ink, and nothing outside it.
 6. The negative prints evenly on paper that behaves as my strip did.
 7. A patch outside the scan, or a scan that lacks pixels, is refused, and never crashes my tool or harms my photograph.
+8. My photograph is never replaced by a blank negative because my inks were too close together.
 
 ## Other rules
 - A patch is flat if its fitted tone can't be told from that of a patch with a different ink. So patches that were pooled for being out of order are flat, and so is every patch of a strip whose steps are very fine. Small steps still add up to distinguishable tones, and flat patches alone never cause a refusal.

@@ -46,7 +46,7 @@ int main(void) {
     sunprint_IntList flat = result.failed.too_few_tones.flat_patches;
     for (size_t i = 0; i < flat.size; i++) printf("patches[%d] is flat\n", (int)flat.data[i]);
   } else {
-    puts("The scan's size or a patch's position is wrong.");
+    puts("The scan's size, a patch's position or the scale of the inks is wrong.");
   }
   sunprint_drop_Refusal(&result.failed);
   return 1;
@@ -66,11 +66,12 @@ The header, dist/c/sunprint.h, describes each type. An A4 scan at 1200 dpi takes
 ## What's proved
 These hold for every scan, list of patches and photograph, of `calibrate` and both `make_negative` calls. The numbers are those of the rules in NOTES.md.
 - **Order (1, 2).** A lighter tone never gets less ink, and equal values give equal values. That's also true of `Curve_convert8` and `Curve_convert16`.
-- **Refusals (3, 7).** A refusal leaves the photograph untouched. A strip is refused just when its rows overlap or lack pixels, a patch is empty or outside the scan, or its fitted tones have fewer than five that can be told apart. The refusal names the first of those that applies, and the first bad patch. A strip whose readings span less than 20 levels of 255 is always refused.
+- **Refusals (3, 7).** A refusal leaves the photograph untouched. A strip is refused just when its rows overlap or lack pixels, a patch is empty or outside the scan, its fitted tones have fewer than five that can be told apart, or its usable range spans less than 4 levels of ink in 255. The refusal names the first of those that applies, and the first bad patch. A strip whose readings span less than 20 levels of 255 is always refused.
 - **Findings (3).** Whether a strip is accepted or has too few tones, the count of its tones is right, and the patches that are listed are just those whose fitted tone can't be told from another ink's. Each comes once, in rising order.
 - **Streaks (4).** A patch reads as the median of its own pixels, here and in `measure`. So if more than half of it lies between two tones, so does its reading.
 - **The fit.** Each patch counts once, in one pool. Its fitted tone is that pool's mean, rounded down, and more ink never has a darker one. Different inks share a pool only if, wherever it's cut between them, the side with less ink printed lighter on average.
 - **The usable range (5).** It runs from the most ink on the strip whose fitted tone looks like the darkest, to the least whose fitted tone looks like the lightest. Black gets the first of those inks, white gets the second, and the other tones fall between.
+- **No blank negative (8).** Black and white get inks that are at least 4 levels of 255 apart, at either depth and from any curve.
 - **Evenness (6).** Take a paper that responds in straight lines from one end of the range, through each pool at its mean ink, to the other end. On it, each tone's ink is within one step in 65535 of an ink that would print that tone evenly.
 - **A clean strip (5, 6).** If no patch is out of order and repeats agree, the last two hold of the readings themselves, with no fit in between.
 - **No crash (7).** The library doesn't panic, and those three calls always end.

@@ -5,6 +5,9 @@ import ./scan { level }
 
 const white = 65535
 
+// A usable range has to span this much ink, so that an 8-bit negative has room for five tones.
+export const min_ink_range = 4 * level
+
 // The ink for each tone of a photograph.
 pub type Curve { inks: List<u16> }
   claim @inks.size == white + 1
@@ -46,7 +49,7 @@ pub spec fn Curve.prints_evenly(self, points: [Reading]) -> Bool {
 // Returns the curve that spreads a photograph's tones evenly from the first point's tone to the
 // last's.
 pub fn Curve.invert(points: [Reading]) -> Curve {
-  proved require is_rising(points)
+  proved require is_rising(points), points[points.size - 1].ink - points[0].ink >= min_ink_range
 
   // **Usable range.**
   claim result.ink_for(0) == points[0].ink and result.ink_for(white) == points[points.size - 1].ink

@@ -1,6 +1,7 @@
 fn curve_through(points: [(u16, u16)]) -> Curve {
   // This is what `invert` needs. `stet test --coverage` calls this helper with points of its own.
   require points.size >= 2 and points[points.size - 2].1 < points[points.size - 1].1
+  require Int(points[points.size - 1].0) - points[0].0 >= min_ink_range
   require every i in 1..points.size {
     points[i - 1].0 < points[i].0 and points[i - 1].1 <= points[i].1
   }

@@ -3,7 +3,9 @@
 // A panic would end the artist's tool, so no input may cause one.
 must not panic
 
-import ./curve { Curve, even_tone, keeps_contrast, keeps_equals, keeps_order, prints_as }
+import ./curve {
+  Curve, even_tone, keeps_contrast, keeps_equals, keeps_order, min_ink_range, prints_as,
+}
 import ./response { Reading, Response, clean_strip_is_traced, is_clean, is_rising }
 import ./scan { Patch, Scan }
 
@@ -21,6 +23,7 @@ pub type Refusal =
   | bad_scan_size    // The rows are longer than the stride, or don't all fit in the pixels.
   | bad_patch(Size)  // This patch is empty, or isn't wholly inside the scan.
   | too_few_tones(Findings)
+  | narrow_ink_range  // The usable inks are nearly the same. They may not be on a scale of 65535.
 
 // What a usable strip showed. `darkest` and `lightest` are the ends of its usable range, and
 // `curve` converts any number of photographs.
@@ -100,8 +103,8 @@ fn readings_of(scan: Scan, patches: [Patch]) -> List<Reading> {
 }
 
 fn calibration_from(readings: [Reading]) -> Calibration fails Refusal {
-  claim succeeds == has_enough_tones(readings)
-  claim if fails { fails :too_few_tones(found) and reports(found, readings) }
+  claim succeeds == (has_enough_tones(readings) and has_enough_ink(readings))
+  claim if fails why { explains_readings(why, readings) }
   claim if succeeds { calibrates(result, readings) }
   claim if spans_too_little(readings) { fails }
 
@@ -114,12 +117,10 @@ fn calibration_from(readings: [Reading]) -> Calibration fails Refusal {
   if findings.tones < min_tones { fail :too_few_tones(findings) }
 
   points = response.usable_points()
-  calibration = Calibration {
-    curve: Curve.invert(points),
-    darkest: points[0],
-    lightest: points[points.size - 1],
-    findings,
-  }
+  (darkest, lightest) = (points[0], points[points.size - 1])
+  if lightest.ink - darkest.ink < min_ink_range { fail :narrow_ink_range }
+
+  calibration = Calibration { curve: Curve.invert(points), darkest, lightest, findings }
 
   prove if is_clean(readings) {
     wastes_no_range(calibration, readings) and follows_the_patches(calibration, readings)
@@ -155,11 +156,20 @@ spec fn is_readable(scan: Scan, patches: [Patch]) -> Bool {
 }
 
 spec fn is_usable(scan: Scan, patches: [Patch]) -> Bool {
-  is_readable(scan, patches) and has_enough_tones(readings_of(scan, patches))
+  is_readable(scan, patches)
+    and has_enough_tones(readings_of(scan, patches))
+    and has_enough_ink(readings_of(scan, patches))
 }
 
 spec fn has_enough_tones(readings: [Reading]) -> Bool {
   Response.fit(readings).distinct_tones().size >= 5
+}
+
+spec fn has_enough_ink(readings: [Reading]) -> Bool {
+  fitted = Response.fit(readings)
+  if not fitted.has_middle_tone() { return false }
+  points = fitted.usable_points()
+  points[points.size - 1].ink - points[0].ink >= 4 * 257
 }
 
 // However the tones are counted, a strip that spans less than 20 levels of 255 is never used.
@@ -180,8 +190,15 @@ spec fn explains(why: Refusal, scan: Scan, patches: [Patch]) -> Bool {
     :bad_patch(index) => index < patches.size
       and is_readable(scan, patches[..index])
       and not scan.contains(patches[index])
-    :too_few_tones(found) =>
-      is_readable(scan, patches) and found.tones < 5 and reports(found, readings_of(scan, patches))
+    else => is_readable(scan, patches) and explains_readings(why, readings_of(scan, patches))
+  }
+}
+
+spec fn explains_readings(why: Refusal, readings: [Reading]) -> Bool {
+  match why {
+    :too_few_tones(found) => found.tones < 5 and reports(found, readings)
+    :narrow_ink_range => has_enough_tones(readings) and not has_enough_ink(readings)
+    else => false
   }
 }
 

@@ -162,9 +162,22 @@ test "inks that are given in percent, or out of 255, don't wipe out the photogra
   scan = scan_of([40, 80, 120, 160, 200])
   patches = patches_up_to(each(100, 255))
   var narrow: List<u8> = [0, 128, 255], wide: List<u16> = [0, 32_768, 65_535]
-  expect make_negative8(scan, patches, edit narrow) fails _
-  expect make_negative16(scan, patches, edit wide) fails _
+  expect make_negative8(scan, patches, edit narrow) fails :narrow_ink_range
+  expect make_negative16(scan, patches, edit wide) fails :narrow_ink_range
   expect narrow == [0, 128, 255] and wide == [0, 32_768, 65_535]
+}
+
+test "the usable range has to span four levels of ink" {
+  scan = scan_of([40, 80, 120, 160, 200])
+  var photo: List<u8> = [0, 64, 128, 192, 255]
+  expect make_negative8(scan, patches_up_to(1027), edit photo) fails :narrow_ink_range
+  _ = make_negative8(scan, patches_up_to(1028), edit photo)
+  expect photo == [255, 254, 253, 252, 251]
+}
+
+test "flat ends don't count toward the range of ink" {
+  patches = patches_up_to(100) + [Patch { x: 4, y: 0, width: 1, height: 1, ink: 65_535 }]
+  expect calibrate(scan_of([40, 80, 120, 160, 200]), patches) fails :narrow_ink_range
 }
 
 // A simulated paper, which stays dark up to the `toe` ink and is blank from the `shoulder` on.

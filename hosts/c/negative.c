@@ -171,6 +171,8 @@ int main(int argc, char **argv) {
     char why[100];
     snprintf(why, sizeof why, "patch %zu is empty, or isn't inside the scan", (size_t)result.failed.bad_patch + 1);
     give_up(argv[2], why);
+  } else if (result.failed.kind == sunprint_Refusal_narrow_ink_range) {
+    give_up(argv[2], "its usable inks are nearly the same. Are they in percent?");
   } else {
     give_up(argv[1], "its size doesn't match its pixels");
   }

@@ -73,6 +73,11 @@ class Tool(unittest.TestCase):
         message = "negative: patches.txt: patch 7 is empty, or isn't inside the scan\n"
         self.assertEqual(run(patches=SIX_PATCHES + "6 0 1 1 50"), (2, message, None))
 
+    def test_inks_from_0_to_1_are_refused(self):
+        patches = "".join(f"{i} 0 1 1 {i / 5}\n" for i in range(6))
+        message = "negative: patches.txt: its usable inks are nearly the same. Are they in percent?\n"
+        self.assertEqual(run(patches=patches), (2, message, None))
+
     def test_a_negative_that_cannot_be_saved_is_reported(self):
         self.assertEqual(run(out="no/such.pgm"), (2, "negative: no/such.pgm: No such file or directory\n", None))
 
