@@ -1,8 +1,11 @@
 """Runs the built tool, dist/negative, on files."""
+import resource
+import signal
 import subprocess
 import sys
 import tempfile
 import unittest
+from contextlib import contextmanager
 from pathlib import Path
 
 TOOL = Path("dist/negative").resolve()
@@ -16,16 +19,26 @@ def row(values, white=255):
     return b"P5\n%d 1\n%d\n" % (len(values), white) + pixels
 
 
-def run(scan=row(GOOD_STRIP), patches=SIX_PATCHES, photo=row([0, 204, 255]), out="negative.pgm"):
-    """Returns the tool's exit code, what it printed, and the negative, if it wrote one."""
+@contextmanager
+def inputs(scan=row(GOOD_STRIP), patches=SIX_PATCHES, photo=row([0, 204, 255])):
+    """Makes a temporary folder that holds the tool's three inputs."""
     with tempfile.TemporaryDirectory() as name:
         folder = Path(name)
         (folder / "scan.pgm").write_bytes(scan)
         (folder / "patches.txt").write_text(patches)
         (folder / "photo.pgm").write_bytes(photo)
-        done = subprocess.run(
-            [TOOL, "scan.pgm", "patches.txt", "photo.pgm", out], cwd=folder, capture_output=True, text=True
-        )
+        yield folder
+
+
+def call(folder, out, **options):
+    options = {"stdout": subprocess.PIPE, "stderr": subprocess.PIPE, **options}
+    return subprocess.run([TOOL, "scan.pgm", "patches.txt", "photo.pgm", out], cwd=folder, **options)
+
+
+def run(out="negative.pgm", **files):
+    """Returns the tool's exit code, what it printed, and the negative, if it wrote one."""
+    with inputs(**files) as folder:
+        done = call(folder, out, text=True)
         negative = folder / out
         return done.returncode, done.stdout + done.stderr, negative.read_bytes() if negative.exists() else None
 
@@ -80,6 +93,25 @@ class Tool(unittest.TestCase):
 
     def test_a_negative_that_cannot_be_saved_is_reported(self):
         self.assertEqual(run(out="no/such.pgm"), (2, "negative: no/such.pgm: No such file or directory\n", None))
+
+
+def with_room_for(size, on_overflow=signal.SIG_IGN):
+    """Returns a setup after which a write past `size` fails. With SIG_DFL, it kills the tool."""
+
+    def limit():
+        signal.signal(signal.SIGXFSZ, on_overflow)
+        resource.setrlimit(resource.RLIMIT_CORE, (0, 0))
+        resource.setrlimit(resource.RLIMIT_FSIZE, (size, size))
+
+    return limit
+
+
+class Saving(unittest.TestCase):
+    def test_a_full_disk_does_not_cost_the_photograph(self):
+        with inputs() as folder:
+            done = call(folder, "photo.pgm", preexec_fn=with_room_for(5))
+            self.assertEqual((done.returncode, done.stderr), (2, b"negative: photo.pgm: File too large\n"))
+            self.assertEqual((folder / "photo.pgm").read_bytes(), row([0, 204, 255]))
 
 
 class Demo(unittest.TestCase):
