@@ -6,6 +6,7 @@ import sys
 import tempfile
 import unittest
 from contextlib import contextmanager
+from itertools import product
 from pathlib import Path
 
 TOOL = Path("dist/negative").resolve()
@@ -106,12 +107,44 @@ def with_room_for(size, on_overflow=signal.SIG_IGN):
     return limit
 
 
+def contents(folder):
+    return {file.name: file.read_bytes() for file in folder.iterdir()}
+
+
 class Saving(unittest.TestCase):
     def test_a_full_disk_does_not_cost_the_photograph(self):
         with inputs() as folder:
             done = call(folder, "photo.pgm", preexec_fn=with_room_for(5))
             self.assertEqual((done.returncode, done.stderr), (2, b"negative: photo.pgm: File too large\n"))
             self.assertEqual((folder / "photo.pgm").read_bytes(), row([0, 204, 255]))
+
+    def test_a_file_is_kept_whole_or_replaced_whole(self):
+        photo, negative = row([0, 204, 255] * 5000), row([204, 51, 0] * 5000)
+        for out, room, (on_overflow, failure) in product(
+            ["scan.pgm", "patches.txt", "photo.pgm", "earlier.pgm", "link.pgm"],
+            [0, 1, 4096, 8192, len(negative) - 1, len(negative)],
+            [(signal.SIG_IGN, 2), (signal.SIG_DFL, -signal.SIGXFSZ)],
+        ):
+            with self.subTest(out=out, room=room, failure=failure), inputs(photo=photo) as folder:
+                (folder / "earlier.pgm").write_bytes(row([1, 2, 3]))
+                (folder / "link.pgm").symlink_to("earlier.pgm")
+                expected = contents(folder)
+                fits = room == len(negative)
+                if fits:
+                    expected |= {name: negative for name in expected if (folder / name).samefile(folder / out)}
+
+                done = call(folder, out, preexec_fn=with_room_for(room, on_overflow))
+                found = contents(folder)
+                if done.returncode < 0:  # A tool that's killed can't clear up after itself.
+                    found = {name: found[name] for name in expected}
+                self.assertEqual(done.returncode, 0 if fits else failure)
+                self.assertTrue(found == expected)
+
+    def test_a_replaced_file_keeps_its_permissions(self):
+        with inputs() as folder:
+            (folder / "photo.pgm").chmod(0o640)
+            self.assertEqual(call(folder, "photo.pgm").returncode, 0)
+            self.assertEqual((folder / "photo.pgm").stat().st_mode & 0o777, 0o640)
 
 
 class Demo(unittest.TestCase):
