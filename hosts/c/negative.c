@@ -5,9 +5,12 @@
 // It exits with 0 if it wrote the negative, 1 if the strip has too few tones, and 2 for bad input.
 #include <ctype.h>
 #include <errno.h>
+#include <limits.h>
 #include <stdio.h>
 #include <stdlib.h>
 #include <string.h>
+#include <sys/stat.h>
+#include <unistd.h>
 #include "sunprint.h"
 
 static _Noreturn void give_up(const char *path, const char *why) {
@@ -72,13 +75,41 @@ static Picture read_picture(const char *path) {
   return picture;
 }
 
-// This leaves the pixels in the file's byte order.
-static void write_picture(const char *path, Picture *picture) {
-  FILE *file = open_file(path, "wb");
+// Returns whether it was all written. This leaves the pixels in the file's byte order.
+static bool write_picture(FILE *file, Picture *picture) {
   swap_byte_order(picture);
   fprintf(file, "P5\n%u %u\n%u\n", picture->width, picture->height, picture->white);
   fwrite(picture->pixels, pixel_bytes(picture), picture->size, file);
-  if (ferror(file) || fclose(file) != 0) give_up(path, strerror(errno));
+  return fflush(file) == 0 && !ferror(file);
+}
+
+// The old file may be the artist's only photograph, so it stays until a whole draft can take its place.
+static void replace_file(const char *path, mode_t permissions, Picture *picture) {
+  char target[PATH_MAX], draft[PATH_MAX + sizeof ".XXXXXX"];
+  if (!realpath(path, target) || access(target, W_OK) != 0) give_up(path, strerror(errno));
+  snprintf(draft, sizeof draft, "%s.XXXXXX", target);
+  int descriptor = mkstemp(draft);
+  if (descriptor < 0) give_up(path, strerror(errno));
+
+  fchmod(descriptor, permissions);  // This may fail on a memory card, which has no permissions.
+  FILE *file = fdopen(descriptor, "wb");
+  bool is_saved = file && write_picture(file, picture) && fsync(descriptor) == 0 && fclose(file) == 0 &&
+    rename(draft, target) == 0;
+  if (!is_saved) {
+    const char *why = strerror(errno);
+    unlink(draft);
+    give_up(path, why);
+  }
+}
+
+static void save_picture(const char *path, Picture *picture) {
+  struct stat old;
+  if (stat(path, &old) == 0 && S_ISREG(old.st_mode)) {
+    replace_file(path, old.st_mode & 0777, picture);
+  } else {
+    FILE *file = open_file(path, "wb");
+    if (!write_picture(file, picture) || fclose(file) != 0) give_up(path, strerror(errno));
+  }
 }
 
 // ---- Patches, one on each line: x, y, width, height, and ink in percent ----
@@ -156,7 +187,7 @@ int main(int argc, char **argv) {
   sunprint_CalibrationOrRefusal result = convert(&strip, patches, &photo);
   bool is_made = result.kind == sunprint_CalibrationOrRefusal_ok;
   if (is_made) {
-    write_picture(argv[4], &photo);
+    save_picture(argv[4], &photo);
     printf("Distinguishable tones: %lld\n", (long long)result.ok.findings.tones);
     printf("Usable ink: %.0f%% to %.0f%%\n", percent_of(result.ok.darkest.ink), percent_of(result.ok.lightest.ink));
     print_flat_patches(result.ok.findings.flat_patches, patches);
