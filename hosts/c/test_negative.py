@@ -12,6 +12,7 @@ from pathlib import Path
 TOOL = Path("dist/negative").resolve()
 SIX_PATCHES = "# x y width height ink\n\n" + "".join(f"{i} 0 1 1 {i * 20}  # a step\n" for i in range(6))
 GOOD_STRIP = [40, 40, 60, 140, 200, 240]
+GOOD_REPORT = "Distinguishable tones: 5\nUsable ink: 20% to 100%\nFlat patches: 1 (0%), 2 (20%)\n"
 
 
 def row(values, white=255):
@@ -46,8 +47,7 @@ def run(out="negative.pgm", **files):
 
 class Tool(unittest.TestCase):
     def test_a_good_strip_gives_a_negative(self):
-        report = "Distinguishable tones: 5\nUsable ink: 20% to 100%\nFlat patches: 1 (0%), 2 (20%)\n"
-        self.assertEqual(run(), (0, report, row([204, 51, 0])))
+        self.assertEqual(run(), (0, GOOD_REPORT, row([204, 51, 0])))
 
     def test_depths_can_be_mixed(self):
         deep_scan = row([tone * 256 + 1 for tone in GOOD_STRIP], 65535)
@@ -145,6 +145,11 @@ class Saving(unittest.TestCase):
             (folder / "photo.pgm").chmod(0o640)
             self.assertEqual(call(folder, "photo.pgm").returncode, 0)
             self.assertEqual((folder / "photo.pgm").stat().st_mode & 0o777, 0o640)
+
+    def test_a_piped_negative_holds_just_the_picture(self):
+        with inputs() as folder:
+            done = call(folder, "/dev/stdout")
+            self.assertEqual((done.returncode, done.stdout, done.stderr), (0, row([204, 51, 0]), GOOD_REPORT.encode()))
 
 
 class Demo(unittest.TestCase):
