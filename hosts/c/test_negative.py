@@ -151,6 +151,20 @@ class Saving(unittest.TestCase):
             done = call(folder, "/dev/stdout")
             self.assertEqual((done.returncode, done.stdout, done.stderr), (0, row([204, 51, 0]), GOOD_REPORT.encode()))
 
+    def test_the_report_stays_out_of_the_negative_wherever_that_goes(self):
+        for out, is_piped, (strip, code) in product(
+            ["/dev/stdout", "/dev/fd/1", "caught", "negative.pgm"], [True, False], [(GOOD_STRIP, 0), ([40] * 6, 1)]
+        ):
+            _, report, negative = run(scan=row(strip))
+            with self.subTest(out=out, is_piped=is_piped, code=code), inputs(scan=row(strip)) as folder:
+                with open(folder / "caught", "wb") as caught:
+                    done = call(folder, out, stdout=subprocess.PIPE if is_piped else caught)
+                stdout = done.stdout if is_piped else (folder / "caught").read_bytes()
+
+                is_shared = out.startswith("/dev/") or (out == "caught" and not is_piped)
+                expected = (negative or b"", report.encode()) if is_shared else (report.encode(), b"")
+                self.assertEqual((done.returncode, stdout, done.stderr), (code, *expected))
+
 
 class Demo(unittest.TestCase):
     def test_the_sample_prints_evenly(self):
