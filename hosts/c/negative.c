@@ -102,9 +102,17 @@ static void replace_file(const char *path, mode_t permissions, Picture *picture)
   }
 }
 
+static bool is_standard_output(const char *path) {
+  struct stat named, output;
+  return stat(path, &named) == 0 && fstat(STDOUT_FILENO, &output) == 0 && named.st_dev == output.st_dev &&
+    named.st_ino == output.st_ino;
+}
+
 static void save_picture(const char *path, Picture *picture) {
   struct stat old;
-  if (stat(path, &old) == 0 && S_ISREG(old.st_mode)) {
+  if (is_standard_output(path)) {
+    if (!write_picture(stdout, picture)) give_up(path, strerror(errno));
+  } else if (stat(path, &old) == 0 && S_ISREG(old.st_mode)) {
     replace_file(path, old.st_mode & 0777, picture);
   } else {
     FILE *file = open_file(path, "wb");
@@ -169,13 +177,13 @@ static sunprint_CalibrationOrRefusal convert(const Picture *strip, sunprint_Patc
 
 static double percent_of(uint16_t ink) { return ink / 655.35; }
 
-static void print_flat_patches(sunprint_IntList flat, sunprint_PatchSlice patches) {
-  printf("Flat patches:%s", flat.size == 0 ? " none" : "");
+static void print_flat_patches(FILE *report, sunprint_IntList flat, sunprint_PatchSlice patches) {
+  fprintf(report, "Flat patches:%s", flat.size == 0 ? " none" : "");
   for (size_t i = 0; i < flat.size; i++) {
     size_t index = flat.data[i];
-    printf("%s %zu (%.0f%%)", i == 0 ? "" : ",", index + 1, percent_of(patches.data[index].ink));
+    fprintf(report, "%s %zu (%.0f%%)", i == 0 ? "" : ",", index + 1, percent_of(patches.data[index].ink));
   }
-  printf("\n");
+  fprintf(report, "\n");
 }
 
 int main(int argc, char **argv) {
@@ -183,20 +191,22 @@ int main(int argc, char **argv) {
   Picture strip = read_picture(argv[1]);
   sunprint_PatchSlice patches = read_patches(argv[2]);
   Picture photo = read_picture(argv[3]);
+  FILE *report = is_standard_output(argv[4]) ? stderr : stdout;
 
   sunprint_CalibrationOrRefusal result = convert(&strip, patches, &photo);
   bool is_made = result.kind == sunprint_CalibrationOrRefusal_ok;
   if (is_made) {
     save_picture(argv[4], &photo);
-    printf("Distinguishable tones: %lld\n", (long long)result.ok.findings.tones);
-    printf("Usable ink: %.0f%% to %.0f%%\n", percent_of(result.ok.darkest.ink), percent_of(result.ok.lightest.ink));
-    print_flat_patches(result.ok.findings.flat_patches, patches);
+    fprintf(report, "Distinguishable tones: %lld\n", (long long)result.ok.findings.tones);
+    fprintf(report, "Usable ink: %.0f%% to %.0f%%\n", percent_of(result.ok.darkest.ink),
+      percent_of(result.ok.lightest.ink));
+    print_flat_patches(report, result.ok.findings.flat_patches, patches);
     sunprint_drop_Calibration(&result.ok);
   } else if (result.failed.kind == sunprint_Refusal_too_few_tones) {
     sunprint_Findings found = result.failed.too_few_tones;
-    printf("Distinguishable tones: %lld. A negative needs %d, so none was made.\n", (long long)found.tones,
+    fprintf(report, "Distinguishable tones: %lld. A negative needs %d, so none was made.\n", (long long)found.tones,
       sunprint_min_tones);
-    print_flat_patches(found.flat_patches, patches);
+    print_flat_patches(report, found.flat_patches, patches);
     sunprint_drop_Refusal(&result.failed);
   } else if (result.failed.kind == sunprint_Refusal_bad_patch) {
     char why[100];
