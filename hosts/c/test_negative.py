@@ -78,6 +78,10 @@ class Tool(unittest.TestCase):
         ]:
             self.assertEqual(run(photo=photo), (2, f"negative: photo.pgm: {why}\n", None))
 
+    def test_a_header_that_ends_in_cr_lf_does_not_shift_the_pixels(self):
+        photo = b"P5\r\n2 1\r\n65535\r\n\x10\xff\x20\x00"
+        self.assertEqual(run(photo=photo), (2, "negative: photo.pgm: has more bytes than its header says\n", None))
+
     def test_a_bad_line_is_named(self):
         message = "negative: patches.txt: line 9 isn't x, y, width, height and ink from 0 to 100\n"
         for line in ["0 0 1 1", "0 0 1 1 5 5", "-1 0 1 1 5", "0.5 0 1 1 5", "0 0 1 1 101", "0 0 1 1 nan"]:
