@@ -82,6 +82,20 @@ class Tool(unittest.TestCase):
         photo = b"P5\r\n2 1\r\n65535\r\n\x10\xff\x20\x00"
         self.assertEqual(run(photo=photo), (2, "negative: photo.pgm: has more bytes than its header says\n", None))
 
+    def test_a_header_has_to_account_for_the_whole_picture(self):
+        for name, white, last in product(["scan", "photo"], [255, 65535], [10, 32, 240]):
+            good = row([tone * (white // 255) for tone in GOOD_STRIP + [last]], white)
+            end = b"%d\n" % white
+            refusal = (2, f"negative: {name}.pgm: has more bytes than its header says\n", None)
+            for picture, expected in [
+                *((good.replace(end, end[:-1] + gap, 1), refusal) for gap in [b"\r\n", b" \n", b"\n\n", b"\n#\n"]),
+                (good.replace(b"7 1", b"5 1", 1), refusal),
+                (good + good, refusal),
+                (good + b"\n", run(**{name: good})),  # Some programs end every file with a newline.
+            ]:
+                with self.subTest(name=name, picture=picture):
+                    self.assertEqual(run(**{name: picture}), expected)
+
     def test_a_bad_line_is_named(self):
         message = "negative: patches.txt: line 9 isn't x, y, width, height and ink from 0 to 100\n"
         for line in ["0 0 1 1", "0 0 1 1 5 5", "-1 0 1 1 5", "0.5 0 1 1 5", "0 0 1 1 101", "0 0 1 1 nan"]:
