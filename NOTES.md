@@ -31,4 +31,5 @@ The brief leaves these open. Each has the answer that the library uses today.
 - The negative isn't mirrored. That's part of printing, which the tool keeps.
 - The C tool replaces a file only once the whole negative is saved beside it, so the output may be the photograph itself. That needs a folder that it can write to. If it's killed, it may leave that draft behind.
 - If the negative goes to standard output, the C tool's report goes to standard error.
+- The C tool refuses a PGM file with bytes after its last pixel, even a second picture. It allows white space there, unless the first pixel could be white space or a comment from the header.
 - The C tool numbers patches from 1, and the library from 0.

@@ -55,6 +55,15 @@ static void swap_byte_order(Picture *picture) {
   for (size_t i = 0; i < picture->size; i++) pixels[i] = bytes[2 * i] << 8 | bytes[2 * i + 1];
 }
 
+// Bytes that are left over mean that the header doesn't describe the pixels. White space is harmless,
+// unless the first pixel looks like more of the header, which would have shifted them all.
+static bool ends_cleanly(FILE *file, uint8_t first_byte) {
+  int c = getc(file);
+  bool may_be_shifted = isspace(first_byte) || first_byte == '#';
+  while (!may_be_shifted && isspace(c)) c = getc(file);
+  return c == EOF;
+}
+
 static Picture read_picture(const char *path) {
   FILE *file = open_file(path, "rb");
   Picture picture;
@@ -69,6 +78,7 @@ static Picture read_picture(const char *path) {
   if (fread(picture.pixels, pixel_bytes(&picture), picture.size, file) != picture.size) {
     give_up(path, "ends before its last pixel");
   }
+  if (!ends_cleanly(file, *(uint8_t *)picture.pixels)) give_up(path, "has more bytes than its header says");
 
   fclose(file);
   swap_byte_order(&picture);
