@@ -59,6 +59,9 @@ class Tool(unittest.TestCase):
     def test_a_header_may_have_comments(self):
         self.assertEqual(run(photo=b"P5\n# from a scanner\n1 1\n255\n\0")[2], row([204]))
 
+    def test_a_comment_may_touch_a_number(self):
+        self.assertEqual(run(photo=b"P5\n1 1# from a scanner\n255\n\0")[2], row([204]))
+
     def test_a_flat_strip_gives_no_negative(self):
         report = (
             "Distinguishable tones: 3. A negative needs 5, so none was made.\n"
