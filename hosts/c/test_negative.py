@@ -62,6 +62,12 @@ class Tool(unittest.TestCase):
     def test_a_comment_may_touch_a_number(self):
         self.assertEqual(run(photo=b"P5\n1 1# from a scanner\n255\n\0")[2], row([204]))
 
+    def test_white_space_and_comments_separate_any_two_fields(self):
+        for gap, place in product([b" ", b"\t", b"\r\n", b"#\n", b"# 9\r", b" # 9\r\n", b"#a\n#b\n "], range(3)):
+            gaps = [gap if i == place else b"\n" for i in range(3)]
+            with self.subTest(gaps=gaps):
+                self.assertEqual(run(photo=b"P5%s2%s1%s255\n#\n" % tuple(gaps)), run(photo=row(b"#\n")))
+
     def test_a_flat_strip_gives_no_negative(self):
         report = (
             "Distinguishable tones: 3. A negative needs 5, so none was made.\n"
