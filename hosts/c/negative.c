@@ -24,15 +24,20 @@ static FILE *open_file(const char *path, const char *mode) {
   return file;
 }
 
-// Reads a whole number that's followed by white space, and passes over any comments before it.
+// Returns the next character of a header, in which a comment counts as the end of its line.
+static int header_char(FILE *file) {
+  int c = getc(file);
+  if (c == '#') while ((c = getc(file)) != '\n' && c != '\r' && c != EOF) {}
+  return c;
+}
+
+// Reads a whole number, with the white space before it and one character of white space after it.
 static bool read_number(FILE *file, uint32_t *number) {
   int c;
-  while (isspace(c = getc(file)) || c == '#') {
-    if (c == '#') while ((c = getc(file)) != '\n' && c != EOF) {}
-  }
+  while (isspace(c = header_char(file))) {}
 
   uint64_t value = 0;
-  for (; isdigit(c) && value <= UINT32_MAX; c = getc(file)) value = value * 10 + (c - '0');
+  for (; isdigit(c) && value <= UINT32_MAX; c = header_char(file)) value = value * 10 + (c - '0');
   *number = (uint32_t)value;
   return isspace(c) && value <= UINT32_MAX;
 }

@@ -92,12 +92,13 @@ class Tool(unittest.TestCase):
         self.assertEqual(run(photo=photo), (2, "negative: photo.pgm: has more bytes than its header says\n", None))
 
     def test_a_header_has_to_account_for_the_whole_picture(self):
+        long_gaps = [b"\r\n", b" \n", b"\n\n", b"\n#\n", b"#\n\n"]
         for name, white, last in product(["scan", "photo"], [255, 65535], [10, 32, 240]):
             good = row([tone * (white // 255) for tone in GOOD_STRIP + [last]], white)
             end = b"%d\n" % white
             refusal = (2, f"negative: {name}.pgm: has more bytes than its header says\n", None)
             for picture, expected in [
-                *((good.replace(end, end[:-1] + gap, 1), refusal) for gap in [b"\r\n", b" \n", b"\n\n", b"\n#\n"]),
+                *((good.replace(end, end[:-1] + gap, 1), refusal) for gap in long_gaps),
                 (good.replace(b"7 1", b"5 1", 1), refusal),
                 (good + good, refusal),
                 (good + b"\n", run(**{name: good})),  # Some programs end every file with a newline.
