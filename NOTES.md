@@ -8,6 +8,9 @@ The brief leaves these open. Each has the answer that the library uses today.
 - **What is "evenly"?** Equal steps in the photograph become equal steps in a scan of the print. No gamma or color profile is applied, so the scan should be encoded as the photograph is.
 - **What about color?** Scans and photographs are gray, with 8 or 16 bits. The tool turns a blue scan to gray before it calls.
 - **What does rule 5 mean for an 8-bit negative?** It gets the nearest ink that 8 bits hold, which may be half a level outside the usable range.
+- **Should two neighboring patches that print alike be smoothed over?** Only if they're out of order. Otherwise the strip is believed, and the negative jumps across the inks between them. If one of them only strayed, that draws a contour in a smooth sky. With 21 steps, an exact tie makes the ink jump by 14 levels of 255, and a patch that strays one level further, and so is pooled, by 2.
+- **Should a spoiled patch be left out?** It's pooled like any other. If the brush misses most of the darkest of 21 patches, the range can start at 30% ink and not 0, so the print loses its shadows. The only sign is the list of flat patches.
+- **Should the five tones all be inside the usable range?** They're counted over the whole strip, and the range then gives up almost 5 levels at each end. So a faint strip can pass whose print has only three tones.
 - **How narrow a range of ink is too narrow?** Less than 4 levels of 255, which is about 1.6%, since an 8-bit negative then has no room for five tones. It's refused at either depth, because one curve serves both. That catches inks that were given out of 100, 255 or 1023 and not 65535. Inks out of 4095 can pass, and give a very thin negative.
 
 ## Rules that must always hold

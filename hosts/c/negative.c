@@ -2,7 +2,8 @@
 //
 //     negative SCAN.pgm PATCHES.txt PHOTO.pgm NEGATIVE.pgm
 //
-// It exits with 0 if it wrote the negative, 1 if the strip has too few tones, and 2 for bad input.
+// It exits with 0 if it wrote the negative, 1 if the strip has too few tones, and 2 for bad input
+// or a failed save.
 #include <ctype.h>
 #include <errno.h>
 #include <limits.h>
