@@ -71,10 +71,10 @@ These hold for every scan, list of patches and photograph, of `calibrate` and bo
 - **Streaks (4).** A patch reads as the median of its own pixels, here and in `measure`. So if more than half of it lies between two tones, so does its reading.
 - **The fit.** Each patch counts once, in one pool. Its fitted tone is that pool's mean, rounded down, and more ink never has a darker one. Different inks share a pool only if, wherever it's cut between them, the side with less ink printed lighter on average.
 - **The usable range (5).** It runs from the most ink on the strip whose fitted tone looks like the darkest, to the least whose fitted tone looks like the lightest. Black gets the first of those inks, white gets the second, and the other tones fall between.
-- **No blank negative (8).** Black and white get inks that are at least 4 levels of 255 apart, at either depth and from any curve.
 - **Evenness (6).** Take a paper that responds in straight lines from one end of the range, through each pool at its mean ink, to the other end. On it, each tone's ink is within one step in 65535 of an ink that would print that tone evenly.
 - **A clean strip (5, 6).** If no patch is out of order and repeats agree, the last two hold of the readings themselves, with no fit in between.
 - **No crash (7).** The library doesn't panic, and those three calls always end.
+- **No blank negative (8).** Black and white get inks that are at least 4 levels of 255 apart, at either depth and from any curve.
 
 The proofs stop at these places:
 - The range and evenness are about 16-bit inks. An 8-bit negative is proved to have the nearest inks that it can hold, which may be half a level off, even past an end of the range.
