@@ -124,6 +124,30 @@ class Tool(unittest.TestCase):
         self.assertEqual(run(out="no/such.pgm"), (2, "negative: no/such.pgm: No such file or directory\n", None))
 
 
+EVEN_STRIP = [40, 80, 120, 160, 200, 240]
+EVEN_LINES = [f"{i} 0 1 1 {i * 20}" for i in range(6)]
+EVEN_OUTCOME = (0, "Distinguishable tones: 6\nUsable ink: 0% to 100%\nFlat patches: none\n", row([255, 204, 0]))
+
+
+def run_even_strip(patches):
+    return run(scan=row(EVEN_STRIP), patches=patches, photo=row([0, 51, 255]))
+
+
+def with_second_line(line):
+    return "\n".join([EVEN_LINES[0], line, *EVEN_LINES[2:]]) + "\n"
+
+
+def bad_line(number):
+    return 2, f"negative: patches.txt: line {number} isn't x, y, width, height and ink from 0 to 100\n", None
+
+
+class PatchFile(unittest.TestCase):
+    def test_a_mistyped_patch_is_refused(self):
+        self.assertEqual(run_even_strip(with_second_line("1 0 1 1 20")), EVEN_OUTCOME)
+        self.assertEqual(run_even_strip(with_second_line("1 0 1 1.0.20")), bad_line(2))
+        self.assertEqual(run_even_strip(with_second_line("1 0 1 1+20")), bad_line(2))
+
+
 def with_room_for(size, on_overflow=signal.SIG_IGN):
     """Returns a setup after which a write past `size` fails. With SIG_DFL, it kills the tool."""
 
