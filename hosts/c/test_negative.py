@@ -141,11 +141,30 @@ def bad_line(number):
     return 2, f"negative: patches.txt: line {number} isn't x, y, width, height and ink from 0 to 100\n", None
 
 
+def patch_in(line):
+    """Returns a line's five numbers, or None if it isn't a patch."""
+    try:
+        *box, ink = map(float, line.partition("#")[0].split())
+    except ValueError:
+        return None
+    is_patch = len(box) == 4 and all(0 <= n < 2**32 and n.is_integer() for n in box) and 0 <= ink <= 100
+    return (*box, ink) if is_patch else None
+
+
 class PatchFile(unittest.TestCase):
     def test_a_mistyped_patch_is_refused(self):
         self.assertEqual(run_even_strip(with_second_line("1 0 1 1 20")), EVEN_OUTCOME)
         self.assertEqual(run_even_strip(with_second_line("1 0 1 1.0.20")), bad_line(2))
         self.assertEqual(run_even_strip(with_second_line("1 0 1 1+20")), bad_line(2))
+
+    def test_a_line_with_any_typo_is_read_as_written_or_refused(self):
+        for good in ["1 0 1 1 20", "1.0 +0 1e0 1. .25"]:
+            for at, lost, typed in product(range(1, len(good) + 1), [0, 1], ["", *"1 \t.,+-ex#\0"]):
+                line = good[:at] + typed + good[at + lost :]
+                patch = patch_in(line)
+                expected = run_even_strip(with_second_line("%d %d %d %d %f" % patch)) if patch else bad_line(2)
+                with self.subTest(line=line):
+                    self.assertEqual(run_even_strip(with_second_line(line)), expected)
 
 
 def with_room_for(size, on_overflow=signal.SIG_IGN):
