@@ -15,7 +15,7 @@ A simulated darkroom supplies a streaky strip and a photograph, and then prints 
     dist/negative tmp/demo/scan.pgm tmp/demo/patches.txt tmp/demo/photo.pgm tmp/demo/negative.pgm
     python3 examples/darkroom.py print tmp/demo/negative.pgm tmp/demo/print.ppm
 
-The tool reads binary PGM files of 8 or 16 bits. Each line of the patch file has x, y, width, height and ink in percent. It exits with 0 if it wrote the negative, 1 if the strip has too few tones, and 2 for bad input or a failed save.
+The tool reads binary PGM files of 8 or 16 bits. Each line of the patch file has x, y, width, height and ink in percent, with white space between them. It exits with 0 if it wrote the negative, 1 if the strip has too few tones, and 2 for bad input or a failed save.
 
 ## Call it from C
 ```c

@@ -138,15 +138,23 @@ static void save_picture(const char *path, Picture *picture) {
 
 // ---- Patches, one on each line: x, y, width, height, and ink in percent ----
 
+// Reads a number that's a whole word, and moves past it and the white space around it.
+static bool parse_number(const char **text, double *number) {
+  char *end;
+  *number = strtod(*text, &end);
+  if (end == *text || !(*end == '\0' || isspace((unsigned char)*end))) return false;
+  while (isspace((unsigned char)*end)) end++;
+  *text = end;
+  return true;
+}
+
 static bool parse_patch(const char *line, sunprint_Patch *patch) {
   double box[4], percent;
-  char extra;
-  if (sscanf(line, "%lf %lf %lf %lf %lf %c", box, box + 1, box + 2, box + 3, &percent, &extra) != 5) {
-    return false;
-  }
   for (int i = 0; i < 4; i++) {
+    if (!parse_number(&line, &box[i])) return false;
     if (!(box[i] >= 0 && box[i] <= UINT32_MAX) || box[i] != (uint32_t)box[i]) return false;
   }
+  if (!parse_number(&line, &percent) || *line != '\0') return false;
   if (!(percent >= 0 && percent <= 100)) return false;
 
   *patch = (sunprint_Patch){
@@ -159,13 +167,16 @@ static sunprint_PatchSlice read_patches(const char *path) {
   sunprint_Patch *patches = NULL;
   size_t count = 0, capacity = 0;
   char *line = NULL;
-  for (size_t number = 1; getline(&line, &capacity, file) >= 0; number++) {
-    line[strcspn(line, "#")] = '\0';
-    if (line[strspn(line, " \t\r\n")] == '\0') continue;
+  ssize_t size;
+  for (size_t number = 1; (size = getline(&line, &capacity, file)) >= 0; number++) {
+    char *comment = memchr(line, '#', size);
+    if (comment) size = comment - line;
+    line[size] = '\0';
+    if (strspn(line, " \t\r\n") == (size_t)size) continue;
 
     patches = realloc(patches, (count + 1) * sizeof *patches);
     if (!patches) give_up(path, "too large for memory");
-    if (!parse_patch(line, &patches[count++])) {
+    if (memchr(line, '\0', size) || !parse_patch(line, &patches[count++])) {
       char why[100];
       snprintf(why, sizeof why, "line %zu isn't x, y, width, height and ink from 0 to 100", number);
       give_up(path, why);
