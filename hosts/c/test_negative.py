@@ -166,6 +166,9 @@ class PatchFile(unittest.TestCase):
                 with self.subTest(line=line):
                     self.assertEqual(run_even_strip(with_second_line(line)), expected)
 
+    def test_a_comment_ends_at_a_cr(self):
+        self.assertEqual(run_even_strip("\r".join(["# strip", *EVEN_LINES, ""])), EVEN_OUTCOME)
+
 
 def with_room_for(size, on_overflow=signal.SIG_IGN):
     """Returns a setup after which a write past `size` fails. With SIG_DFL, it kills the tool."""
