@@ -124,6 +124,7 @@ class Tool(unittest.TestCase):
         self.assertEqual(run(out="no/such.pgm"), (2, "negative: no/such.pgm: No such file or directory\n", None))
 
 
+LINE_ENDS = ["\n", "\r\n", "\r"]
 EVEN_STRIP = [40, 80, 120, 160, 200, 240]
 EVEN_LINES = [f"{i} 0 1 1 {i * 20}" for i in range(6)]
 EVEN_OUTCOME = (0, "Distinguishable tones: 6\nUsable ink: 0% to 100%\nFlat patches: none\n", row([255, 204, 0]))
@@ -168,6 +169,19 @@ class PatchFile(unittest.TestCase):
 
     def test_a_comment_ends_at_a_cr(self):
         self.assertEqual(run_even_strip("\r".join(["# strip", *EVEN_LINES, ""])), EVEN_OUTCOME)
+
+    def test_each_kind_of_line_end_ends_one_line(self):
+        for first, last, ends in product(["# strip", " ", "#" * 9000], [[], [""]], product(LINE_ENDS, repeat=3)):
+            for third, expected in [(EVEN_LINES[1], EVEN_OUTCOME), ("1 0 1", bad_line(3))]:
+                rest = [EVEN_LINES[0], third, *EVEN_LINES[2:], *last]
+                patches = first + "".join(ends[i % 3] + line for i, line in enumerate(rest))
+                with self.subTest(patches=patches[-100:]):
+                    self.assertEqual(run_even_strip(patches), expected)
+
+    def test_empty_lines_are_counted_however_they_end(self):
+        for gap in map("".join, product(LINE_ENDS, repeat=3)):
+            with self.subTest(gap=gap):
+                self.assertEqual(run_even_strip(gap + "1 0 1"), bad_line(len(gap.splitlines()) + 1))
 
 
 def with_room_for(size, on_overflow=signal.SIG_IGN):
