@@ -39,5 +39,6 @@ None.
 - The C tool replaces a file only once the whole negative is saved beside it, so the output may be the photograph itself. That needs a folder that it can write to. If it's killed, it may leave that draft behind.
 - If the negative goes to standard output, the C tool's report goes to standard error.
 - The C tool refuses a PGM file with bytes after its last pixel, even a second picture. It allows white space there, unless the first pixel could be white space or a comment from the header.
+- A line of the patch file, and so a comment, ends at LF, CR LF or CR alone. Each counts as one line's end when a message gives a line's number.
 - The C tool prints its line of spoiled patches after the flat ones, and only if there are some.
 - The C tool numbers patches from 1, and the library from 0.

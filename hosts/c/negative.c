@@ -162,17 +162,38 @@ static bool parse_patch(const char *line, sunprint_Patch *patch) {
   return true;
 }
 
+// This is like getline, but a line ends at LF, CR LF or CR, and its end is left out.
+static ssize_t read_line(char **line, size_t *capacity, FILE *file, const char *path) {
+  int c = getc(file);
+  if (c == EOF) return -1;
+
+  size_t size = 0;
+  for (;; c = getc(file)) {
+    if (size == *capacity) {
+      *capacity = 2 * size + 80;
+      *line = realloc(*line, *capacity);
+      if (!*line) give_up(path, "too large for memory");
+    }
+    if (c == '\n' || c == '\r' || c == EOF) break;
+    (*line)[size++] = c;
+  }
+
+  if (c == '\r' && (c = getc(file)) != '\n') ungetc(c, file);
+  (*line)[size] = '\0';
+  return size;
+}
+
 static sunprint_PatchSlice read_patches(const char *path) {
   FILE *file = open_file(path, "r");
   sunprint_Patch *patches = NULL;
   size_t count = 0, capacity = 0;
   char *line = NULL;
   ssize_t size;
-  for (size_t number = 1; (size = getline(&line, &capacity, file)) >= 0; number++) {
+  for (size_t number = 1; (size = read_line(&line, &capacity, file, path)) >= 0; number++) {
     char *comment = memchr(line, '#', size);
     if (comment) size = comment - line;
     line[size] = '\0';
-    if (strspn(line, " \t\r\n") == (size_t)size) continue;
+    if (strspn(line, " \t") == (size_t)size) continue;
 
     patches = realloc(patches, (count + 1) * sizeof *patches);
     if (!patches) give_up(path, "too large for memory");
