@@ -65,3 +65,11 @@ test "the spoiled patches are those that a comparison of every pair finds" (samp
   readings = readings_of(samples)
   expect spoiled_indexes(readings) == model_indexes(readings)
 }
+
+test "the rest are counted rightly after many patches are set aside at once" (samples: Samples) {
+  // These two groups clash with each other, so one of them goes first.
+  readings = readings_of(samples)
+    + List.filled(most_to_subtract + 1, Reading { ink: 0, tone: 40_000 })
+    + List.filled(most_to_subtract + 1, Reading { ink: 30_000, tone: 30_000 })
+  expect spoiled_indexes(readings) == model_indexes(readings)
+}
