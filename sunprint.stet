@@ -8,15 +8,17 @@ import ./curve {
 }
 import ./response { Reading, Response, clean_strip_is_traced, is_clean, is_rising }
 import ./scan { Patch, Scan }
+import ./spoilage { spoiled_readings }
 
 part proofs/sunprint
 
 // A strip has to show this many distinguishable tones.
 export const min_tones = 5
 
-// How many tones of a strip can be told apart, and which patches can't be told from one with a
-// different ink. Those are listed by their indexes in the caller's array, in rising order.
-pub data Findings { tones: Size, flat_patches: List<Size> }
+// A strip's spoiled patches are left out, because they clash with too many others. Of the rest,
+// this says how many tones can be told apart, and which patches can't be told from one with a
+// different ink. Both lists have indexes in the caller's array, in rising order.
+pub data Findings { tones: Size, flat_patches: List<Size>, spoiled_patches: List<Size> }
 
 // Why a strip can't be used. A patch is named by its index in the caller's array.
 pub type Refusal =
@@ -29,7 +31,7 @@ pub type Refusal =
 // `curve` converts any number of photographs.
 pub data Calibration { curve: Curve, darkest: Reading, lightest: Reading, findings: Findings }
 
-// Returns each patch's ink, and the tone that it printed.
+// Returns each patch's ink, and the tone that it printed, even if it's spoiled.
 export fn measure(scan: Scan, patches: [Patch]) -> List<Reading> fails Refusal {
   claim succeeds == is_readable(scan, patches)
   claim if fails why { explains(why, scan, patches) }
@@ -108,10 +110,15 @@ fn calibration_from(readings: [Reading]) -> Calibration fails Refusal {
   claim if succeeds { calibrates(result, readings) }
   claim if spans_too_little(readings) { fails }
 
-  response = Response.fit(readings)
+  spoiled = spoiled_readings(readings)
+  response = Response.fit(readings.filter(reading => not spoiled.has(reading)))
   findings = Findings {
     tones: response.distinct_tones().size,
-    flat_patches: flat_patches(response, readings),
+    flat_patches: indexes_where(
+      readings,
+      reading => not spoiled.has(reading) and response.is_flat(reading.ink),
+    ),
+    spoiled_patches: indexes_where(readings, reading => spoiled.has(reading)),
   }
 
   if findings.tones < min_tones { fail :too_few_tones(findings) }
@@ -132,20 +139,18 @@ fn calibration_from(readings: [Reading]) -> Calibration fails Refusal {
   calibration
 }
 
-fn flat_patches(response: Response, readings: [Reading]) -> List<Size> {
+fn indexes_where(readings: [Reading], is_listed: pure fn(Reading) -> Bool) -> List<Size> {
   claim lists_in_order(result, readings.size)
-  claim every index in 0..readings.size {
-    result.has(index) == response.is_flat(readings[index].ink)
-  }
+  claim every index in 0..readings.size { result.has(index) == is_listed(readings[index]) }
 
-  var flat = List<Size>()
+  var indexes = List<Size>()
   for index, reading in readings {
-    invariant lists_in_order(flat, index)
+    invariant lists_in_order(indexes, index)
 
-    if response.is_flat(reading.ink) { flat.push(index) }
+    if is_listed(reading) { indexes.push(index) }
   }
 
-  flat
+  indexes
 }
 
 // The rest of this file defines the words that the claims above use. Its limits are written out as

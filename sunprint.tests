@@ -65,14 +65,16 @@ test "a usable strip gives its range and its flat patches" {
   result = calibrate_tones([40, 41, 70, 120, 110, 180, 230, 230])
   expect result.darkest == Reading { ink: 1000, tone: 41 * 257 }
   expect result.lightest == Reading { ink: 6000, tone: 230 * 257 }
-  expect result.findings == Findings { tones: 5, flat_patches: [0, 1, 3, 4, 6, 7] }
+  expect result.findings
+    == Findings { tones: 5, flat_patches: [0, 1, 3, 4, 6, 7], spoiled_patches: [] }
 }
 
 test flat_if_refused {
   [40, 45, 50, 55, 60]        => none
   [40, 45, 50, 55, 59]        => some((4, [3, 4]))
   [40, 40, 40, 130, 230, 230] => some((3, [0, 1, 2, 4, 5]))
-  [230, 180, 130, 80, 40]     => some((1, [0, 1, 2, 3, 4]))  // The strip is upside down.
+  [230, 180, 130, 80, 40]     => some((0, []))  // The strip is upside down.
+  [68, 61, 54, 47, 40]        => some((1, [0, 1, 2, 3, 4]))  // So is this, but it's too faint to clash.
   [40, 130, 230]              => some((3, []))
   []                          => some((0, []))
 }
@@ -82,6 +84,7 @@ test "flat patches are named by their places in the caller's array" {
   expect calibrate(scan_of([40, 40, 130, 230]), patches) fails :too_few_tones(Findings {
     tones: 3,
     flat_patches: [2, 3],
+    spoiled_patches: [],
   })
 }
 
@@ -92,6 +95,70 @@ test "a refused strip leaves the photograph untouched" (narrow: List<u8>, wide: 
   expect make_negative8(scan, patches, edit narrow_after) fails _
   expect make_negative16(scan, patches, edit wide_after) fails _
   expect narrow_after == narrow and wide_after == wide
+}
+
+// Patches for `scan_of`, with inks in percent.
+fn patches_at(percents: [u8]) -> List<Patch> {
+  require every percent in percents { percent <= 100 }
+
+  List.filled_by(percents.size, i => Patch {
+    x: u32(i),
+    y: 0,
+    width: 1,
+    height: 1,
+    ink: u16((Int(percents[i]) * 65535 + 50) / 100),
+  })
+}
+
+const tenths: List<u8> = [0, 10, 20, 30, 40, 50, 60, 70, 80, 90, 100]
+
+// Returns a strip's count of tones, its flat and spoiled patches, and a small negative.
+fn summary_of(tones: [u8], percents: [u8]) -> (Size, List<Size>, List<Size>, List<u8>) {
+  var photo: List<u8> = [0, 85, 255]
+  found = make_negative8(scan_of(tones), patches_at(percents), edit photo).findings
+  (found.tones, found.flat_patches, found.spoiled_patches, photo)
+}
+
+test "a patch that the brush missed doesn't cost the print its shadows" {
+  tones: List<u8> = [240, 60, 80, 100, 120, 140, 160, 180, 200, 220, 240]
+  expect summary_of(tones, tenths) == (10, [], [0], [229, 153, 0])
+
+  result = calibrate(scan_of(tones), patches_at(tenths))
+  expect result.darkest.ink == 6554 and result.lightest.ink == 65535
+  expect measure(scan_of(tones), patches_at(tenths)).map(reading => u8(reading.tone / 257)) == tones
+}
+
+test "clashes are counted again once a patch is set aside" {
+  expect summary_of([40, 60, 80, 240, 120, 140, 160, 180, 200, 40, 240], tenths)
+    == (9, [], [3, 9], [255, 170, 0])
+}
+
+test "a patch with two clashes is spoiled, and a patch with one is pooled" {
+  expect summary_of([40, 60, 150, 100, 120, 140, 160, 180, 200, 220, 240], tenths)
+    == (10, [], [2], [255, 170, 0])
+  expect summary_of([40, 60, 149, 100, 120, 140, 160, 180, 200, 220, 240], tenths)
+    == (9, [2, 3, 4], [], [255, 192, 0])
+}
+
+test "one repeat of an ink can be spoiled, and isn't flat even if the others are" {
+  percents: List<u8> = [0, 20, 40, 40, 40, 60, 80, 100]
+  expect summary_of([40, 80, 120, 120, 150, 160, 200, 240], percents) == (6, [], [4], [255, 170, 0])
+  expect summary_of([40, 120, 120, 120, 150, 160, 200, 240], percents).1 == [1, 2, 3]
+}
+
+test "spoiled patches don't count toward the five tones" {
+  fifths: List<u8> = [0, 20, 40, 60, 80, 100]
+  expect summary_of([240, 40, 40, 100, 160, 220], fifths) fails :too_few_tones(Findings {
+    tones: 4,
+    flat_patches: [1, 2],
+    spoiled_patches: [0],
+  })
+
+  expect summary_of([240, 200, 160, 120, 80, 40], fifths) fails :too_few_tones(Findings {
+    tones: 0,
+    flat_patches: [],
+    spoiled_patches: [0, 1, 2, 3, 4, 5],
+  })
 }
 
 type AnyTones = List<u8> where it.size <= 30
@@ -110,13 +177,18 @@ test "however wild the strip, its negative is in order and fills the usable rang
 }
 
 // A strip that mostly rises, with few inks so that they repeat, and with tones that stray enough to
-// be pooled.
+// be pooled. The brush misses a patch now and then.
 data Swatch { step: u8, stray: u8 }
 type Swatches = List<Swatch> where it.size <= 30
 
 // Returns a strip's findings, and a ramp after the call, which is its negative unless it's refused.
 fn outcome_of(swatches: [Swatch]) -> (Findings, List<u8>) {
-  tones = swatches.map(swatch => swatch.step % 12 * 17 + swatch.stray % 40)
+  tones = swatches.map(swatch => if swatch.stray % 16 == 7 {
+    u8(240)
+  } else {
+    swatch.step % 12 * 17 + swatch.stray % 40
+  })
+
   patches = List.filled_by(swatches.size, i => Patch {
     x: u32(i),
     y: 0,
@@ -142,13 +214,32 @@ test "the order of the patches only changes how they're numbered" (swatches: Swa
   expect ramp_shuffled == ramp and found_shuffled.tones == found.tones
   expect found_shuffled.flat_patches.map(i => order[i]).sorted()
     == found.flat_patches.map(i => Int(i))
+  expect found_shuffled.spoiled_patches.map(i => order[i]).sorted()
+    == found.spoiled_patches.map(i => Int(i))
+}
+
+// Returns the indexes of the patches that aren't spoiled.
+fn Findings.kept_of(self, patches: Size) -> List<Size> {
+  List.filled_by(patches, i => Size(i)).filter(i => not @spoiled_patches.has(i))
+}
+
+test "striking the spoiled patches from the list only changes how the rest are numbered" (
+  swatches: Swatches,
+) {
+  (found, ramp) = outcome_of(swatches)
+  kept = found.kept_of(swatches.size)
+  (found_struck, ramp_struck) = outcome_of(kept.map(i => swatches[i]))
+
+  expect ramp_struck == ramp
+  expect found_struck.tones == found.tones and found_struck.spoiled_patches.is_empty()
+  expect found_struck.flat_patches.map(i => kept[i]) == found.flat_patches
 }
 
 test "a strip with more inks than tones always has flat patches to show for it" (
   swatches: Swatches,
 ) {
-  inks = Set.of(swatches.map(swatch => swatch.step % 12)).size
   (found, _) = outcome_of(swatches)
+  inks = Set.of(found.kept_of(swatches.size).map(i => swatches[i].step % 12)).size
   expect found.tones <= inks
   expect found.flat_patches.is_empty() == (found.tones == inks)
 }

@@ -225,13 +225,18 @@ static sunprint_CalibrationOrRefusal convert(const Picture *strip, sunprint_Patc
 
 static double percent_of(uint16_t ink) { return ink / 655.35; }
 
-static void print_flat_patches(FILE *report, sunprint_IntList flat, sunprint_PatchSlice patches) {
-  fprintf(report, "Flat patches:%s", flat.size == 0 ? " none" : "");
-  for (size_t i = 0; i < flat.size; i++) {
-    size_t index = flat.data[i];
+static void print_list(FILE *report, const char *title, sunprint_IntList list, sunprint_PatchSlice patches) {
+  fprintf(report, "%s:%s", title, list.size == 0 ? " none" : "");
+  for (size_t i = 0; i < list.size; i++) {
+    size_t index = list.data[i];
     fprintf(report, "%s %zu (%.0f%%)", i == 0 ? "" : ",", index + 1, percent_of(patches.data[index].ink));
   }
   fprintf(report, "\n");
+}
+
+static void print_lists(FILE *report, sunprint_Findings found, sunprint_PatchSlice patches) {
+  print_list(report, "Flat patches", found.flat_patches, patches);
+  if (found.spoiled_patches.size > 0) print_list(report, "Spoiled patches", found.spoiled_patches, patches);
 }
 
 int main(int argc, char **argv) {
@@ -248,13 +253,13 @@ int main(int argc, char **argv) {
     fprintf(report, "Distinguishable tones: %lld\n", (long long)result.ok.findings.tones);
     fprintf(report, "Usable ink: %.0f%% to %.0f%%\n", percent_of(result.ok.darkest.ink),
       percent_of(result.ok.lightest.ink));
-    print_flat_patches(report, result.ok.findings.flat_patches, patches);
+    print_lists(report, result.ok.findings, patches);
     sunprint_drop_Calibration(&result.ok);
   } else if (result.failed.kind == sunprint_Refusal_too_few_tones) {
     sunprint_Findings found = result.failed.too_few_tones;
     fprintf(report, "Distinguishable tones: %lld. A negative needs %d, so none was made.\n", (long long)found.tones,
       sunprint_min_tones);
-    print_flat_patches(report, found.flat_patches, patches);
+    print_lists(report, found, patches);
     sunprint_drop_Refusal(&result.failed);
   } else if (result.failed.kind == sunprint_Refusal_bad_patch) {
     char why[100];

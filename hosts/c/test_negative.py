@@ -124,6 +124,29 @@ class Tool(unittest.TestCase):
         self.assertEqual(run(out="no/such.pgm"), (2, "negative: no/such.pgm: No such file or directory\n", None))
 
 
+def run_steps(tones):
+    """Runs the tool on a strip whose inks go from 0 to 100% in equal steps."""
+    patches = "".join(f"{i} 0 1 1 {100 * i / (len(tones) - 1)}\n" for i in range(len(tones)))
+    return run(scan=row(tones), patches=patches, photo=row([0, 85, 255]))
+
+
+class SpoiledPatches(unittest.TestCase):
+    def test_they_are_listed_with_the_negative(self):
+        report = (
+            "Distinguishable tones: 9\nUsable ink: 0% to 100%\n"
+            "Flat patches: none\nSpoiled patches: 4 (30%), 10 (90%)\n"
+        )
+        tones = [40, 60, 80, 240, 120, 140, 160, 180, 200, 40, 240]
+        self.assertEqual(run_steps(tones), (0, report, row([255, 170, 0])))
+
+    def test_they_are_listed_with_too_few_tones(self):
+        report = (
+            "Distinguishable tones: 4. A negative needs 5, so none was made.\n"
+            "Flat patches: 2 (20%), 3 (40%)\nSpoiled patches: 1 (0%)\n"
+        )
+        self.assertEqual(run_steps([240, 40, 40, 100, 160, 220]), (1, report, None))
+
+
 LINE_ENDS = ["\n", "\r\n", "\r"]
 EVEN_STRIP = [40, 80, 120, 160, 200, 240]
 EVEN_LINES = [f"{i} 0 1 1 {i * 20}" for i in range(6)]
