@@ -15,12 +15,18 @@ A simulated darkroom supplies a streaky strip and a photograph, and then prints 
     dist/negative tmp/demo/scan.pgm tmp/demo/patches.txt tmp/demo/photo.pgm tmp/demo/negative.pgm
     python3 examples/darkroom.py print tmp/demo/negative.pgm tmp/demo/print.ppm
 
-The tool reads binary PGM files of 8 or 16 bits. Each line of the patch file has x, y, width, height and ink in percent, with white space between them. It exits with 0 if it wrote the negative, 1 if the strip has too few tones, and 2 for bad input or a failed save.
+The tool reads binary PGM files of 8 or 16 bits. Each line of the patch file has x, y, width, height and ink in percent, with white space between them. It exits with 0 if it wrote the negative, 1 if the strip has too few tones or too many spoiled patches, and 2 for bad input or a failed save.
 
 ## Call it from C
 ```c
 #include <stdio.h>
 #include "sunprint.h"
+
+static void print_findings(sunprint_Findings found) {
+  sunprint_IntList flat = found.flat_patches, spoiled = found.spoiled_patches;
+  for (size_t i = 0; i < flat.size; i++) printf("patches[%d] is flat\n", (int)flat.data[i]);
+  for (size_t i = 0; i < spoiled.size; i++) printf("patches[%d] is spoiled\n", (int)spoiled.data[i]);
+}
 
 int main(void) {
   // This scan has one pixel for each patch. Ink goes from 0 for clear film to 65535 for full ink.
@@ -38,13 +44,15 @@ int main(void) {
 
   if (result.kind == sunprint_CalibrationOrRefusal_ok) {
     printf("%d %d %d\n", photo[0], photo[1], photo[2]);  // 204 51 0, where darker is more ink
+    print_findings(result.ok.findings);
     sunprint_drop_Calibration(&result.ok);
     return 0;
   }
 
   if (result.failed.kind == sunprint_Refusal_too_few_tones) {
-    sunprint_IntList flat = result.failed.too_few_tones.flat_patches;
-    for (size_t i = 0; i < flat.size; i++) printf("patches[%d] is flat\n", (int)flat.data[i]);
+    print_findings(result.failed.too_few_tones);
+  } else if (result.failed.kind == sunprint_Refusal_too_many_spoiled) {
+    print_findings(result.failed.too_many_spoiled);
   } else {
     puts("The scan's size, a patch's position or the scale of the inks is wrong.");
   }

@@ -26,6 +26,7 @@ pub type Refusal =
   | bad_patch(Size)  // This patch is empty, or isn't wholly inside the scan.
   | too_few_tones(Findings)
   | narrow_ink_range  // The usable inks are nearly the same. They may not be on a scale of 65535.
+  | too_many_spoiled(Findings)  // More than a quarter of the patches are spoiled.
 
 // What a usable strip showed. `darkest` and `lightest` are the ends of its usable range, and
 // `curve` converts any number of photographs.
@@ -122,6 +123,7 @@ fn calibration_from(readings: [Reading]) -> Calibration fails Refusal {
   }
 
   if findings.tones < min_tones { fail :too_few_tones(findings) }
+  if findings.spoiled_patches.size > readings.size / 4 { fail :too_many_spoiled(findings) }
 
   points = response.usable_points()
   (darkest, lightest) = (points[0], points[points.size - 1])

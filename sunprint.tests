@@ -161,6 +161,32 @@ test "spoiled patches don't count toward the five tones" {
   })
 }
 
+test "a strip with more than a quarter of its patches spoiled is refused" {
+  scan = scan_of([40, 60, 80, 170, 170, 130, 140, 180, 200, 220, 240])
+
+  // That reason comes first, even if the inks are also too close together.
+  divisor = each(u16(1), 100)
+  patches = patches_at(tenths).map(patch => Patch { ..patch, ink: patch.ink / divisor })
+  var narrow: List<u8> = [0, 85, 255], wide: List<u16> = [0, 85, 255]
+  expect make_negative8(scan, patches, edit narrow) fails :too_many_spoiled(Findings {
+    tones: 7,
+    flat_patches: [],
+    spoiled_patches: [3, 4, 5, 6],
+  })
+
+  expect make_negative16(scan, patches, edit wide) fails :too_many_spoiled(_)
+  expect narrow == [0, 85, 255] and wide == [0, 85, 255]
+}
+
+test "exactly a quarter of the patches may be spoiled" {
+  scan = scan_of([240, 40, 80, 120, 160, 200, 240, 40])
+  patches = patches_at([0, 10, 20, 40, 60, 80, 90, 100])
+  result = calibrate(scan, patches)
+  expect result.findings.spoiled_patches == [0, 7]
+  expect result.darkest.ink == patches[1].ink and result.lightest.ink == patches[6].ink
+  expect calibrate(scan, patches.filter(patch => patch.x != 3)) fails :too_many_spoiled(_)
+}
+
 type AnyTones = List<u8> where it.size <= 30
 
 test "however wild the strip, its negative is in order and fills the usable range" (
@@ -170,7 +196,12 @@ test "however wild the strip, its negative is in order and fills the usable rang
   tones: List<u8> =
     [0, 0, 0, 0, 0, 0, 0, 0, 30, 60] + middle.map(tone => 80 + tone / 3) + [190, 220, 255, 255]
   var ramp = List.filled_by(256, tone => u8(tone))
-  result = make_negative8(scan_of(tones), row_of_patches(tones.size), edit ramp)
+  patches = row_of_patches(tones.size)
+  result = make_negative8(scan_of(tones), patches, edit ramp) catch :too_many_spoiled(found) {
+    expect 4 * found.spoiled_patches.size > tones.size
+    make_negative8(scan_of(tones), found.kept_of(tones.size).map(i => patches[i]), edit ramp)
+  }
+
   expect ramp.reversed().is_sorted()
   expect ramp[0] == 255 - 27 and ramp[255] == 255 - (Int(result.lightest.ink) + 128) / 257
   expect result.darkest.ink == 7000 and result.lightest.ink == (tones.size - 2) * 1000
@@ -198,7 +229,8 @@ fn outcome_of(swatches: [Swatch]) -> (Findings, List<u8>) {
   })
 
   var ramp = List.filled_by(256, tone => u8(tone))
-  calibration = make_negative8(scan_of(tones), patches, edit ramp) catch :too_few_tones(found) {
+  calibration = make_negative8(scan_of(tones), patches, edit ramp) catch :too_few_tones(found)
+      | :too_many_spoiled(found) {
     return (found, ramp)
   }
 
@@ -230,7 +262,8 @@ test "striking the spoiled patches from the list only changes how the rest are n
   kept = found.kept_of(swatches.size)
   (found_struck, ramp_struck) = outcome_of(kept.map(i => swatches[i]))
 
-  expect ramp_struck == ramp
+  is_too_spoiled = 4 * found.spoiled_patches.size > swatches.size
+  expect ramp == if is_too_spoiled { List.filled_by(256, tone => u8(tone)) } else { ramp_struck }
   expect found_struck.tones == found.tones and found_struck.spoiled_patches.is_empty()
   expect found_struck.flat_patches.map(i => kept[i]) == found.flat_patches
 }

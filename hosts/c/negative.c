@@ -2,8 +2,8 @@
 //
 //     negative SCAN.pgm PATCHES.txt PHOTO.pgm NEGATIVE.pgm
 //
-// It exits with 0 if it wrote the negative, 1 if the strip has too few tones, and 2 for bad input
-// or a failed save.
+// It exits with 0 if it wrote the negative, 1 if the strip has too few tones or too many spoiled
+// patches, and 2 for bad input or a failed save.
 #include <ctype.h>
 #include <errno.h>
 #include <limits.h>
@@ -259,6 +259,12 @@ int main(int argc, char **argv) {
     sunprint_Findings found = result.failed.too_few_tones;
     fprintf(report, "Distinguishable tones: %lld. A negative needs %d, so none was made.\n", (long long)found.tones,
       sunprint_min_tones);
+    print_lists(report, found, patches);
+    sunprint_drop_Refusal(&result.failed);
+  } else if (result.failed.kind == sunprint_Refusal_too_many_spoiled) {
+    sunprint_Findings found = result.failed.too_many_spoiled;
+    fprintf(report, "Distinguishable tones: %lld. No negative was made, since too many patches are spoiled.\n",
+      (long long)found.tones);
     print_lists(report, found, patches);
     sunprint_drop_Refusal(&result.failed);
   } else if (result.failed.kind == sunprint_Refusal_bad_patch) {

@@ -146,6 +146,13 @@ class SpoiledPatches(unittest.TestCase):
         )
         self.assertEqual(run_steps([240, 40, 40, 100, 160, 220]), (1, report, None))
 
+    def test_too_many_of_them_give_no_negative(self):
+        report = (
+            "Distinguishable tones: 7. No negative was made, since too many patches are spoiled.\n"
+            "Flat patches: none\nSpoiled patches: 4 (30%), 5 (40%), 6 (50%), 7 (60%)\n"
+        )
+        self.assertEqual(run_steps([40, 60, 80, 170, 170, 130, 140, 180, 200, 220, 240]), (1, report, None))
+
 
 LINE_ENDS = ["\n", "\r\n", "\r"]
 EVEN_STRIP = [40, 80, 120, 160, 200, 240]
