@@ -222,6 +222,8 @@ pub fn Response.distinct_tones(self) -> List<u16> {
     any tone in result { tone <= pool.tone() < tone + 5 * 257 }
   }
 
+  claim if result.size >= 3 { @has_middle_tone() }
+
   // Many tones need a wide range.
   claim every low: u16, high: u16 {
     if lie_between(@pools, low, high) and result.size > 0 {

@@ -8,7 +8,7 @@ import ./curve {
 }
 import ./response { Reading, Response, clean_strip_is_traced, is_clean, is_rising }
 import ./scan { Patch, Scan }
-import ./spoilage { spoiled_readings }
+import ./spoilage { are_spoiled, is_spoiled, spoiled_readings, striking_leaves_the_rest, unspoiled }
 
 part proofs/sunprint
 
@@ -106,22 +106,18 @@ fn readings_of(scan: Scan, patches: [Patch]) -> List<Reading> {
 }
 
 fn calibration_from(readings: [Reading]) -> Calibration fails Refusal {
-  claim succeeds == (has_enough_tones(readings) and has_enough_ink(readings))
+  claim succeeds
+    == (has_enough_tones(readings) and has_few_spoiled(readings) and has_enough_ink(readings))
   claim if fails why { explains_readings(why, readings) }
   claim if succeeds { calibrates(result, readings) }
   claim if spans_too_little(readings) { fails }
 
   spoiled = spoiled_readings(readings)
-  response = Response.fit(readings.filter(reading => not spoiled.has(reading)))
-  findings = Findings {
-    tones: response.distinct_tones().size,
-    flat_patches: indexes_where(
-      readings,
-      reading => not spoiled.has(reading) and response.is_flat(reading.ink),
-    ),
-    spoiled_patches: indexes_where(readings, reading => spoiled.has(reading)),
-  }
-
+  kept = without_spoiled(readings, spoiled)
+  response = Response.fit(kept)
+  findings = Findings.of(response, readings, spoiled)
+  prove if spans_too_little(readings) { spans_too_little(kept) }
+  prove if spans_too_little(kept) { findings.tones < min_tones }
   if findings.tones < min_tones { fail :too_few_tones(findings) }
   if findings.spoiled_patches.size > readings.size / 4 { fail :too_many_spoiled(findings) }
 
@@ -131,18 +127,42 @@ fn calibration_from(readings: [Reading]) -> Calibration fails Refusal {
 
   calibration = Calibration { curve: Curve.invert(points), darkest, lightest, findings }
 
-  prove if is_clean(readings) {
-    wastes_no_range(calibration, readings) and follows_the_patches(calibration, readings)
+  prove if is_clean(kept) {
+    wastes_no_range(calibration, kept) and follows_the_patches(calibration, kept)
   } by {
-    clean_strip_is_traced(response, readings, points)
-    neighbors_are_points(calibration, readings, points)
+    clean_strip_is_traced(response, kept, points)
+    neighbors_are_points(calibration, kept, points)
   }
 
   calibration
 }
 
+fn without_spoiled(readings: [Reading], spoiled: Set<Reading>) -> List<Reading> {
+  proved require are_spoiled(spoiled, readings)
+  claim result == unspoiled(readings) by { striking_leaves_the_rest(readings) }
+
+  readings.filter(reading => not spoiled.has(reading))
+}
+
+fn Findings.of(response: Response, readings: [Reading], spoiled: Set<Reading>) -> Findings {
+  proved require are_spoiled(spoiled, readings),
+    identical(response, Response.fit(unspoiled(readings)))
+  claim reports(result, readings)
+  claim result.spoiled_patches.size == readings.count(reading => is_spoiled(reading, readings))
+
+  Findings {
+    tones: response.distinct_tones().size,
+    flat_patches: indexes_where(
+      readings,
+      each => not spoiled.has(each) and response.is_flat(each.ink),
+    ),
+    spoiled_patches: indexes_where(readings, each => spoiled.has(each)),
+  }
+}
+
 fn indexes_where(readings: [Reading], is_listed: pure fn(Reading) -> Bool) -> List<Size> {
-  claim lists_in_order(result, readings.size)
+  claim lists_in_order(result, readings.size),
+    result.size == readings.count(reading => is_listed(reading))
   claim every index in 0..readings.size { result.has(index) == is_listed(readings[index]) }
 
   var indexes = List<Size>()
@@ -165,15 +185,20 @@ spec fn is_readable(scan: Scan, patches: [Patch]) -> Bool {
 spec fn is_usable(scan: Scan, patches: [Patch]) -> Bool {
   is_readable(scan, patches)
     and has_enough_tones(readings_of(scan, patches))
+    and has_few_spoiled(readings_of(scan, patches))
     and has_enough_ink(readings_of(scan, patches))
 }
 
 spec fn has_enough_tones(readings: [Reading]) -> Bool {
-  Response.fit(readings).distinct_tones().size >= 5
+  Response.fit(unspoiled(readings)).distinct_tones().size >= 5
+}
+
+spec fn has_few_spoiled(readings: [Reading]) -> Bool {
+  4 * readings.count(reading => is_spoiled(reading, readings)) <= readings.size
 }
 
 spec fn has_enough_ink(readings: [Reading]) -> Bool {
-  fitted = Response.fit(readings)
+  fitted = Response.fit(unspoiled(readings))
   if not fitted.has_middle_tone() { return false }
   points = fitted.usable_points()
   points[points.size - 1].ink - points[0].ink >= 4 * 257
@@ -204,18 +229,24 @@ spec fn explains(why: Refusal, scan: Scan, patches: [Patch]) -> Bool {
 spec fn explains_readings(why: Refusal, readings: [Reading]) -> Bool {
   match why {
     :too_few_tones(found) => found.tones < 5 and reports(found, readings)
-    :narrow_ink_range => has_enough_tones(readings) and not has_enough_ink(readings)
+    :too_many_spoiled(found) =>
+      has_enough_tones(readings) and not has_few_spoiled(readings) and reports(found, readings)
+    :narrow_ink_range =>
+      has_enough_tones(readings) and has_few_spoiled(readings) and not has_enough_ink(readings)
     else => false
   }
 }
 
-// **Findings.** The tones are counted, and just the flat patches are listed.
+// **Findings.** The tones are counted, and just the flat and the spoiled patches are listed.
 spec fn reports(found: Findings, readings: [Reading]) -> Bool {
-  fitted = Response.fit(readings)
+  fitted = Response.fit(unspoiled(readings))
   found.tones == fitted.distinct_tones().size
     and lists_in_order(found.flat_patches, readings.size)
+    and lists_in_order(found.spoiled_patches, readings.size)
     and every index, reading in readings {
-      found.flat_patches.has(index) == fitted.is_flat(reading.ink)
+      found.spoiled_patches.has(index) == is_spoiled(reading, readings)
+        and found.flat_patches.has(index)
+          == (not is_spoiled(reading, readings) and fitted.is_flat(reading.ink))
     }
 }
 
@@ -227,9 +258,11 @@ spec fn lists_in_order(indexes: [Size], count: Int) -> Bool {
 
 // **Usable range.** It ends where the strip says, and black and white get the inks at its ends.
 // **Evenness.** Each tone between them prints where it should, on the fitted response.
+// **Striking.** The curve depends on nothing but the patches that aren't spoiled.
 spec fn calibrates(calibration: Calibration, readings: [Reading]) -> Bool {
   Calibration { curve, darkest, lightest, findings } = calibration
-  fitted = Response.fit(readings)
+  kept = unspoiled(readings)
+  fitted = Response.fit(kept)
   reports(findings, readings)
     and fitted.starts_at(darkest)
     and fitted.ends_at(lightest)
@@ -237,9 +270,11 @@ spec fn calibrates(calibration: Calibration, readings: [Reading]) -> Bool {
     and curve.ink_for(0) == darkest.ink
     and curve.ink_for(65535) == lightest.ink
     and fitted.has_middle_tone()
+    and has_enough_ink(readings)
+    and identical(curve, Curve.invert(fitted.usable_points()))
     and curve.prints_evenly(fitted.usable_points())
-    and if is_clean(readings) {
-      wastes_no_range(calibration, readings) and follows_the_patches(calibration, readings)
+    and if is_clean(kept) {
+      wastes_no_range(calibration, kept) and follows_the_patches(calibration, kept)
     }
 }
 
