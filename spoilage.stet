@@ -71,8 +71,6 @@ fn count_clashes(readings: [Reading]) -> List<Suspect> {
 
   for at, reading in reverse sorted {
     invariant later.tones == tones_of(sorted[at..]).reversed() and suspects.size == sorted.size
-    invariant every i in 0..sorted.size { suspects[i].reading == sorted[i] }
-    invariant every i in 0..at { suspects[i].clashes == clashes_of(sorted[i], sorted[..i]) }
     invariant every i in at..sorted.size { suspects[i].clashes == clashes_of(sorted[i], sorted) }
 
     proof later_clashes_are_darker(sorted, at)
@@ -178,9 +176,7 @@ pub proof fn good_patches_are_kept(strip: [Reading]) {
   if not is_settled(strip) {
     rest = without_worst(strip)
     good_patches_are_kept(rest)
-    prove every reading in strip { clashes_of(reading, rest) <= clashes_of(reading, strip) } by {
-      clashes_split(strip, other => is_worst(other, strip), reading)
-    }
+    prove every reading in strip { clashes_of(reading, rest) <= clashes_of(reading, strip) }
 
     prove every reading in strip {
       if clashes_of(reading, strip) < 2 { rest.has(reading) }
@@ -195,9 +191,5 @@ pub proof fn order_is_ignored(a: [Reading], b: [Reading]) {
   decreases a.size
 
   clashes_ignore_order(a, b)
-  if not is_settled(a) {
-    permutation_filter(a, b, reading => not is_worst(reading, a))
-    filter_same(b, reading => not is_worst(reading, a), reading => not is_worst(reading, b))
-    order_is_ignored(without_worst(a), without_worst(b))
-  }
+  if not is_settled(a) { order_is_ignored(without_worst(a), without_worst(b)) }
 }

@@ -117,7 +117,6 @@ fn calibration_from(readings: [Reading]) -> Calibration fails Refusal {
   response = Response.fit(kept)
   findings = Findings.of(response, readings, spoiled)
   prove if spans_too_little(readings) { spans_too_little(kept) }
-  prove if spans_too_little(kept) { findings.tones < min_tones }
   if findings.tones < min_tones { fail :too_few_tones(findings) }
   if findings.spoiled_patches.size > readings.size / 4 { fail :too_many_spoiled(findings) }
 

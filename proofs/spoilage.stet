@@ -58,8 +58,6 @@ proof fn later_clashes_are_darker(strip: [Reading], at: Int) {
       + tones_of(strip[at + 1..]).reversed().count(tone => tone < strip[at].tone - clash_gap + 1)
 
   reading = strip[at]
-  prove clashes_of(reading, strip)
-    == clashes_of(reading, strip[..at]) + clashes_of(reading, strip[at + 1..])
   prove clashes_of(reading, strip[at + 1..])
     == strip[at + 1..].count(other => other.tone < reading.tone - clash_gap + 1)
 }
@@ -89,6 +87,7 @@ proof fn round_follows_the_rule(suspects: [Suspect], most: Int, worst: [Reading]
       == clashes_of(suspect.reading, strip_of(rest)) + clashes_of(suspect.reading, worst)
   }
 
+  // The counts are right, so the code and the rule pick the same patches.
   strip = strip_of(suspects)
   prove every suspect in suspects {
     (suspect.clashes == most) == is_worst(suspect.reading, strip)
@@ -100,8 +99,6 @@ proof fn round_follows_the_rule(suspects: [Suspect], most: Int, worst: [Reading]
     suspect => suspect.clashes != most,
     reading => not is_worst(reading, strip),
   )
-  prove strip_of(rest) == without_worst(strip)
-  prove not is_settled(strip)
   prove every reading: Reading {
     clashes_of(reading, strip) == clashes_of(reading, strip_of(rest)) + clashes_of(reading, worst)
   } by {

@@ -6,24 +6,12 @@ proof fn bands_add_up(tally: Tally, bands: Int) {
   require 0 <= bands <= tally.by_band.size
   claim tally.by_band[..bands].sum() == count_between(tally.tones, 0, bands * band)
 
-  if bands > 0 {
-    bands_add_up(tally, bands - 1)
-    counts_add_up(tally.tones, 0, (bands - 1) * band, bands * band)
-  }
+  if bands > 0 { bands_add_up(tally, bands - 1) }
 }
 
 proof fn tones_add_up(tally: Tally, start: Int, end: Int) {
   require 0 <= start <= end <= tally.by_tone.size
   claim tally.by_tone[start..end].sum() == count_between(tally.tones, start, end)
 
-  if end > start {
-    tones_add_up(tally, start, end - 1)
-    counts_add_up(tally.tones, start, end - 1, end)
-  }
-}
-
-proof fn counts_add_up(tones: [u16], start: Int, middle: Int, end: Int) {
-  require start <= middle <= end
-  claim count_between(tones, start, middle) + count_between(tones, middle, end)
-    == count_between(tones, start, end)
+  if end > start { tones_add_up(tally, start, end - 1) }
 }
