@@ -166,6 +166,31 @@ static void test_full_size(void) {
   free(sheet);
 }
 
+// A few missed patches clash with most of the others. Comparing every pair would take many minutes.
+static void test_a_million_patches(void) {
+  enum { COUNT = 1000000, MISSED = 10, APART = 50000 };
+  uint16_t *strip = malloc(sizeof *strip * COUNT);
+  sunprint_Patch *row = malloc(sizeof *row * COUNT);
+  EXPECT(strip && row);
+  for (int i = 0; i < COUNT; i++) {
+    row[i] = (sunprint_Patch){.x = i, .width = 1, .height = 1, .ink = i / 16};
+    strip[i] = row[i].ink;
+  }
+  for (int i = 0; i < MISSED; i++) strip[i * APART] = 65535;
+
+  sunprint_Pixels pixels = {.kind = sunprint_Pixels_gray16, .gray16 = {strip, COUNT}};
+  sunprint_Scan scan = {.width = COUNT, .height = 1, .stride = COUNT, .pixels = pixels};
+  sunprint_CalibrationOrRefusal result = sunprint_calibrate(&scan, (sunprint_PatchSlice){row, COUNT});
+  EXPECT(result.kind == sunprint_CalibrationOrRefusal_ok);
+  sunprint_IntList spoiled = result.ok.findings.spoiled_patches;
+  EXPECT(spoiled.size == MISSED);
+  for (int i = 0; i < MISSED; i++) EXPECT(spoiled.data[i] == i * APART);
+
+  sunprint_drop_Calibration(&result.ok);
+  free(row);
+  free(strip);
+}
+
 int main(void) {
   test_a_photograph_becomes_its_negative();
   test_a_strip_is_measured_and_its_curve_reused();
@@ -173,5 +198,6 @@ int main(void) {
   test_mistakes_are_refused();
   test_a_stopped_call_harms_nothing();
   test_full_size();
+  test_a_million_patches();
   puts("The library's C tests passed.");
 }
