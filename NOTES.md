@@ -1,7 +1,7 @@
 # Notes
 
 ## Open questions
-None.
+- **Should a strip that's refused for a narrow range of ink list its spoiled patches?** It doesn't, since that refusal has no list of flat patches either. So if leaving a patch out is what made the range too narrow, nothing names it.
 
 ## Rules that must always hold
 1. A lighter tone in my photograph never gets less ink in the negative.
@@ -39,6 +39,7 @@ None.
 - The C tool replaces a file only once the whole negative is saved beside it, so the output may be the photograph itself. That needs a folder that it can write to. If it's killed, it may leave that draft behind.
 - If the negative goes to standard output, the C tool's report goes to standard error.
 - The C tool refuses a PGM file with bytes after its last pixel, even a second picture. It allows white space there, unless the first pixel could be white space or a comment from the header.
+- A number in the patch file may be in any form that C reads, such as `+20`, `2e1` or `0x14`.
 - A line of the patch file, and so a comment, ends at LF, CR LF or CR alone. Each counts as one line's end when a message gives a line's number.
 - The C tool prints its line of spoiled patches after the flat ones, and only if there are some.
 - The C tool numbers patches from 1, and the library from 0.

@@ -1,7 +1,13 @@
 # sunprint
 A library for C that makes negatives for cyanotypes. Give it a scan of a printed test strip, the positions of its patches and a gray photograph, and it rewrites the photograph in place as a negative that prints evenly on that paper.
 
-It reads each patch by its median, so brush streaks are ignored. It pools patches that came out in the wrong order, leaves out the flat ends, and inverts the response that's left. If the strip shows fewer than five distinguishable tones, it leaves the photograph alone and lists the flat patches. NOTES.md has the finer rules.
+It reads each patch by its median, so brush streaks are ignored. It leaves out spoiled patches, pools others that came out in the wrong order, drops the flat ends, and inverts the response that's left. If the strip shows fewer than five distinguishable tones, or more than a quarter of its patches are spoiled, it leaves the photograph alone. With those refusals, as with a negative, it lists the flat patches and the spoiled ones. NOTES.md has the finer rules.
+
+Two patches clash if one reads at least 30 levels of 255 lighter than the other, though it has the same ink or less. Those with the most clashes are set aside as spoiled, until none has more than one.
+
+## Limits
+- A scan can't always show which patch is wrong. A bad patch that clashes with fewer than two others is still pooled, and good patches may be left out where bad ones lie together or the coat is very uneven.
+- The library's inks are out of 65535. Inks out of 100, 255 or 1023 are refused, because a usable range has to span 4 levels of 255. Inks out of 4095 can get past that, and give a very thin negative.
 
 ## Try it
 Build the library, and the small tool that calls it:
@@ -64,23 +70,24 @@ int main(void) {
 | Call, after `sunprint_` | What it does |
 |-|-|
 | `make_negative8`, `make_negative16` | Reads a strip, and converts a photograph. The scan may have either depth |
-| `calibrate` | Reads a strip, and returns its usable range, its flat patches and a curve |
+| `calibrate` | Reads a strip, and returns its usable range, its flat and spoiled patches and a curve |
 | `Curve_convert8`, `Curve_convert16` | Converts more photographs, or one a row at a time. Threads can share a curve |
 | `Curve_ink_for` | Returns the ink for one tone, as for drawing the curve |
-| `measure` | Returns the tone that each patch printed |
+| `measure` | Returns the tone that each patch printed, even if it's spoiled |
 
-The header, dist/c/sunprint.h, describes each type. An A4 scan at 1200 dpi takes under a second to read, and a photograph of 100 megapixels about a tenth of that to convert.
+The header, dist/c/sunprint.h, describes each type. An A4 scan at 1200 dpi takes under a second to read, and a photograph of 100 megapixels about a tenth of that to convert. Looking for spoiled patches adds about 0.2 s for a million patches, and each round of setting them aside visits all that are left. So a strip of pure noise takes about 0.2 s with 10,000 patches, and 10 s with 65,536.
 
 ## What's proved
 These hold for every scan, list of patches and photograph, of `calibrate` and both `make_negative` calls. The numbers are those of the rules in NOTES.md.
+- **Spoiled patches (9, 10, 11).** The patches that are left out are just those that the rule in NOTES.md spoils, whatever their order. A patch with fewer than two clashes is never one of them. The curve depends only on the patches that are left, and a strip of just those has none spoiled. Below, the fit and all that comes from it are of those patches.
 - **Order (1, 2).** A lighter tone never gets less ink, and equal values give equal values. That's also true of `Curve_convert8` and `Curve_convert16`.
-- **Refusals (3, 7).** A refusal leaves the photograph untouched. A strip is refused just when its rows overlap or lack pixels, a patch is empty or outside the scan, its fitted tones have fewer than five that can be told apart, or its usable range spans less than 4 levels of ink in 255. The refusal names the first of those that applies, and the first bad patch. A strip whose readings span less than 20 levels of 255 is always refused.
-- **Findings (3).** Whether a strip is accepted or has too few tones, the count of its tones is right, and the patches that are listed are just those whose fitted tone can't be told from another ink's. Each comes once, in rising order.
+- **Refusals (3, 7).** A refusal leaves the photograph untouched. A strip is refused just when its rows overlap or lack pixels, a patch is empty or outside the scan, its fitted tones have fewer than five that can be told apart, more than a quarter of its patches are spoiled, or its usable range spans less than 4 levels of ink in 255. The refusal names the first of those that applies, and the first bad patch. A strip whose readings span less than 20 levels of 255 is always refused.
+- **Findings (3).** Whether a strip is accepted, or has too few tones or too many spoiled patches, the count of its tones is right. One list has just the spoiled patches, and the other has just those of the rest whose fitted tone can't be told from another ink's. Each comes once, in rising order.
 - **Streaks (4).** A patch reads as the median of its own pixels, here and in `measure`. So if more than half of it lies between two tones, so does its reading.
 - **The fit.** Each patch counts once, in one pool. Its fitted tone is that pool's mean, rounded down, and more ink never has a darker one. Different inks share a pool only if, wherever it's cut between them, the side with less ink printed lighter on average.
 - **The usable range (5).** It runs from the most ink on the strip whose fitted tone looks like the darkest, to the least whose fitted tone looks like the lightest. Black gets the first of those inks, white gets the second, and the other tones fall between.
 - **Evenness (6).** Take a paper that responds in straight lines from one end of the range, through each pool at its mean ink, to the other end. On it, each tone's ink is within one step in 65535 of an ink that would print that tone evenly.
-- **A clean strip (5, 6).** If no patch is out of order and repeats agree, the last two hold of the readings themselves, with no fit in between.
+- **A clean strip (5, 6).** If no patch is out of order and repeats agree, none is spoiled, and the last two hold of the readings themselves, with no fit in between.
 - **No crash (7).** The library doesn't panic, and those three calls always end.
 - **No blank negative (8).** Black and white get inks that are at least 4 levels of 255 apart, at either depth and from any curve.
 
@@ -91,5 +98,5 @@ The proofs stop at these places:
 ## What's only tested
 - That the negative prints evenly on a paper that curves between its patches. The simulated papers have grain and streaks. With 21 equal steps, a 16-bit ramp keeps within 1% of full scale of a straight line. With 11 to 256 inks, uneven steps, repeats and either depth of scan, it strays by at most 0.8% more than the paper bends between its patches. No real print has been measured.
 - That a fit with those properties is the least-squares one, which is compared with a textbook formula.
-- That the order of the patches changes only how they're numbered.
+- That the order of the patches doesn't change the negative, the count of tones or which patches are flat.
 - The C tool, and calls from C, including those from several threads. test/hosts.sh builds and tests both, and needs cc and python3.
