@@ -1,7 +1,7 @@
 # Notes
 
 ## Open questions
-- **Should a strip that's refused for a narrow range of ink list its spoiled patches?** It doesn't, since that refusal has no list of flat patches either. So if leaving a patch out is what made the range too narrow, nothing names it.
+- **Should the mark above a chart's cell 1 be read from the scan?** It isn't, since the corners alone give the patches. So if they start at the wrong end of a row, the patches get the wrong inks, and the strip is only refused if that spoils too many or leaves too few tones.
 
 ## Rules that must always hold
 1. A lighter tone in my photograph never gets less ink in the negative.
@@ -15,6 +15,9 @@
 9. An accepted strip gives just the negative that I'd get by striking its spoiled patches from my list, and I'm told of each one.
 10. A strip with no spoiled patch is judged and fitted on all of its patches.
 11. The order of my patches never changes which of them are spoiled.
+12. However my sheet lay, each patch of a chart is wholly inside its own cell, and has just the ink that was drawn there.
+13. Starting a chart's corners from the opposite one never changes my negative.
+14. No chart or corners crash my tool.
 
 ## Other rules
 - Two patches clash if one reads at least 30 levels of 255 lighter than the other, though it has the same ink or less.
@@ -23,7 +26,7 @@
 - Wherever the flat patches are listed, so are the spoiled ones. Both lists have places in the list that was given, each once, in rising order.
 - A strip is refused if more than a quarter of its patches are spoiled, with the count of tones and both lists. That refusal comes after too few tones, and before a narrow range of ink.
 - A strip needs five tones, 5 levels of 255 apart. They're counted over the whole strip, less its spoiled patches. The range then gives up almost 5 levels at each end, so a faint strip can pass whose print has only three tones.
-- A usable range of less than 4 levels of ink in 255 is refused, at either depth.
+- A usable range of less than 4 levels of ink in 255 is refused, at either depth. That refusal lists no patches, flat or spoiled.
 - Evenness is in the scan's own values: equal steps in the photograph become equal steps in a scan of the print. No gamma or color profile is applied, so the scan should be encoded as the photograph is.
 - Scans and photographs are gray, with 8 or 16 bits.
 - An 8-bit negative gets the nearest ink that 8 bits hold, which may be half a level outside the usable range.
@@ -36,10 +39,18 @@
 - Between patches, the response is taken to be straight. A pool inside the range counts as one point at its mean ink.
 - The photograph's own range isn't stretched: 0 is black and the depth's largest value is white.
 - The negative isn't mirrored. That's part of printing, which the tool keeps.
-- The C tool replaces a file only once the whole negative is saved beside it, so the output may be the photograph itself. That needs a folder that it can write to. If it's killed, it may leave that draft behind.
+- A chart has 1 to 32 columns, 1 to 32 rows, and 9 to 512 cells, numbered row by row from the top left. It's drawn as an 8-bit negative, with a cell's side from 1 to 1000 pixels. If both are wrong, the refusal is for the columns and rows.
+- A chart's first and last cells have full ink, the second and the last but one have the next, and so on to clear film at the middle cell or pair. The inks are equal steps from 255 to 0, each rounded to a whole level, halves up.
+- A clear frame, one cell wide, goes round the grid. Its four corner cells have full ink, and so does the one above cell 1.
+- A chart's corners are those of its grid, inside the frame. They start at cell 1, go to the other end of its row, and on round in either direction. Pixel x spans from x to x + 1.
+- The cells come from dividing each of the grid's sides equally, and joining the opposite marks by straight lines. Dividing eight times as finely gives a cell's center, and its middle, which is the cell less an eighth at each side.
+- A cell's patch is the largest upright square with an odd side that's centered on the pixel holding the cell's center, and lies wholly in the middle. It may touch the middle's edge. A center between pixels belongs to the one to the right, or below.
+- Finding a chart's patches is refused for columns and rows outside the limits, then for corners whose outline crosses itself, is dented or has three on a line, and then for any cell that's too small for a patch of one pixel. The corners may be outside the scan, so long as the patches aren't.
+- In the patch file, a line `chart COLUMNS ROWS X1 Y1 X2 Y2 X3 Y3 X4 Y4` stands for that chart's patches, at that place in the list, and each counts when patches are numbered. The word is in lower case.
+- The C tool replaces a file only once the whole negative or chart is saved beside it, so the output may be the photograph itself. That needs a folder that it can write to. If it's killed, it may leave that draft behind.
 - If the negative goes to standard output, the C tool's report goes to standard error.
 - The C tool refuses a PGM file with bytes after its last pixel, even a second picture. It allows white space there, unless the first pixel could be white space or a comment from the header.
-- A number in the patch file may be in any form that C reads, such as `+20`, `2e1` or `0x14`.
+- A number in the patch file, or after `--chart`, may be in any form that C reads, such as `+20`, `2e1` or `0x14`.
 - A line of the patch file, and so a comment, ends at LF, CR LF or CR alone. Each counts as one line's end when a message gives a line's number.
 - The C tool prints its line of spoiled patches after the flat ones, and only if there are some.
 - The C tool numbers patches from 1, and the library from 0.
