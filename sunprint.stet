@@ -3,6 +3,7 @@
 // A panic would end the artist's tool, so no input may cause one.
 must not panic
 
+import ./chart
 import ./curve {
   Curve, even_tone, keeps_contrast, keeps_equals, keeps_order, min_ink_range, prints_as,
 }
