@@ -1,9 +1,10 @@
 // A small artist's tool. It keeps the files, and leaves the tones to the library.
 //
 //     negative SCAN.pgm PATCHES.txt PHOTO.pgm NEGATIVE.pgm
+//     negative --chart COLUMNS ROWS SIDE CHART.pgm
 //
-// It exits with 0 if it wrote the negative, 1 if the strip has too few tones or too many spoiled
-// patches, and 2 for bad input or a failed save.
+// It exits with 0 if it wrote the negative or the chart, 1 if the strip has too few tones or too many
+// spoiled patches, and 2 for bad input or a failed save.
 #include <ctype.h>
 #include <errno.h>
 #include <limits.h>
@@ -148,11 +149,18 @@ static bool parse_number(const char **text, double *number) {
   return true;
 }
 
+static bool parse_whole(const char **text, uint32_t *whole) {
+  double number;
+  if (!parse_number(text, &number) || !(number >= 0 && number <= UINT32_MAX)) return false;
+  *whole = number;
+  return *whole == number;
+}
+
 static bool parse_patch(const char *line, sunprint_Patch *patch) {
-  double box[4], percent;
+  uint32_t box[4];
+  double percent;
   for (int i = 0; i < 4; i++) {
-    if (!parse_number(&line, &box[i])) return false;
-    if (!(box[i] >= 0 && box[i] <= UINT32_MAX) || box[i] != (uint32_t)box[i]) return false;
+    if (!parse_whole(&line, &box[i])) return false;
   }
   if (!parse_number(&line, &percent) || *line != '\0') return false;
   if (!(percent >= 0 && percent <= 100)) return false;
@@ -210,6 +218,35 @@ static sunprint_PatchSlice read_patches(const char *path) {
   return (sunprint_PatchSlice){patches, count};
 }
 
+// ---- Drawing a chart ----
+
+static const char *const chart_refusals[] = {
+  [sunprint_ChartRefusal_bad_grid] = "a chart has 1 to 32 columns, 1 to 32 rows, and 9 to 512 cells",
+  [sunprint_ChartRefusal_bad_side] = "a cell's side is a whole number of pixels, from 1 to 1000",
+};
+
+static bool parse_argument(const char *text, uint32_t *whole) { return parse_whole(&text, whole) && *text == '\0'; }
+
+static void save_chart(const char *columns, const char *rows, const char *cell_side, const char *path) {
+  sunprint_Chart chart;
+  uint32_t side;
+  if (!parse_argument(columns, &chart.columns) || !parse_argument(rows, &chart.rows)) {
+    give_up("--chart", chart_refusals[sunprint_ChartRefusal_bad_grid]);
+  }
+  if (!parse_argument(cell_side, &side)) give_up("--chart", chart_refusals[sunprint_ChartRefusal_bad_side]);
+
+  // The largest chart takes 612 MB, and outside sunprint_TRY a lack of memory would abort.
+  sunprint_ChartPictureOrChartRefusal drawn;
+  if (sunprint_TRY(NULL, drawn = sunprint_Chart_draw(&chart, side)) != sunprint_RETURNED) {
+    give_up(path, "too large for memory");
+  }
+  if (drawn.kind != sunprint_ChartPictureOrChartRefusal_ok) give_up("--chart", chart_refusals[drawn.failed]);
+
+  sunprint_U8List pixels = drawn.ok.pixels;
+  save_picture(path, &(Picture){drawn.ok.width, drawn.ok.height, 255, pixels.size, pixels.data});
+  sunprint_drop_ChartPicture(&drawn.ok);
+}
+
 // ---- The call ----
 
 static sunprint_CalibrationOrRefusal convert(const Picture *strip, sunprint_PatchSlice patches, Picture *photo) {
@@ -240,7 +277,15 @@ static void print_lists(FILE *report, sunprint_Findings found, sunprint_PatchSli
 }
 
 int main(int argc, char **argv) {
-  if (argc != 5) give_up("usage", "negative SCAN.pgm PATCHES.txt PHOTO.pgm NEGATIVE.pgm");
+  if (argc > 1 && strcmp(argv[1], "--chart") == 0) {
+    if (argc != 6) give_up("usage", "negative --chart COLUMNS ROWS SIDE CHART.pgm");
+    save_chart(argv[2], argv[3], argv[4], argv[5]);
+    return 0;
+  }
+
+  if (argc != 5) {
+    give_up("usage", "negative SCAN.pgm PATCHES.txt PHOTO.pgm NEGATIVE.pgm, or --chart COLUMNS ROWS SIDE CHART.pgm");
+  }
   Picture strip = read_picture(argv[1]);
   sunprint_PatchSlice patches = read_patches(argv[2]);
   Picture photo = read_picture(argv[3]);

@@ -284,6 +284,64 @@ class Saving(unittest.TestCase):
                 self.assertEqual((done.returncode, stdout, done.stderr), (code, *expected))
 
 
+BAD_GRID = "a chart has 1 to 32 columns, 1 to 32 rows, and 9 to 512 cells"
+SMALL_CHART = b"P5\n5 5\n255\n" + bytes(
+    [0, 0, 255, 255, 0, 255, 0, 64, 127, 255, 255, 191, 255, 191, 255, 255, 127, 64, 0, 255, 0, 255, 255, 255, 0]
+)
+
+
+def draw(*args, earlier=None, **options):
+    """Returns the exit code of `--chart`, its two streams, and what's then in its folder."""
+    with tempfile.TemporaryDirectory() as name:
+        folder = Path(name)
+        if earlier:
+            (folder / "chart.pgm").write_bytes(earlier)
+        done = subprocess.run([TOOL, "--chart", *map(str, args)], cwd=folder, capture_output=True, **options)
+        return done.returncode, done.stdout, done.stderr.decode(), contents(folder)
+
+
+class DrawingAChart(unittest.TestCase):
+    def test_it_goes_to_a_file_or_a_pipe(self):
+        self.assertEqual(draw(3, 3, 1, "chart.pgm"), (0, b"", "", {"chart.pgm": SMALL_CHART}))
+        self.assertEqual(draw(3, 3, 1, "/dev/stdout"), (0, SMALL_CHART, "", {}))
+
+    def test_columns_come_before_rows(self):
+        self.assertTrue(draw(6, 7, 10, "/dev/stdout")[1].startswith(b"P5\n80 90\n255\n"))
+
+    def test_anything_outside_the_limits_is_refused(self):
+        bad_side = "a cell's side is a whole number of pixels, from 1 to 1000"
+        typos = ["0", "-3", "3.5", "3x", "3 3", "", "nan", 2**32 + 3]
+        for args, why in [
+            *((grid + (1,), BAD_GRID) for grid in [(2, 4), (33, 1), (27, 19)]),
+            *(((typo, 3, 1), BAD_GRID) for typo in typos),
+            *(((3, typo, 1), BAD_GRID) for typo in typos),
+            *(((3, 3, typo), bad_side) for typo in [1001, *typos]),
+        ]:
+            with self.subTest(args=args):
+                self.assertEqual(draw(*args, "chart.pgm"), (2, b"", f"negative: --chart: {why}\n", {}))
+
+    def test_it_takes_four_arguments(self):
+        usage = "negative: usage: negative --chart COLUMNS ROWS SIDE CHART.pgm\n"
+        for args in [(), (3, 3, "chart.pgm"), (3, 3, 1, "chart.pgm", "more")]:
+            self.assertEqual(draw(*args), (2, b"", usage, {}))
+
+    def test_a_file_is_kept_whole_or_replaced_whole(self):
+        for room, expected in [
+            (len(SMALL_CHART) - 1, (2, b"", "negative: chart.pgm: File too large\n", {"chart.pgm": b"old"})),
+            (len(SMALL_CHART), (0, b"", "", {"chart.pgm": SMALL_CHART})),
+        ]:
+            self.assertEqual(draw(3, 3, 1, "chart.pgm", earlier=b"old", preexec_fn=with_room_for(room)), expected)
+
+    def test_the_largest_is_drawn_to_its_last_row(self):
+        with subprocess.Popen([TOOL, "--chart", "32", "16", "1000", "/dev/stdout"], stdout=subprocess.PIPE) as tool:
+            self.assertEqual(tool.stdout.read(19), b"P5\n34000 18000\n255\n")
+            small = draw(32, 16, 1, "/dev/stdout")[1][-34 * 18 :]
+            for start in range(0, len(small), 34):
+                line = b"".join(bytes([pixel]) * 1000 for pixel in small[start : start + 34])
+                self.assertTrue(tool.stdout.read(34000 * 1000) == line * 1000)
+            self.assertEqual((tool.stdout.read(), tool.wait()), (b"", 0))
+
+
 class Demo(unittest.TestCase):
     def test_the_sample_prints_evenly(self):
         def darkroom(*args):
