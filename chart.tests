@@ -1,3 +1,5 @@
+import arrays
+
 test "the smallest chart has five inks, in a frame with a mark above its first cell" {
   pixels: List<u8> = [
     0, 0, 255, 255, 0,
@@ -43,4 +45,63 @@ test "a side has 1 to 1000 pixels" {
   chart = Chart { columns: 1, rows: 9 }
   expect chart.draw(each(0, 1001, u32.max_value())) fails :bad_side
   expect chart.draw(1000).pixels.size == 3000 * 11_000
+}
+
+const three_by_three = Chart { columns: 3, rows: 3 }
+
+fn corners_of(xy: [u32; 8]) -> [Corner; 4] {
+  arrays.map([0, 2, 4, 6], i => Corner { x: xy[i], y: xy[i + 1] })
+}
+
+// Returns the x, y and side of a patch of the smallest chart. It's numbered from 1, as in the tool.
+fn square_of(xy: [u32; 8], number: Size) -> (u32, u32, u32) {
+  patch = three_by_three.patches(corners_of(xy))[number - 1]
+  expect patch.height == patch.width
+  (patch.x, patch.y, patch.width)
+}
+
+test square_of {
+  [16, 16, 64, 16, 64, 64, 16, 64], 1     => (19, 19, 11)
+  [16, 16, 64, 16, 64, 64, 16, 64], 2     => (35, 19, 11)
+  [16, 16, 64, 16, 64, 64, 16, 64], 9     => (51, 51, 11)
+  [64, 16, 16, 16, 16, 64, 64, 64], 1     => (51, 19, 11)  // It's mirrored.
+  [64, 16, 16, 16, 16, 64, 64, 64], 3     => (19, 19, 11)
+  [60, 0, 120, 60, 60, 120, 0, 60], 1     => (54, 14, 13)  // It lies on its point.
+  [60, 0, 120, 60, 60, 120, 0, 60], 2     => (74, 34, 13)
+  [60, 0, 120, 60, 60, 120, 0, 60], 4     => (34, 34, 13)
+  [10, 20, 130, 10, 150, 140, 20, 110], 1 => (21, 24, 21)  // No two sides are parallel.
+  [10, 20, 130, 10, 150, 140, 20, 110], 3 => (101, 20, 25)
+  [10, 20, 130, 10, 150, 140, 20, 110], 5 => (66, 59, 23)
+  [10, 20, 130, 10, 150, 140, 20, 110], 7 => (30, 89, 19)
+  [0, 0, 9, 0, 9, 9, 0, 9], 1             => (1, 1, 1)
+}
+
+test "a patch's ink is out of 65535" {
+  patches = three_by_three.patches(corners_of([16, 16, 64, 16, 64, 64, 16, 64]))
+  expect patches.map(patch => patch.ink)
+    == [65535, 49087, 32896, 16448, 0, 16448, 32896, 49087, 65535]
+}
+
+test "the corners may be as far apart as any patches" {
+  most = u32.max_value()
+  xy: [u32; 8] = [0, 0, most, 0, most, most, 0, most]
+  expect square_of(xy, 1) == (178_956_971, 178_956_971, 1_073_741_823)
+  expect Chart { columns: 32, rows: 16 }.patches(corners_of(xy)).size == 512
+}
+
+test "the grid is judged first, then the corners, and then the cells" {
+  bad = each(
+    corners_of([0, 0, 48, 0, 0, 48, 48, 48]),
+    corners_of([0, 0, 48, 0, 10, 10, 0, 48]),
+    corners_of([0, 0, 48, 0, 24, 24, 0, 48]),
+    corners_of([0, 0, 6, 0, 0, 6, 6, 6]),
+  )
+  expect Chart { columns: 2, rows: 4 }.patches(bad) fails :bad_grid
+  expect three_by_three.patches(bad) fails :bad_corners
+  expect three_by_three.patches(corners_of([0, 0, 6, 0, 6, 6, 0, 6])) fails :small_cell
+}
+
+test "one cell that's too small is enough for a refusal" {
+  // Only the last row is narrow.
+  expect three_by_three.patches(corners_of([0, 0, 20, 0, 11, 90, 9, 90])) fails :small_cell
 }
