@@ -1,4 +1,5 @@
 import arrays
+import random
 
 test "the smallest chart has five inks, in a frame with a mark above its first cell" {
   pixels: List<u8> = [
@@ -104,4 +105,80 @@ test "the grid is judged first, then the corners, and then the cells" {
 test "one cell that's too small is enough for a refusal" {
   // Only the last row is narrow.
   expect three_by_three.patches(corners_of([0, 0, 20, 0, 11, 90, 9, 90])) fails :small_cell
+}
+
+// A chart as it lay on the scanner. Each cell of the drawn picture is a parallelogram, with one
+// side of `along` pixels and one of `down`, so the sheet may be turned, skewed or mirrored.
+data Sheet { chart: Chart, along: (Int, Int), down: (Int, Int) }
+
+fn Sheet.random(edit rng: random.Rng) -> Sheet {
+  loop {
+    sheet = Sheet {
+      chart: Chart { columns: u32(1 + rng.below(10)), rows: u32(1 + rng.below(10)) },
+      along: (rng.below(21) - 10, rng.below(21) - 10),
+      down: (rng.below(21) - 10, rng.below(21) - 10),
+    }
+
+    if sheet.chart.is_allowed() and sheet.cell_area().abs() >= 50 { return sheet }
+  }
+}
+
+fn Sheet.cell_area(self) -> Int { @along.0 * @down.1 - @along.1 * @down.0 }
+
+// The grid's first corner is in the middle of a square scan.
+fn Sheet.margin(self) -> Int { 10 * (Int(@chart.columns) + @chart.rows) }
+
+fn Sheet.corners(self) -> [Corner; 4] {
+  (columns, rows) = (Int(@chart.columns), Int(@chart.rows))
+  arrays.map([(0, 0), (columns, 0), (columns, rows), (0, rows)], ((column, row)) => Corner {
+    x: u32(@margin() + column * @along.0 + row * @down.0),
+    y: u32(@margin() + column * @along.1 + row * @down.1),
+  })
+}
+
+// Returns the column and row of the drawn picture that hold the center of a pixel of the scan.
+fn Sheet.cell_under(self, x: Int, y: Int) -> (Int, Int) {
+  (right, below) = (2 * (x - @margin()) + 1, 2 * (y - @margin()) + 1)
+  column = (right * @down.1 - below * @down.0).floor_div(2 * @cell_area())
+  row = (below * @along.0 - right * @along.1).floor_div(2 * @cell_area())
+  (column + 1, row + 1)
+}
+
+test "however the sheet lay, each pixel of a patch is in its own cell, and has its ink" (
+  seed: u32,
+) {
+  var rng = random.new(seed)
+  sheet = Sheet.random(edit rng)
+  picture = sheet.chart.draw(1)
+  patches = sheet.chart.patches(sheet.corners())
+  expect patches.size == sheet.chart.columns * sheet.chart.rows
+
+  for cell, patch in patches {
+    for y in patch.y..patch.y + patch.height {
+      for x in patch.x..patch.x + patch.width {
+        (column, row) = sheet.cell_under(x, y)
+        expect column == cell % sheet.chart.columns + 1 and row == cell / sheet.chart.columns + 1
+        expect patch.ink == 65535 - 257 * Int(picture.pixels[row * picture.width + column])
+      }
+    }
+  }
+}
+
+fn Chart.patches_or_refusal(self, corners: [Corner; 4]) -> (List<Patch>, ChartRefusal?) {
+  (@patches(corners) catch why { return ([], why) }, none)
+}
+
+test "starting from the opposite corner only reverses the patches" (seed: u32) {
+  var rng = random.new(seed)
+  sheet = Sheet.random(edit rng)
+
+  // The sheet is stretched by any amount that fits, and its corners are a little off.
+  zoom = 1 << rng.below(24)
+  [a, b, c, d] = arrays.map(sheet.corners(), corner => Corner {
+    x: u32(corner.x * zoom + rng.below(8 * zoom)),
+    y: u32(corner.y * zoom + rng.below(8 * zoom)),
+  })
+
+  (patches, refusal) = sheet.chart.patches_or_refusal([a, b, c, d])
+  expect sheet.chart.patches_or_refusal([c, d, a, b]) == (patches.reversed(), refusal)
 }
