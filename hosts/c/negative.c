@@ -137,7 +137,14 @@ static void save_picture(const char *path, Picture *picture) {
   }
 }
 
-// ---- Patches, one on each line: x, y, width, height, and ink in percent ----
+// ---- The patch file. A line is a patch's x, y, width, height and ink in percent, or a chart ----
+
+static const char *const chart_refusals[] = {
+  [sunprint_ChartRefusal_bad_grid] = "a chart has 1 to 32 columns, 1 to 32 rows, and 9 to 512 cells",
+  [sunprint_ChartRefusal_bad_side] = "a cell's side is a whole number of pixels, from 1 to 1000",
+  [sunprint_ChartRefusal_bad_corners] = "the corners' outline crosses itself, is dented, or has three on a line",
+  [sunprint_ChartRefusal_small_cell] = "a cell is too small for a patch of one pixel",
+};
 
 // Reads a number that's a whole word, and moves past it and the white space around it.
 static bool parse_number(const char **text, double *number) {
@@ -170,6 +177,21 @@ static bool parse_patch(const char *line, sunprint_Patch *patch) {
   return true;
 }
 
+// Returns what follows the word `chart`, or NULL if the line doesn't begin with it.
+static const char *after_chart(const char *line) {
+  while (isspace((unsigned char)*line)) line++;
+  return strncmp(line, "chart", strlen("chart")) == 0 ? line + strlen("chart") : NULL;
+}
+
+static bool parse_chart(const char *text, sunprint_Chart *chart, sunprint_CornerArray4 *corners) {
+  if (!isspace((unsigned char)*text)) return false;
+  if (!parse_whole(&text, &chart->columns) || !parse_whole(&text, &chart->rows)) return false;
+  for (int i = 0; i < 4; i++) {
+    if (!parse_whole(&text, &corners->data[i].x) || !parse_whole(&text, &corners->data[i].y)) return false;
+  }
+  return *text == '\0';
+}
+
 // This is like getline, but a line ends at LF, CR LF or CR, and its end is left out.
 static ssize_t read_line(char **line, size_t *capacity, FILE *file, const char *path) {
   int c = getc(file);
@@ -191,10 +213,23 @@ static ssize_t read_line(char **line, size_t *capacity, FILE *file, const char *
   return size;
 }
 
+static _Noreturn void give_up_at(const char *path, size_t line_number, const char *verb, const char *rest) {
+  char why[200];
+  snprintf(why, sizeof why, "line %zu %s %s", line_number, verb, rest);
+  give_up(path, why);
+}
+
+static void append(sunprint_PatchSlice *patches, const sunprint_Patch *more, size_t count, const char *path) {
+  sunprint_Patch *all = realloc((void *)patches->data, (patches->size + count) * sizeof *all);
+  if (!all) give_up(path, "too large for memory");
+  memcpy(all + patches->size, more, count * sizeof *all);
+  *patches = (sunprint_PatchSlice){all, patches->size + count};
+}
+
 static sunprint_PatchSlice read_patches(const char *path) {
   FILE *file = open_file(path, "r");
-  sunprint_Patch *patches = NULL;
-  size_t count = 0, capacity = 0;
+  sunprint_PatchSlice patches = {NULL, 0};
+  size_t capacity = 0;
   char *line = NULL;
   ssize_t size;
   for (size_t number = 1; (size = read_line(&line, &capacity, file, path)) >= 0; number++) {
@@ -203,27 +238,37 @@ static sunprint_PatchSlice read_patches(const char *path) {
     line[size] = '\0';
     if (strspn(line, " \t") == (size_t)size) continue;
 
-    patches = realloc(patches, (count + 1) * sizeof *patches);
-    if (!patches) give_up(path, "too large for memory");
-    if (memchr(line, '\0', size) || !parse_patch(line, &patches[count++])) {
-      char why[100];
-      snprintf(why, sizeof why, "line %zu isn't x, y, width, height and ink from 0 to 100", number);
-      give_up(path, why);
+    bool has_nul = memchr(line, '\0', size);
+    const char *chart_text = after_chart(line);
+    if (chart_text) {
+      sunprint_Chart chart;
+      sunprint_CornerArray4 corners;
+      if (has_nul || !parse_chart(chart_text, &chart, &corners)) {
+        give_up_at(path, number, "isn't", "chart, columns, rows, and x and y for four corners, in whole numbers");
+      }
+
+      sunprint_PatchListOrChartRefusal found = sunprint_Chart_patches(&chart, &corners);
+      if (found.kind != sunprint_PatchListOrChartRefusal_ok) {
+        give_up_at(path, number, "is refused:", chart_refusals[found.failed]);
+      }
+      append(&patches, found.ok.data, found.ok.size, path);
+      sunprint_drop_PatchList(&found.ok);
+    } else {
+      sunprint_Patch patch;
+      if (has_nul || !parse_patch(line, &patch)) {
+        give_up_at(path, number, "isn't", "x, y, width, height and ink from 0 to 100");
+      }
+      append(&patches, &patch, 1, path);
     }
   }
 
   if (ferror(file)) give_up(path, strerror(errno));
   free(line);
   fclose(file);
-  return (sunprint_PatchSlice){patches, count};
+  return patches;
 }
 
 // ---- Drawing a chart ----
-
-static const char *const chart_refusals[] = {
-  [sunprint_ChartRefusal_bad_grid] = "a chart has 1 to 32 columns, 1 to 32 rows, and 9 to 512 cells",
-  [sunprint_ChartRefusal_bad_side] = "a cell's side is a whole number of pixels, from 1 to 1000",
-};
 
 static bool parse_argument(const char *text, uint32_t *whole) { return parse_whole(&text, whole) && *text == '\0'; }
 

@@ -342,6 +342,84 @@ class DrawingAChart(unittest.TestCase):
             self.assertEqual((tool.stdout.read(), tool.wait()), (b"", 0))
 
 
+def squares(columns, tones):
+    """Returns a scan with a square of 16 pixels for each tone."""
+    width, height = 16 * columns, 16 * len(tones) // columns
+    pixels = bytes(tones[y // 16 * columns + x // 16] for y in range(height) for x in range(width))
+    return b"P5\n%d %d\n255\n" % (width, height) + pixels
+
+
+THINNING_COAT = squares(3, [228, 180, 132, 88, 40, 92, 148, 200, 252])
+MISSED_SIXTH = squares(4, [240, 200, 160, 120, 80, 240, 40, 80, 120, 160, 200, 240])
+CHART_LINE = "chart 3 3 0 0 48 0 48 48 0 48"
+CHART_OUTCOME = (0, "Distinguishable tones: 5\nUsable ink: 0% to 100%\nFlat patches: none\n", row([255, 170, 0]))
+
+
+def run_chart(patches, scan=THINNING_COAT):
+    return run(scan=scan, patches=patches, photo=row([0, 85, 255]))
+
+
+def bad_chart(number):
+    why = f"line {number} isn't chart, columns, rows, and x and y for four corners, in whole numbers"
+    return 2, f"negative: patches.txt: {why}\n", None
+
+
+class ChartLines(unittest.TestCase):
+    def test_a_thinning_coat_cancels_out_from_either_corner(self):
+        self.assertEqual(run_chart(CHART_LINE), CHART_OUTCOME)
+        self.assertEqual(run_chart("chart 3 3 48 48 0 48 0 0 48 0"), CHART_OUTCOME)
+
+    def test_only_the_patches_have_to_be_inside_the_scan(self):
+        self.assertEqual(run_chart(CHART_LINE.replace("48", "49")), CHART_OUTCOME)
+        for far, first_outside in [("60", 3), ("4294967295", 1)]:
+            message = f"negative: patches.txt: patch {first_outside} is empty, or isn't inside the scan\n"
+            self.assertEqual(run_chart(CHART_LINE.replace("48", far)), (2, message, None))
+
+    def test_its_patches_are_numbered_from_its_place_in_the_list(self):
+        typed, chart = "0 0 16 16 100", "chart 4 3 0 0 64 0 64 48 0 48"
+        for lines, spoiled in [
+            ([typed, chart], "7 (0%)"),
+            ([chart, typed], "6 (0%)"),
+            ([chart, typed, "chart 4 3 64 48 0 48 0 0 64 0", "16 16 16 16 0"], "6 (0%), 20 (0%), 26 (0%)"),
+        ]:
+            report = f"Distinguishable tones: 6\nUsable ink: 0% to 100%\nFlat patches: none\nSpoiled patches: {spoiled}\n"
+            self.assertEqual(run_chart("\n".join(lines), MISSED_SIXTH), (0, report, row([255, 170, 0])))
+
+    def test_it_has_the_spaces_comments_and_numbers_of_any_line(self):
+        for end in LINE_ENDS:
+            self.assertEqual(run_chart(f"# scan{end} \tchart\t3  3.0 +0 0 48 0 0x30 48 0 48# top{end}"), CHART_OUTCOME)
+
+    def test_a_mistyped_one_is_named(self):
+        for line in [
+            "chart",
+            "chart 3 3 0 0 48 0 48 48 0",
+            "chart 3 3 0 0 48 0 48 48 0 48 7",
+            "chart 3 3 0 0 48 0 48 48 0 48\0 7",
+            "chart3 3 0 0 48 0 48 48 0 48",
+            "charts 3 3 0 0 48 0 48 48 0 48",
+            "chart 3 3 0 0 48.5 0 48 48 0 48",
+        ]:
+            with self.subTest(line=line):
+                self.assertEqual(run_chart("# scan\n" + line), bad_chart(2))
+
+    def test_each_of_its_numbers_has_to_be_whole_and_in_range(self):
+        for at, typo in product(range(1, 11), ["{}.5", "{}x", "{},", "-1", "nan", "inf", "4294967296", "4294967299"]):
+            words = CHART_LINE.split()
+            words[at] = typo.format(words[at])
+            with self.subTest(words=words):
+                self.assertEqual(run_chart(" ".join(words)), bad_chart(1))
+
+    def test_a_refused_one_is_named_with_its_reason(self):
+        for line, why in [
+            ("chart 2 4 0 0 48 0 48 48 0 48", BAD_GRID),
+            ("chart 3 3 0 0 48 0 0 48 48 48", "the corners' outline crosses itself, is dented, or has three on a line"),
+            ("chart 3 3 0 0 6 0 6 6 0 6", "a cell is too small for a patch of one pixel"),
+        ]:
+            for first in ["# scan", CHART_LINE]:
+                message = f"negative: patches.txt: line 2 is refused: {why}\n"
+                self.assertEqual(run_chart(f"{first}\n{line}\n"), (2, message, None))
+
+
 class Demo(unittest.TestCase):
     def test_the_sample_prints_evenly(self):
         def darkroom(*args):
