@@ -3,10 +3,14 @@ A library for C that makes negatives for cyanotypes. Give it a scan of a printed
 
 It reads each patch by its median, so brush streaks are ignored. It leaves out spoiled patches, pools others that came out in the wrong order, drops the flat ends, and inverts the response that's left. If the strip shows fewer than five distinguishable tones, or more than a quarter of its patches are spoiled, it leaves the photograph alone. With those refusals, as with a negative, it lists the flat patches and the spoiled ones. NOTES.md has the finer rules.
 
+It can also draw a test chart, and find that chart's patches in a crooked scan from four corners. The chart has each ink at two opposite places, to cancel an uneven coat.
+
 Two patches clash if one reads at least 30 levels of 255 lighter than the other, though it has the same ink or less. Those with the most clashes are set aside as spoiled, until none has more than one.
 
 ## Limits
 - A scan can't always show which patch is wrong. A bad patch that clashes with fewer than two others is still pooled, and good patches may be left out where bad ones lie together or the coat is very uneven.
+- The chart cancels a coat that changes steadily across the sheet, unless that spoils patches. It doesn't cancel stronger light in the middle.
+- A chart has 1 to 32 columns, 1 to 32 rows, and 9 to 512 cells, and is drawn with cells of 1 to 1000 pixels a side. The largest takes 612 MB.
 - The library's inks are out of 65535. Inks out of 100, 255 or 1023 are refused, because a usable range has to span 4 levels of 255. Inks out of 4095 can get past that, and give a very thin negative.
 
 ## Try it
@@ -15,13 +19,21 @@ Build the library, and the small tool that calls it:
     stet release sunprint.stet --lib c -o dist/c
     cc -O2 -iquote dist/c hosts/c/negative.c dist/c/sunprint_rt.c dist/c/libsunprint.a -pthread -o dist/negative
 
-A simulated darkroom supplies a streaky strip and a photograph, and then prints the negative in blue:
+Draw a chart of 6 columns and 7 rows, with cells of 40 pixels. A simulated darkroom supplies a photograph, prints the chart on a coat that thickens by 15% across the sheet, and scans it askew:
 
     python3 examples/darkroom.py samples tmp/demo
-    dist/negative tmp/demo/scan.pgm tmp/demo/patches.txt tmp/demo/photo.pgm tmp/demo/negative.pgm
+    dist/negative --chart 6 7 40 tmp/demo/chart.pgm
+    python3 examples/darkroom.py scan tmp/demo/chart.pgm tmp/demo/crooked.pgm
+
+Find the corners of the grid in that scan, inside the frame. Start at cell 1, which is next to the frame's extra inked cell, go to the other end of its row, and on round. That may be either way, since a print may be mirrored. Then make the negative, and print it in blue:
+
+    echo 'chart 6 7 79 45 317 74 283 352 45 322' > tmp/demo/corners.txt
+    dist/negative tmp/demo/crooked.pgm tmp/demo/corners.txt tmp/demo/photo.pgm tmp/demo/negative.pgm
     python3 examples/darkroom.py print tmp/demo/negative.pgm tmp/demo/print.ppm
 
-The tool reads binary PGM files of 8 or 16 bits. Each line of the patch file has x, y, width, height and ink in percent, with white space between them. It exits with 0 if it wrote the negative, 1 if the strip has too few tones or too many spoiled patches, and 2 for bad input or a failed save.
+A line of the patch file is either `chart COLUMNS ROWS X1 Y1 X2 Y2 X3 Y3 X4 Y4`, or one patch's x, y, width, height and ink in percent, with white space between them. The two kinds can be mixed. For a streaky strip with typed patches, try tmp/demo/scan.pgm and tmp/demo/patches.txt.
+
+The tool reads binary PGM files of 8 or 16 bits. It exits with 0 if it wrote the negative or the chart, 1 if the strip has too few tones or too many spoiled patches, and 2 for bad input or a failed save.
 
 ## Call it from C
 ```c
@@ -74,6 +86,8 @@ int main(void) {
 | `Curve_convert8`, `Curve_convert16` | Converts more photographs, or one a row at a time. Threads can share a curve |
 | `Curve_ink_for` | Returns the ink for one tone, as for drawing the curve |
 | `measure` | Returns the tone that each patch printed, even if it's spoiled |
+| `Chart_draw` | Returns a chart as an 8-bit negative. Free it with `drop_ChartPicture` |
+| `Chart_patches` | Returns a patch for each of a chart's cells, from its four corners in the scan. Free them with `drop_PatchList` |
 
 The header, dist/c/sunprint.h, describes each type. An A4 scan at 1200 dpi takes under a second to read, and a photograph of 100 megapixels about a tenth of that to convert. Looking for spoiled patches adds about 0.2 s for a million patches, and each round of setting them aside visits all that are left. So a strip of pure noise takes about 0.2 s with 10,000 patches, and 10 s with 65,536.
 

@@ -1,6 +1,7 @@
 """A simulated darkroom, for trying the tool with no sun and no scanner.
 
     darkroom.py samples FOLDER                  writes scan.pgm, patches.txt and photo.pgm
+    darkroom.py scan CHART.pgm SCAN.pgm         prints a chart on an uneven coat, and scans it askew
     darkroom.py print NEGATIVE.pgm PRINT.ppm    prints an 8-bit negative on the same paper
 """
 import math
@@ -10,6 +11,7 @@ from pathlib import Path
 
 BLUE, PAPER = (8, 38, 92), (244, 243, 234)
 PATCHES, PATCH_WIDTH, PATCH_HEIGHT = 21, 30, 80
+TILT = math.radians(7)
 
 
 def lightness(ink):
@@ -51,21 +53,46 @@ def write_samples(folder):
     (folder / "patches.txt").write_text("# x y width height ink%\n" + "".join(lines))
 
 
-def expose(negative):
+def read_negative(negative):
     _, size, white, pixels = negative.split(b"\n", 3)
     if white != b"255":
         sys.exit("darkroom.py only prints 8-bit negatives")
+    return *map(int, size.split()), pixels
+
+
+def scan_askew(chart):
+    """Prints a chart on a coat that's 15% thicker at the right, and scans it turned by TILT."""
+    width, height, pixels = read_negative(chart)
+    cos, sin = math.cos(TILT), math.sin(TILT)
+    grain = random.Random(1)
+
+    def sheet(x, y):
+        x, y = x + 0.5 - height * sin, y + 0.5
+        across, down = x * cos + y * sin, y * cos - x * sin
+        if not (0 <= across < width and 0 <= down < height):
+            return 1  # This is the scanner's lid.
+        ink = 1 - pixels[int(down) * width + int(across)] / 255
+        coat = 1 + 0.15 * (across / width - 0.5)
+        return 0.95 - 0.8 * coat * (1 - lightness(ink)) + grain.gauss(0, 0.01)
+
+    return gray_picture(math.ceil(width * cos + height * sin), math.ceil(height * cos + width * sin), sheet)
+
+
+def expose(negative):
+    width, height, pixels = read_negative(negative)
     colors = [
         bytes(round(blue + (paper - blue) * lightness(1 - value / 255)) for blue, paper in zip(BLUE, PAPER))
         for value in range(256)
     ]
-    return b"P6\n%s\n255\n" % size + b"".join(colors[value] for value in pixels)
+    return b"P6\n%d %d\n255\n" % (width, height) + b"".join(colors[value] for value in pixels)
 
 
 if __name__ == "__main__":
     match sys.argv[1:]:
         case ["samples", folder]:
             write_samples(Path(folder))
+        case ["scan", chart, out]:
+            Path(out).write_bytes(scan_askew(Path(chart).read_bytes()))
         case ["print", negative, out]:
             Path(out).write_bytes(expose(Path(negative).read_bytes()))
         case _:

@@ -113,6 +113,27 @@ static void test_a_stopped_call_harms_nothing(void) {
   EXPECT(memcmp(photo, good_strip, 6) == 0);
 }
 
+// The drawn chart stands in for its scan, so each patch reads as the negative of its ink.
+static void test_a_chart_is_drawn_and_its_patches_found(void) {
+  sunprint_Chart chart = {.columns = 32, .rows = 16};
+  sunprint_ChartPictureOrChartRefusal drawn = sunprint_Chart_draw(&chart, 10);
+  EXPECT(drawn.kind == sunprint_ChartPictureOrChartRefusal_ok);
+  sunprint_Pixels pixels = {.kind = sunprint_Pixels_gray8, .gray8 = {drawn.ok.pixels.data, drawn.ok.pixels.size}};
+  sunprint_Scan scan = {.width = drawn.ok.width, .height = drawn.ok.height, .stride = drawn.ok.width, .pixels = pixels};
+
+  sunprint_CornerArray4 corners = {{{10, 10}, {330, 10}, {330, 170}, {10, 170}}};
+  sunprint_PatchListOrChartRefusal found = sunprint_Chart_patches(&chart, &corners);
+  EXPECT(found.kind == sunprint_PatchListOrChartRefusal_ok);
+
+  sunprint_ReadingListOrRefusal readings = sunprint_measure(&scan, (sunprint_PatchSlice){found.ok.data, found.ok.size});
+  EXPECT(readings.kind == sunprint_ReadingListOrRefusal_ok && readings.ok.size == 512);
+  for (int i = 0; i < 512; i++) EXPECT(readings.ok.data[i].tone == 65535 - readings.ok.data[i].ink);
+
+  sunprint_drop_ReadingList(&readings.ok);
+  sunprint_drop_PatchList(&found.ok);
+  sunprint_drop_ChartPicture(&drawn.ok);
+}
+
 typedef struct {
   const sunprint_Curve *curve;
   sunprint_MutableU16Slice pixels;
@@ -197,6 +218,7 @@ int main(void) {
   test_a_flat_strip_lists_its_flat_patches();
   test_mistakes_are_refused();
   test_a_stopped_call_harms_nothing();
+  test_a_chart_is_drawn_and_its_patches_found();
   test_full_size();
   test_a_million_patches();
   puts("The library's C tests passed.");

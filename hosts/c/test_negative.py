@@ -420,22 +420,41 @@ class ChartLines(unittest.TestCase):
                 self.assertEqual(run_chart(f"{first}\n{line}\n"), (2, message, None))
 
 
+def darkroom(*args):
+    subprocess.run([sys.executable, "examples/darkroom.py", *args], check=True)
+
+
+def worst_error(folder):
+    """Makes and prints the folder's negative, and returns how far its ramp strays from a straight line."""
+    files = [folder / file for file in ["scan.pgm", "patches.txt", "photo.pgm", "negative.pgm"]]
+    subprocess.run([TOOL, *files], check=True, capture_output=True)
+    darkroom("print", folder / "negative.pgm", folder / "print.ppm")
+    ramp = (folder / "print.ppm").read_bytes()[-512 * 3 :: 3]  # The red of the last row, which goes from 8 to 244.
+    return max(abs(red - (8 + 236 * x / 511)) for x, red in enumerate(ramp))
+
+
 class Demo(unittest.TestCase):
     def test_the_sample_prints_evenly(self):
-        def darkroom(*args):
-            subprocess.run([sys.executable, "examples/darkroom.py", *args], check=True)
+        with tempfile.TemporaryDirectory() as name:
+            darkroom("samples", name)
 
+            # A plain negative's ramp strays by 61, and the sample's clouded patch accounts for most of
+            # what's left.
+            self.assertLessEqual(worst_error(Path(name)), 8)
+
+    def test_a_crooked_chart_on_an_uneven_coat_prints_evenly_from_either_corner(self):
         with tempfile.TemporaryDirectory() as name:
             folder = Path(name)
             darkroom("samples", folder)
-            files = [folder / file for file in ["scan.pgm", "patches.txt", "photo.pgm", "negative.pgm"]]
-            subprocess.run([TOOL, *files], check=True, capture_output=True)
-            darkroom("print", folder / "negative.pgm", folder / "print.ppm")
-            ramp = (folder / "print.ppm").read_bytes()[-512 * 3 :: 3]  # The red of the last row.
+            subprocess.run([TOOL, "--chart", "6", "7", "40", folder / "chart.pgm"], check=True)
+            darkroom("scan", folder / "chart.pgm", folder / "scan.pgm")
 
-        # The paper goes from 8 to 244. A plain negative's ramp strays by 61, and the sample's
-        # clouded patch accounts for most of what's left.
-        self.assertLessEqual(max(abs(red - (8 + 236 * x / 511)) for x, red in enumerate(ramp)), 8)
+            negatives = set()
+            for corners in ["79 45 317 74 283 352 45 322", "283 352 45 322 79 45 317 74"]:
+                (folder / "patches.txt").write_text(f"chart 6 7 {corners}")
+                self.assertLessEqual(worst_error(folder), 4)
+                negatives.add((folder / "negative.pgm").read_bytes())
+            self.assertEqual(len(negatives), 1)
 
 
 if __name__ == "__main__":
