@@ -1,0 +1,71 @@
+// Lemmas for the claims in outline.stet.
+
+part of outline
+
+proof fn nearest_corner_decides(from: Point, to: Point, center: Point, reach: Int) {
+  claim if reach >= 0 {
+    clears(from, to, center, reach)
+      == (reach * ((to.x - from.x).abs() + (to.y - from.y).abs())
+        <= bend(from, to, center.x, center.y))
+  }
+}
+
+// An outline lies on the same side of a line as its four points do. The line is where
+// `p * x + q * y + r` is 0.
+pub proof fn stays_on_one_side(outline: Outline, x: Int, y: Int, p: Int, q: Int, r: Int) {
+  require outline.is_clockwise() or outline.is_counterclockwise(), outline.holds(x, y)
+  require p * outline.a.x + q * outline.a.y + r >= 0, p * outline.b.x + q * outline.b.y + r >= 0
+  require p * outline.c.x + q * outline.c.y + r >= 0, p * outline.d.x + q * outline.d.y + r >= 0
+  claim p * x + q * y + r >= 0
+
+  Outline { a, b, c, d } = outline
+  if outline.is_clockwise() {
+    if bend(c, a, x, y) >= 0 {
+      triangle_stays(a, b, c, x, y, p, q, r)
+    } else {
+      triangle_stays(c, d, a, x, y, p, q, r)
+    }
+  } else {
+    if bend(a, c, x, y) >= 0 {
+      triangle_stays(c, b, a, x, y, p, q, r)
+    } else {
+      triangle_stays(a, d, c, x, y, p, q, r)
+    }
+  }
+}
+
+// A point in a triangle is a weighted mean of its corners.
+proof fn triangle_stays(a: Point, b: Point, c: Point, x: Int, y: Int, p: Int, q: Int, r: Int) {
+  require bend(a, b, c.x, c.y) > 0,
+    bend(a, b, x, y) >= 0,
+    bend(b, c, x, y) >= 0,
+    bend(c, a, x, y) >= 0
+  require p * a.x + q * a.y + r >= 0, p * b.x + q * b.y + r >= 0, p * c.x + q * c.y + r >= 0
+  claim p * x + q * y + r >= 0
+
+  mean_is_nonnegative(
+    bend(a, b, c.x, c.y),
+    p * x + q * y + r,
+    bend(b, c, x, y),
+    p * a.x + q * a.y + r,
+    bend(c, a, x, y),
+    p * b.x + q * b.y + r,
+    bend(a, b, x, y),
+    p * c.x + q * c.y + r,
+  )
+}
+
+proof fn mean_is_nonnegative(
+  total: Int,
+  mean: Int,
+  i: Int,
+  a: Int,
+  j: Int,
+  b: Int,
+  k: Int,
+  c: Int,
+) {
+  require total > 0, i >= 0, j >= 0, k >= 0, a >= 0, b >= 0, c >= 0
+  require total * mean == i * a + j * b + k * c
+  claim mean >= 0
+}
