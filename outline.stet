@@ -30,7 +30,7 @@ pub fn Outline.is_convex(self) -> Bool {
 // It's negative if the center itself is outside.
 pub fn Outline.reach_from(self, center: Point) -> i128 {
   proved require @is_clockwise() or @is_counterclockwise()
-  claim every reach: Int {
+  claim every reach: i128 {
     if reach >= 0 { @holds_square(center, reach) == (reach <= result) }
   }
 
@@ -45,7 +45,7 @@ pub fn Outline.reach_from(self, center: Point) -> i128 {
 // nearest corner falls by the edge's width plus its height.
 fn reach_to_edge(from: Point, to: Point, center: Point) -> i128 {
   proved require from != to
-  claim every reach: Int {
+  claim every reach: i128 {
     if reach >= 0 { clears(from, to, center, reach) == (reach <= result) }
   } by {
     nearest_corner_decides(from, to, center, reach)
@@ -77,6 +77,8 @@ pub spec fn Outline.is_counterclockwise(self) -> Bool {
 
 // The point is inside a convex outline, or on its edge.
 pub spec fn Outline.holds(self, x: Int, y: Int) -> Bool {
+  opaque
+
   if @is_clockwise() {
     bend(@a, @b, x, y) >= 0
       and bend(@b, @c, x, y) >= 0

@@ -69,3 +69,35 @@ proof fn mean_is_nonnegative(
   require total * mean == i * a + j * b + k * c
   claim mean >= 0
 }
+
+// An outline that holds another's four points holds all of it.
+pub proof fn stays_inside(inner: Outline, outer: Outline, x: Int, y: Int) {
+  require inner.is_clockwise() or inner.is_counterclockwise(), inner.holds(x, y)
+  require outer.holds(inner.a.x, inner.a.y), outer.holds(inner.b.x, inner.b.y)
+  require outer.holds(inner.c.x, inner.c.y), outer.holds(inner.d.x, inner.d.y)
+  claim outer.holds(x, y)
+
+  Outline { a, b, c, d } = outer
+  if outer.is_clockwise() {
+    stays_right_of(inner, x, y, a, b)
+    stays_right_of(inner, x, y, b, c)
+    stays_right_of(inner, x, y, c, d)
+    stays_right_of(inner, x, y, d, a)
+  } else {
+    stays_right_of(inner, x, y, b, a)
+    stays_right_of(inner, x, y, c, b)
+    stays_right_of(inner, x, y, d, c)
+    stays_right_of(inner, x, y, a, d)
+  }
+}
+
+proof fn stays_right_of(outline: Outline, x: Int, y: Int, from: Point, to: Point) {
+  require outline.is_clockwise() or outline.is_counterclockwise(), outline.holds(x, y)
+  require bend(from, to, outline.a.x, outline.a.y) >= 0,
+    bend(from, to, outline.b.x, outline.b.y) >= 0
+  require bend(from, to, outline.c.x, outline.c.y) >= 0,
+    bend(from, to, outline.d.x, outline.d.y) >= 0
+  claim bend(from, to, x, y) >= 0
+
+  stays_on_one_side(outline, x, y, from.y - to.y, to.x - from.x, bend(from, to, 0, 0))
+}

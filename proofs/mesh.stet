@@ -1,0 +1,324 @@
+// Lemmas for the claims in mesh.stet.
+
+part of mesh
+
+spec fn Mesh.has_point(self, across: Int, down: Int) -> Bool {
+  0 <= across <= 8 * @columns and 0 <= down <= 8 * @rows
+}
+
+// This is how the two lines through a point turn. It's a weighted mean of the turns at the corners.
+spec fn Mesh.twist(self, across: Int, down: Int) -> Int {
+  opaque
+  [a, b, c, d] = @corners
+  @weighted(turn_at(d, a, b), turn_at(a, b, c), turn_at(b, c, d), turn_at(c, d, a), across, down)
+}
+
+proof fn twist_follows_the_corners(grid: Mesh, across: Int, down: Int) {
+  require grid.has_point(across, down)
+  claim if grid.always_turns(1) { grid.twist(across, down) > 0 }
+  claim if grid.always_turns(-1) { grid.twist(across, down) < 0 }
+
+  [a, b, c, d] = grid.corners
+  mean_keeps_sign(
+    grid,
+    turn_at(d, a, b),
+    turn_at(a, b, c),
+    turn_at(b, c, d),
+    turn_at(c, d, a),
+    across,
+    down,
+  )
+}
+
+proof fn mean_keeps_sign(grid: Mesh, a: Int, b: Int, c: Int, d: Int, across: Int, down: Int) {
+  require grid.has_point(across, down)
+  claim if a > 0 and b > 0 and c > 0 and d > 0 { grid.weighted(a, b, c, d, across, down) > 0 }
+  claim if a < 0 and b < 0 and c < 0 and d < 0 { grid.weighted(a, b, c, d, across, down) < 0 }
+}
+
+// These say how far a point moves with each eighth of a cell, along a row and along a column.
+spec fn Mesh.row_step(self, down: Int) -> (Int, Int) {
+  [a, b, c, d] = @corners
+  (
+    (b.x - a.x) * (8 * @rows - down) + (c.x - d.x) * down,
+    (b.y - a.y) * (8 * @rows - down) + (c.y - d.y) * down,
+  )
+}
+
+spec fn Mesh.column_step(self, across: Int) -> (Int, Int) {
+  [a, b, c, d] = @corners
+  (
+    (d.x - a.x) * (8 * @columns - across) + (c.x - b.x) * across,
+    (d.y - a.y) * (8 * @columns - across) + (c.y - b.y) * across,
+  )
+}
+
+proof fn moves_along_row(grid: Mesh, down: Int, from: Int, to: Int) {
+  claim grid.x_at(to, down) == grid.x_at(from, down) + (to - from) * grid.row_step(down).0
+  claim grid.y_at(to, down) == grid.y_at(from, down) + (to - from) * grid.row_step(down).1
+}
+
+proof fn moves_along_column(grid: Mesh, across: Int, from: Int, to: Int) {
+  claim grid.x_at(across, to) == grid.x_at(across, from) + (to - from) * grid.column_step(across).0
+  claim grid.y_at(across, to) == grid.y_at(across, from) + (to - from) * grid.column_step(across).1
+}
+
+proof fn steps_make_the_twist(grid: Mesh, across: Int, down: Int) {
+  spec (u, v) = (grid.row_step(down), grid.column_step(across))
+  claim u.0 * v.1 - u.1 * v.0 == grid.twist(across, down)
+}
+
+// The line runs for `length` steps of `u`. The point is `along` of those from its start, and then
+// `off` steps of `v`.
+proof fn bend_by_steps(
+  from: Point,
+  to: Point,
+  x: Int,
+  y: Int,
+  u: (Int, Int),
+  v: (Int, Int),
+  length: Int,
+  along: Int,
+  off: Int,
+  twist: Int,
+) {
+  require to.x == from.x + length * u.0, to.y == from.y + length * u.1
+  require x == from.x + along * u.0 + off * v.0, y == from.y + along * u.1 + off * v.1
+  require u.0 * v.1 - u.1 * v.0 == twist
+  claim bend(from, to, x, y) == length * off * twist
+}
+
+// The line runs along a row, and the point is at `across` and `down`.
+proof fn bend_from_row(grid: Mesh, at: Int, from: Int, to: Int, across: Int, down: Int) {
+  require grid.has_point(from, at), grid.has_point(to, at)
+  claim bend(
+    grid.point(from, at),
+    grid.point(to, at),
+    grid.x_at(across, down),
+    grid.y_at(across, down),
+  ) == (to - from) * (down - at) * grid.twist(across, at)
+
+  moves_along_row(grid, at, from, to)
+  moves_along_row(grid, at, from, across)
+  moves_along_column(grid, across, at, down)
+  steps_make_the_twist(grid, across, at)
+  bend_by_steps(
+    grid.point(from, at),
+    grid.point(to, at),
+    grid.x_at(across, down),
+    grid.y_at(across, down),
+    grid.row_step(at),
+    grid.column_step(across),
+    to - from,
+    across - from,
+    down - at,
+    grid.twist(across, at),
+  )
+}
+
+proof fn bend_from_column(grid: Mesh, at: Int, from: Int, to: Int, across: Int, down: Int) {
+  require grid.has_point(at, from), grid.has_point(at, to)
+  claim bend(
+    grid.point(at, from),
+    grid.point(at, to),
+    grid.x_at(across, down),
+    grid.y_at(across, down),
+  ) == (to - from) * (at - across) * grid.twist(at, down)
+
+  moves_along_column(grid, at, from, to)
+  moves_along_column(grid, at, from, down)
+  moves_along_row(grid, down, at, across)
+  steps_make_the_twist(grid, at, down)
+  bend_by_steps(
+    grid.point(at, from),
+    grid.point(at, to),
+    grid.x_at(across, down),
+    grid.y_at(across, down),
+    grid.column_step(at),
+    grid.row_step(down),
+    to - from,
+    down - from,
+    across - at,
+    -grid.twist(at, down),
+  )
+}
+
+// A point of the mesh that's inside a part of a cell, by its eighths, is inside it in the scan.
+proof fn sides_of(grid: Mesh, column: Int, row: Int, eighths: Int, across: Int, down: Int) {
+  require grid.turns_one_way(), grid.has_cell(column, row), 0 <= eighths <= 1
+  require 8 * column + eighths <= across <= 8 * (column + 1) - eighths
+  require 8 * row + eighths <= down <= 8 * (row + 1) - eighths
+
+  spec (left, right) = (8 * column + eighths, 8 * (column + 1) - eighths)
+  spec (top, bottom) = (8 * row + eighths, 8 * (row + 1) - eighths)
+  spec part = grid.inset(column, row, eighths)
+  spec (x, y) = (grid.x_at(across, down), grid.y_at(across, down))
+  spec way = if grid.always_turns(1) { 1 } else { -1 }
+  claim bend(part.a, part.b, x, y).sign() == if down == top { 0 } else { way }
+  claim bend(part.b, part.c, x, y).sign() == if across == right { 0 } else { way }
+  claim bend(part.c, part.d, x, y).sign() == if down == bottom { 0 } else { way }
+  claim bend(part.d, part.a, x, y).sign() == if across == left { 0 } else { way }
+
+  side_of_row(grid, top, left, right, across, down)
+  side_of_column(grid, right, top, bottom, across, down)
+  side_of_row(grid, bottom, right, left, across, down)
+  side_of_column(grid, left, bottom, top, across, down)
+}
+
+proof fn side_of_row(grid: Mesh, at: Int, from: Int, to: Int, across: Int, down: Int) {
+  require grid.turns_one_way(),
+    grid.has_point(from, at),
+    grid.has_point(to, at),
+    grid.has_point(across, down)
+  require (from < to and down >= at) or (from > to and down <= at)
+  claim bend(
+    grid.point(from, at),
+    grid.point(to, at),
+    grid.x_at(across, down),
+    grid.y_at(across, down),
+  ).sign() == if down == at { 0 } else if grid.always_turns(1) { 1 } else { -1 }
+
+  bend_from_row(grid, at, from, to, across, down)
+  twist_follows_the_corners(grid, across, at)
+  product_keeps_sign(to - from, down - at, grid.twist(across, at))
+}
+
+proof fn side_of_column(grid: Mesh, at: Int, from: Int, to: Int, across: Int, down: Int) {
+  require grid.turns_one_way(),
+    grid.has_point(at, from),
+    grid.has_point(at, to),
+    grid.has_point(across, down)
+  require (from < to and across <= at) or (from > to and across >= at)
+  claim bend(
+    grid.point(at, from),
+    grid.point(at, to),
+    grid.x_at(across, down),
+    grid.y_at(across, down),
+  ).sign() == if across == at { 0 } else if grid.always_turns(1) { 1 } else { -1 }
+
+  bend_from_column(grid, at, from, to, across, down)
+  twist_follows_the_corners(grid, at, down)
+  product_keeps_sign(to - from, at - across, grid.twist(at, down))
+}
+
+proof fn product_keeps_sign(a: Int, b: Int, c: Int) {
+  require (a > 0 and b >= 0) or (a < 0 and b <= 0)
+  claim (a * b * c).sign() == if b == 0 { 0 } else { c.sign() }
+}
+
+proof fn parts_are_convex(grid: Mesh, column: Int, row: Int, eighths: Int) {
+  require grid.turns_one_way(), grid.has_cell(column, row), 0 <= eighths <= 1
+
+  spec part = grid.inset(column, row, eighths)
+  claim if grid.always_turns(1) { part.is_clockwise() } else { part.is_counterclockwise() }
+
+  sides_of(grid, column, row, eighths, 8 * column + eighths, 8 * row + eighths)
+  sides_of(grid, column, row, eighths, 8 * (column + 1) - eighths, 8 * row + eighths)
+  sides_of(grid, column, row, eighths, 8 * (column + 1) - eighths, 8 * (row + 1) - eighths)
+  sides_of(grid, column, row, eighths, 8 * column + eighths, 8 * (row + 1) - eighths)
+}
+
+// Here `x` and `y` are in whole pixels.
+proof fn middle_is_in_range(grid: Mesh, column: Int, row: Int, x: Int, y: Int) {
+  require grid.turns_one_way(), grid.has_cell(column, row)
+  require grid.inset(column, row, 1).holds(x * grid.scale(), y * grid.scale())
+  claim 0 <= x <= u32.max_value(), 0 <= y <= u32.max_value()
+
+  (middle, scale) = (grid.inset(column, row, 1), grid.scale())
+  parts_are_convex(grid, column, row, 1)
+  stays_on_one_side(middle, x * scale, y * scale, 1, 0, 0)
+  stays_on_one_side(middle, x * scale, y * scale, 0, 1, 0)
+  stays_on_one_side(middle, x * scale, y * scale, -1, 0, u32.max_value() * scale)
+  stays_on_one_side(middle, x * scale, y * scale, 0, -1, u32.max_value() * scale)
+}
+
+proof fn middle_is_in_cell(grid: Mesh, column: Int, row: Int, x: Int, y: Int) {
+  require grid.turns_one_way(), grid.has_cell(column, row), grid.inset(column, row, 1).holds(x, y)
+  claim grid.inset(column, row, 0).holds(x, y)
+
+  parts_are_convex(grid, column, row, 0)
+  parts_are_convex(grid, column, row, 1)
+  corner_is_in_cell(grid, column, row, 8 * column + 1, 8 * row + 1)
+  corner_is_in_cell(grid, column, row, 8 * column + 7, 8 * row + 1)
+  corner_is_in_cell(grid, column, row, 8 * column + 7, 8 * row + 7)
+  corner_is_in_cell(grid, column, row, 8 * column + 1, 8 * row + 7)
+  stays_inside(grid.inset(column, row, 1), grid.inset(column, row, 0), x, y)
+}
+
+proof fn corner_is_in_cell(grid: Mesh, column: Int, row: Int, across: Int, down: Int) {
+  require grid.turns_one_way(), grid.has_cell(column, row)
+  require 8 * column <= across <= 8 * (column + 1), 8 * row <= down <= 8 * (row + 1)
+  claim grid.inset(column, row, 0).holds(grid.point(across, down).x, grid.point(across, down).y)
+
+  parts_are_convex(grid, column, row, 0)
+  sides_of(grid, column, row, 0, across, down)
+}
+
+proof fn pixels_are_a_square(
+  grid: Mesh,
+  outline: Outline,
+  x: Int,
+  y: Int,
+  center: Point,
+  radius: Int,
+) {
+  require center.x == x * grid.scale() + grid.scale() / 2,
+    center.y == y * grid.scale() + grid.scale() / 2
+  claim grid.holds_pixels(outline, x - radius, y - radius, 2 * radius + 1)
+    == outline.holds_square(center, radius * grid.scale() + grid.scale() / 2)
+
+  reach = radius * grid.scale() + grid.scale() / 2
+  prove grid.scale() % 2 == 0
+  prove (x - radius) * grid.scale() == center.x - reach
+    and (x - radius + (2 * radius + 1)) * grid.scale() == center.x + reach
+  prove (y - radius) * grid.scale() == center.y - reach
+    and (y - radius + (2 * radius + 1)) * grid.scale() == center.y + reach
+}
+
+proof fn room_follows_reach(
+  grid: Mesh,
+  column: Int,
+  row: Int,
+  middle: Outline,
+  center: Point,
+  most: Int,
+) {
+  require grid.has_cell(column, row), middle == grid.inset(column, row, 1)
+  require center.x == grid.center_pixel(column, row).0 * grid.scale() + grid.scale() / 2
+  require center.y == grid.center_pixel(column, row).1 * grid.scale() + grid.scale() / 2
+  require every reach: i128 {
+    if reach >= 0 { middle.holds_square(center, reach) == (reach <= most) }
+  }
+
+  claim every radius: Int {
+    if radius >= 0 {
+      grid.has_room(column, row, radius) == (radius * grid.scale() + grid.scale() / 2 <= most)
+    }
+  }
+
+  (x, y) = grid.center_pixel(column, row)
+  prove every radius: Int {
+    if radius >= 0 {
+      grid.has_room(column, row, radius) == (radius * grid.scale() + grid.scale() / 2 <= most)
+    }
+  } by {
+    pixels_are_a_square(grid, middle, x, y, center, radius)
+    prove 0 <= radius * grid.scale() <= radius * 65536
+    prove grid.has_room(column, row, radius)
+      == middle.holds_square(center, radius * grid.scale() + grid.scale() / 2)
+  }
+}
+
+proof fn square_is_in_cell(grid: Mesh, column: Int, row: Int, x: Int, y: Int, side: Int) {
+  require grid.turns_one_way(), grid.has_cell(column, row)
+  require grid.holds_pixels(grid.inset(column, row, 1), x, y, side)
+  claim grid.holds_pixels(grid.inset(column, row, 0), x, y, side)
+  claim 0 <= x, x + side <= u32.max_value(), 0 <= y, y + side <= u32.max_value()
+
+  middle_is_in_range(grid, column, row, x, y)
+  middle_is_in_range(grid, column, row, x + side, y + side)
+  middle_is_in_cell(grid, column, row, x * grid.scale(), y * grid.scale())
+  middle_is_in_cell(grid, column, row, (x + side) * grid.scale(), y * grid.scale())
+  middle_is_in_cell(grid, column, row, x * grid.scale(), (y + side) * grid.scale())
+  middle_is_in_cell(grid, column, row, (x + side) * grid.scale(), (y + side) * grid.scale())
+}
