@@ -1,7 +1,9 @@
 // Draws a test chart, and finds its patches in a scan.
 
-import ./mesh { Corner, Mesh, Square }
+import ./mesh { Corner, Mesh, Square, opposite_cells_agree }
 import ./scan { Patch, level }
+
+part proofs/chart
 
 // A grid of cells, numbered row by row from the top left. Each ink is at two opposite places, so
 // that a coat which changes steadily across the sheet cancels out.
@@ -175,4 +177,28 @@ spec fn Chart.is_patch_of(self, cell: Int, patch: Patch, corners: [Corner; 4]) -
     and grid.is_in_cell(square, column, row)
     and patch.ink % 257 == 0
     and @shows(column + 1, row + 1, 255 - patch.ink / 257)
+}
+
+// **The opposite corner.** Starting there gives the same refusal, or the same patches in reverse.
+pub proof fn opposite_corner_reverses(chart: Chart, a: Corner, b: Corner, c: Corner, d: Corner) {
+  claim chart.refusal_of([c, d, a, b]) == chart.refusal_of([a, b, c, d])
+  claim if chart.patches([a, b, c, d]) returns found {
+    chart.patches([c, d, a, b]) == found.reversed()
+  }
+
+  refusals_agree(chart, [a, b, c, d], [c, d, a, b])
+  if chart.patches([a, b, c, d]) returns found {
+    if chart.patches([c, d, a, b]) returns other {
+      prove every cell in 0..found.size { other[found.size - 1 - cell] == found[cell] } by {
+        patches_agree(
+          chart,
+          [a, b, c, d],
+          [c, d, a, b],
+          cell,
+          found[cell],
+          other[found.size - 1 - cell],
+        )
+      }
+    }
+  }
 }

@@ -186,3 +186,33 @@ pub proof fn lines_join_the_marks(grid: Mesh, across: Int, down: Int) {
   bend_from_column(grid, across, 0, 8 * grid.rows, across, down)
   bend_from_row(grid, down, 0, 8 * grid.columns, across, down)
 }
+
+// **The opposite corner.** Starting there gives each cell the square of the one opposite it.
+pub proof fn opposite_cells_agree(grid: Mesh, turned: Mesh, column: Int, row: Int) {
+  require turned.is_turned_from(grid), grid.has_cell(column, row)
+
+  spec (far_column, far_row) = (grid.columns - 1 - column, grid.rows - 1 - row)
+  claim turned.center_pixel(far_column, far_row) == grid.center_pixel(column, row)
+  claim if grid.turns_one_way() {
+    every radius: Int {
+      turned.has_room(far_column, far_row, radius) == grid.has_room(column, row, radius)
+    }
+  }
+
+  points_agree(grid, turned, 8 * column + 4, 8 * row + 4)
+  points_agree(grid, turned, 8 * column + 1, 8 * row + 1)
+  points_agree(grid, turned, 8 * column + 7, 8 * row + 1)
+  points_agree(grid, turned, 8 * column + 7, 8 * row + 7)
+  points_agree(grid, turned, 8 * column + 1, 8 * row + 7)
+  middle = grid.inset(column, row, 1)
+  other = turned.inset(far_column, far_row, 1)
+  prove other == Outline { a: middle.c, b: middle.d, c: middle.a, d: middle.b }
+  prove every x: Int, y: Int, side: Int {
+    turned.holds_pixels(other, x, y, side) == grid.holds_pixels(middle, x, y, side)
+  }
+}
+
+pub spec fn Mesh.is_turned_from(self, grid: Mesh) -> Bool {
+  [a, b, c, d] = grid.corners
+  @corners == [c, d, a, b] and @columns == grid.columns and @rows == grid.rows
+}

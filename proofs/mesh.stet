@@ -322,3 +322,9 @@ proof fn square_is_in_cell(grid: Mesh, column: Int, row: Int, x: Int, y: Int, si
   middle_is_in_cell(grid, column, row, x * grid.scale(), (y + side) * grid.scale())
   middle_is_in_cell(grid, column, row, (x + side) * grid.scale(), (y + side) * grid.scale())
 }
+
+proof fn points_agree(grid: Mesh, turned: Mesh, across: Int, down: Int) {
+  require turned.is_turned_from(grid)
+  claim turned.x_at(8 * grid.columns - across, 8 * grid.rows - down) == grid.x_at(across, down)
+  claim turned.y_at(8 * grid.columns - across, 8 * grid.rows - down) == grid.y_at(across, down)
+}
