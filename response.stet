@@ -149,9 +149,28 @@ pub fn Response.fit(readings: [Reading]) -> Response {
     if readings.all(reading => low <= reading.tone <= high) { lie_between(result.pools, low, high) }
   }
 
-  // Repeats of an ink come lightest first. Otherwise one dark repeat could be pooled with the ink
-  // before it, though their mean is in order.
-  sorted = readings.sorted_by(reading => (reading.ink, 65535 - reading.tone))
+  claim identical(result, Response.fit_sorted(in_order(readings)))
+
+  Response.fit_sorted(in_order(readings))
+}
+
+// Repeats of an ink come lightest first. Otherwise one dark repeat could be pooled with the ink
+// before it, though their mean is in order.
+fn in_order(readings: [Reading]) -> List<Reading> {
+  readings.sorted_by(reading => (reading.ink, 65535 - reading.tone))
+}
+
+fn Response.fit_sorted(sorted: [Reading]) -> Response {
+  proved require every i in 0..sorted.size, j in i + 1..sorted.size {
+    sorted[i].ink < sorted[j].ink
+      or (sorted[i].ink == sorted[j].ink and sorted[i].tone >= sorted[j].tone)
+  }
+
+  claim members_of(result.pools) == sorted
+  claim every reading in sorted { covers(result.pools, reading.ink) }
+  claim every low: u16, high: u16 {
+    if sorted.all(reading => low <= reading.tone <= high) { lie_between(result.pools, low, high) }
+  }
 
   var pools = List<Pool>()
   for done, reading in sorted {
@@ -166,6 +185,14 @@ pub fn Response.fit(readings: [Reading]) -> Response {
   }
 
   Response { pools }
+}
+
+// **Order.** It never changes the fit.
+pub proof fn fit_ignores_order(a: [Reading], b: [Reading]) {
+  require is_permutation(a, b), a.size <= 1 << 48
+  claim identical(Response.fit(a), Response.fit(b))
+
+  prove in_order(a) == in_order(b)
 }
 
 // Adds a pool at the end, and joins it to each one before it that's lighter or has the same ink.

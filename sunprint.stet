@@ -3,13 +3,18 @@
 // A panic would end the artist's tool, so no input may cause one.
 must not panic
 
-import ./chart
+import ./chart { Chart, opposite_corner_reverses }
 import ./curve {
   Curve, even_tone, keeps_contrast, keeps_equals, keeps_order, min_ink_range, prints_as,
 }
-import ./response { Reading, Response, clean_strip_is_traced, is_clean, is_rising }
+import ./mesh { Corner }
+import ./response {
+  Reading, Response, clean_strip_is_traced, fit_ignores_order, is_clean, is_rising,
+}
 import ./scan { Patch, Scan }
-import ./spoilage { are_spoiled, is_spoiled, spoiled_readings, striking_leaves_the_rest, unspoiled }
+import ./spoilage {
+  are_spoiled, is_spoiled, order_is_ignored, spoiled_readings, striking_leaves_the_rest, unspoiled,
+}
 
 part proofs/sunprint
 
@@ -102,6 +107,7 @@ export fn make_negative16(scan: Scan, patches: [Patch], edit photo: [u16]) -> Ca
 
 fn readings_of(scan: Scan, patches: [Patch]) -> List<Reading> {
   proved require scan.has_all_its_rows(), every patch in patches { scan.contains(patch) }
+  claim result == patches.map(patch => reading_of(scan, patch))
 
   patches.map(patch => Reading { ink: patch.ink, tone: scan.tone_of(patch) })
 }
@@ -303,4 +309,49 @@ spec fn follows_the_patches(calibration: Calibration, readings: [Reading]) -> Bo
 
 spec fn are_neighbors(a: Reading, b: Reading, readings: [Reading]) -> Bool {
   every other in readings { not (a.ink < other.ink < b.ink) }
+}
+
+// **Order.** It never changes whether a strip is accepted, or its curve.
+pub proof fn order_changes_no_curve(scan: Scan, patches: [Patch], shuffled: [Patch]) {
+  require is_permutation(patches, shuffled)
+  claim is_usable(scan, shuffled) == is_usable(scan, patches)
+  claim if calibrate(scan, patches) returns first {
+    identical(calibrate(scan, shuffled).curve, first.curve)
+  }
+
+  prove is_readable(scan, shuffled) == is_readable(scan, patches)
+
+  if is_readable(scan, patches) {
+    (a, b) = (readings_of(scan, patches), readings_of(scan, shuffled))
+    readings_are_shuffled(scan, patches, shuffled)
+    order_is_ignored(a, b)
+    fit_ignores_order(unspoiled(a), unspoiled(b))
+    spoiled_are_the_rest(a)
+    spoiled_are_the_rest(b)
+    prove has_few_spoiled(a) == has_few_spoiled(b)
+  }
+}
+
+// **The opposite corner.** If a chart gives a curve from one corner, it gives the same from the
+// opposite one, whatever patches are listed before and after it.
+pub proof fn opposite_corner_changes_no_curve(
+  scan: Scan,
+  chart: Chart,
+  corners: [Corner; 4],
+  before: [Patch],
+  after: [Patch],
+) {
+  require before.size + after.size + 512 <= 1 << 48  // No list in Stet is longer.
+
+  spec (a, b, c, d) = (corners[0], corners[1], corners[2], corners[3])
+  claim if chart.patches([a, b, c, d]) returns found {
+    if calibrate(scan, before + found + after) returns first {
+      identical(calibrate(scan, before + chart.patches([c, d, a, b]) + after).curve, first.curve)
+    }
+  }
+
+  opposite_corner_reverses(chart, a, b, c, d)
+  if chart.patches([a, b, c, d]) returns found {
+    order_changes_no_curve(scan, before + found + after, before + found.reversed() + after)
+  }
 }

@@ -1,4 +1,4 @@
-// A lemma for the claims in sunprint.stet.
+// Lemmas for the claims in sunprint.stet.
 
 part of sunprint
 
@@ -25,4 +25,23 @@ proof fn neighbors_are_points(calibration: Calibration, readings: [Reading], poi
     // The next point is a patch too, so it can't lie between a and b.
     prove points[i + 1] == b
   }
+}
+
+spec fn reading_of(scan: Scan, patch: Patch) -> Reading {
+  tone = if scan.has_all_its_rows() and scan.contains(patch) { scan.tone_of(patch) } else { 0 }
+  Reading { ink: patch.ink, tone }
+}
+
+proof fn readings_are_shuffled(scan: Scan, a: [Patch], b: [Patch]) {
+  require is_permutation(a, b), is_readable(scan, a), is_readable(scan, b), a.size <= 1 << 48
+  claim is_permutation(readings_of(scan, a), readings_of(scan, b))
+
+  permutation_map(a, b, patch => reading_of(scan, patch))
+}
+
+proof fn spoiled_are_the_rest(readings: [Reading]) {
+  claim readings.count(reading => is_spoiled(reading, readings))
+    == readings.size - unspoiled(readings).size
+
+  striking_leaves_the_rest(readings)
 }
