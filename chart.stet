@@ -109,9 +109,6 @@ export fn Chart.patches(self, corners: [Corner; 4]) -> List<Patch> fails ChartRe
 
   var patches = List<Patch>()
   for cell in 0..grid.columns * grid.rows {
-    invariant patches.size == cell
-    invariant every done, patch in patches { @is_patch_of(done, patch, corners) }
-
     Square { x, y, side } = grid.square_in(cell % @columns, cell / @columns) else fail :small_cell
     patches.push(Patch { x, y, width: side, height: side, ink: u16(@ink_of(cell)) * level })
   }

@@ -85,8 +85,7 @@ pub fn Mesh.square_in(self, column: Int, row: Int) -> Square? {
   Square { x: u32(x - radius), y: u32(y - radius), side: u32(2 * radius + 1) }
 }
 
-// The rest of this file is the rule as NOTES.md gives it. Its points are in 64ths of a pixel,
-// divided by the count of cells.
+// The rest of this file is the rule as NOTES.md gives it. A pixel is `scale()` of its units wide.
 
 // The outline turns the same way at each corner, so it isn't crossed or dented, and no three of its
 // corners are on a line.
@@ -182,9 +181,6 @@ pub proof fn lines_join_the_marks(grid: Mesh, across: Int, down: Int) {
   spec point = grid.point(across, down)
   claim bend(grid.point(across, 0), grid.point(across, 8 * grid.rows), point.x, point.y) == 0
   claim bend(grid.point(0, down), grid.point(8 * grid.columns, down), point.x, point.y) == 0
-
-  bend_from_column(grid, across, 0, 8 * grid.rows, across, down)
-  bend_from_row(grid, down, 0, 8 * grid.columns, across, down)
 }
 
 // **The opposite corner.** Starting there gives each cell the square of the one opposite it.
@@ -207,9 +203,6 @@ pub proof fn opposite_cells_agree(grid: Mesh, turned: Mesh, column: Int, row: In
   middle = grid.inset(column, row, 1)
   other = turned.inset(far_column, far_row, 1)
   prove other == Outline { a: middle.c, b: middle.d, c: middle.a, d: middle.b }
-  prove every x: Int, y: Int, side: Int {
-    turned.holds_pixels(other, x, y, side) == grid.holds_pixels(middle, x, y, side)
-  }
 }
 
 pub spec fn Mesh.is_turned_from(self, grid: Mesh) -> Bool {

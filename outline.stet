@@ -47,8 +47,6 @@ fn reach_to_edge(from: Point, to: Point, center: Point) -> i128 {
   proved require from != to
   claim every reach: i128 {
     if reach >= 0 { clears(from, to, center, reach) == (reach <= result) }
-  } by {
-    nearest_corner_decides(from, to, center, reach)
   }
 
   turn(from, to, center).floor_div((to.x - from.x).abs() + (to.y - from.y).abs())

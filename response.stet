@@ -149,6 +149,7 @@ pub fn Response.fit(readings: [Reading]) -> Response {
     if readings.all(reading => low <= reading.tone <= high) { lie_between(result.pools, low, high) }
   }
 
+  // The readings matter only as they're sorted, which `fit_ignores_order` relies on.
   claim identical(result, Response.fit_sorted(in_order(readings)))
 
   Response.fit_sorted(in_order(readings))

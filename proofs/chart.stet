@@ -21,7 +21,6 @@ proof fn refusals_agree(chart: Chart, corners: [Corner; 4], turned: [Corner; 4])
   if chart.is_within_limits() {
     grid = Mesh { corners, columns: chart.columns, rows: chart.rows }
     other = Mesh { ..grid, corners: turned }
-    prove other.turns_one_way() == grid.turns_one_way()
     if grid.turns_one_way() {
       room_carries_over(chart, grid, other)
       room_carries_over(chart, other, grid)

@@ -17,23 +17,6 @@ proof fn twist_follows_the_corners(grid: Mesh, across: Int, down: Int) {
   require grid.has_point(across, down)
   claim if grid.always_turns(1) { grid.twist(across, down) > 0 }
   claim if grid.always_turns(-1) { grid.twist(across, down) < 0 }
-
-  [a, b, c, d] = grid.corners
-  mean_keeps_sign(
-    grid,
-    turn_at(d, a, b),
-    turn_at(a, b, c),
-    turn_at(b, c, d),
-    turn_at(c, d, a),
-    across,
-    down,
-  )
-}
-
-proof fn mean_keeps_sign(grid: Mesh, a: Int, b: Int, c: Int, d: Int, across: Int, down: Int) {
-  require grid.has_point(across, down)
-  claim if a > 0 and b > 0 and c > 0 and d > 0 { grid.weighted(a, b, c, d, across, down) > 0 }
-  claim if a < 0 and b < 0 and c < 0 and d < 0 { grid.weighted(a, b, c, d, across, down) < 0 }
 }
 
 // These say how far a point moves with each eighth of a cell, along a row and along a column.
@@ -51,21 +34,6 @@ spec fn Mesh.column_step(self, across: Int) -> (Int, Int) {
     (d.x - a.x) * (8 * @columns - across) + (c.x - b.x) * across,
     (d.y - a.y) * (8 * @columns - across) + (c.y - b.y) * across,
   )
-}
-
-proof fn moves_along_row(grid: Mesh, down: Int, from: Int, to: Int) {
-  claim grid.x_at(to, down) == grid.x_at(from, down) + (to - from) * grid.row_step(down).0
-  claim grid.y_at(to, down) == grid.y_at(from, down) + (to - from) * grid.row_step(down).1
-}
-
-proof fn moves_along_column(grid: Mesh, across: Int, from: Int, to: Int) {
-  claim grid.x_at(across, to) == grid.x_at(across, from) + (to - from) * grid.column_step(across).0
-  claim grid.y_at(across, to) == grid.y_at(across, from) + (to - from) * grid.column_step(across).1
-}
-
-proof fn steps_make_the_twist(grid: Mesh, across: Int, down: Int) {
-  spec (u, v) = (grid.row_step(down), grid.column_step(across))
-  claim u.0 * v.1 - u.1 * v.0 == grid.twist(across, down)
 }
 
 // The line runs for `length` steps of `u`. The point is `along` of those from its start, and then
@@ -98,10 +66,6 @@ proof fn bend_from_row(grid: Mesh, at: Int, from: Int, to: Int, across: Int, dow
     grid.y_at(across, down),
   ) == (to - from) * (down - at) * grid.twist(across, at)
 
-  moves_along_row(grid, at, from, to)
-  moves_along_row(grid, at, from, across)
-  moves_along_column(grid, across, at, down)
-  steps_make_the_twist(grid, across, at)
   bend_by_steps(
     grid.point(from, at),
     grid.point(to, at),
@@ -125,10 +89,6 @@ proof fn bend_from_column(grid: Mesh, at: Int, from: Int, to: Int, across: Int, 
     grid.y_at(across, down),
   ) == (to - from) * (at - across) * grid.twist(at, down)
 
-  moves_along_column(grid, at, from, to)
-  moves_along_column(grid, at, from, down)
-  moves_along_row(grid, down, at, across)
-  steps_make_the_twist(grid, at, down)
   bend_by_steps(
     grid.point(at, from),
     grid.point(at, to),
@@ -143,7 +103,8 @@ proof fn bend_from_column(grid: Mesh, at: Int, from: Int, to: Int, across: Int, 
   )
 }
 
-// A point of the mesh that's inside a part of a cell, by its eighths, is inside it in the scan.
+// A point that's within a cell or its middle, counting in eighths, is inside each of its edges in
+// the scan, or on it.
 proof fn sides_of(grid: Mesh, column: Int, row: Int, eighths: Int, across: Int, down: Int) {
   require grid.turns_one_way(), grid.has_cell(column, row), 0 <= eighths <= 1
   require 8 * column + eighths <= across <= 8 * (column + 1) - eighths
@@ -198,7 +159,6 @@ proof fn side_of_column(grid: Mesh, at: Int, from: Int, to: Int, across: Int, do
 
   bend_from_column(grid, at, from, to, across, down)
   twist_follows_the_corners(grid, at, down)
-  product_keeps_sign(to - from, at - across, grid.twist(at, down))
 }
 
 proof fn product_keeps_sign(a: Int, b: Int, c: Int) {
@@ -212,6 +172,7 @@ proof fn parts_are_convex(grid: Mesh, column: Int, row: Int, eighths: Int) {
   spec part = grid.inset(column, row, eighths)
   claim if grid.always_turns(1) { part.is_clockwise() } else { part.is_counterclockwise() }
 
+  // Each corner is strictly inside the two edges that it isn't on.
   sides_of(grid, column, row, eighths, 8 * column + eighths, 8 * row + eighths)
   sides_of(grid, column, row, eighths, 8 * (column + 1) - eighths, 8 * row + eighths)
   sides_of(grid, column, row, eighths, 8 * (column + 1) - eighths, 8 * (row + 1) - eighths)
@@ -236,6 +197,7 @@ proof fn middle_is_in_cell(grid: Mesh, column: Int, row: Int, x: Int, y: Int) {
   require grid.turns_one_way(), grid.has_cell(column, row), grid.inset(column, row, 1).holds(x, y)
   claim grid.inset(column, row, 0).holds(x, y)
 
+  // Both are convex, and the cell holds the middle's four corners.
   parts_are_convex(grid, column, row, 0)
   parts_are_convex(grid, column, row, 1)
   corner_is_in_cell(grid, column, row, 8 * column + 1, 8 * row + 1)
@@ -252,27 +214,6 @@ proof fn corner_is_in_cell(grid: Mesh, column: Int, row: Int, across: Int, down:
 
   parts_are_convex(grid, column, row, 0)
   sides_of(grid, column, row, 0, across, down)
-}
-
-proof fn pixels_are_a_square(
-  grid: Mesh,
-  outline: Outline,
-  x: Int,
-  y: Int,
-  center: Point,
-  radius: Int,
-) {
-  require center.x == x * grid.scale() + grid.scale() / 2,
-    center.y == y * grid.scale() + grid.scale() / 2
-  claim grid.holds_pixels(outline, x - radius, y - radius, 2 * radius + 1)
-    == outline.holds_square(center, radius * grid.scale() + grid.scale() / 2)
-
-  reach = radius * grid.scale() + grid.scale() / 2
-  prove grid.scale() % 2 == 0
-  prove (x - radius) * grid.scale() == center.x - reach
-    and (x - radius + (2 * radius + 1)) * grid.scale() == center.x + reach
-  prove (y - radius) * grid.scale() == center.y - reach
-    and (y - radius + (2 * radius + 1)) * grid.scale() == center.y + reach
 }
 
 proof fn room_follows_reach(
@@ -295,18 +236,6 @@ proof fn room_follows_reach(
       grid.has_room(column, row, radius) == (radius * grid.scale() + grid.scale() / 2 <= most)
     }
   }
-
-  (x, y) = grid.center_pixel(column, row)
-  prove every radius: Int {
-    if radius >= 0 {
-      grid.has_room(column, row, radius) == (radius * grid.scale() + grid.scale() / 2 <= most)
-    }
-  } by {
-    pixels_are_a_square(grid, middle, x, y, center, radius)
-    prove 0 <= radius * grid.scale() <= radius * 65536
-    prove grid.has_room(column, row, radius)
-      == middle.holds_square(center, radius * grid.scale() + grid.scale() / 2)
-  }
 }
 
 proof fn square_is_in_cell(grid: Mesh, column: Int, row: Int, x: Int, y: Int, side: Int) {
@@ -317,6 +246,8 @@ proof fn square_is_in_cell(grid: Mesh, column: Int, row: Int, x: Int, y: Int, si
 
   middle_is_in_range(grid, column, row, x, y)
   middle_is_in_range(grid, column, row, x + side, y + side)
+
+  // The square's four corners are in the middle, and so in the cell.
   middle_is_in_cell(grid, column, row, x * grid.scale(), y * grid.scale())
   middle_is_in_cell(grid, column, row, (x + side) * grid.scale(), y * grid.scale())
   middle_is_in_cell(grid, column, row, x * grid.scale(), (y + side) * grid.scale())

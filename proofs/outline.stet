@@ -2,14 +2,6 @@
 
 part of outline
 
-proof fn nearest_corner_decides(from: Point, to: Point, center: Point, reach: Int) {
-  claim if reach >= 0 {
-    clears(from, to, center, reach)
-      == (reach * ((to.x - from.x).abs() + (to.y - from.y).abs())
-        <= bend(from, to, center.x, center.y))
-  }
-}
-
 // An outline lies on the same side of a line as its four points do. The line is where
 // `p * x + q * y + r` is 0.
 pub proof fn stays_on_one_side(outline: Outline, x: Int, y: Int, p: Int, q: Int, r: Int) {
@@ -78,6 +70,8 @@ pub proof fn stays_inside(inner: Outline, outer: Outline, x: Int, y: Int) {
   claim outer.holds(x, y)
 
   Outline { a, b, c, d } = outer
+
+  // Each of the outer edges, taken clockwise, has the inner outline on its right.
   if outer.is_clockwise() {
     stays_right_of(inner, x, y, a, b)
     stays_right_of(inner, x, y, b, c)

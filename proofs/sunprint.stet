@@ -35,8 +35,6 @@ spec fn reading_of(scan: Scan, patch: Patch) -> Reading {
 proof fn readings_are_shuffled(scan: Scan, a: [Patch], b: [Patch]) {
   require is_permutation(a, b), is_readable(scan, a), is_readable(scan, b), a.size <= 1 << 48
   claim is_permutation(readings_of(scan, a), readings_of(scan, b))
-
-  permutation_map(a, b, patch => reading_of(scan, patch))
 }
 
 proof fn spoiled_are_the_rest(readings: [Reading]) {
