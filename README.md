@@ -104,13 +104,22 @@ These hold for every scan, list of patches and photograph, of `calibrate` and bo
 - **A clean strip (5, 6).** If no patch is out of order and repeats agree, none is spoiled, and the last two hold of the readings themselves, with no fit in between.
 - **No crash (7).** The library doesn't panic, and those three calls always end.
 - **No blank negative (8).** Black and white get inks that are at least 4 levels of 255 apart, at either depth and from any curve.
+- **The patches' order (13).** It never changes whether a strip is accepted, or the curve that `calibrate` returns.
+
+These hold for every chart, side and set of corners.
+- **The picture.** `Chart_draw` refuses just what's outside the limits, and otherwise each pixel has the ink of its cell or of the frame.
+- **Its patches (12).** `Chart_patches` gives one for each cell, in order. It's the largest square with an odd side that's centered on the pixel holding the cell's center and lies in the middle. It's wholly inside its own cell, and has the ink that's drawn there. The call refuses just what NOTES.md says, and names the first reason.
+- **The opposite corner (13).** Starting there gives the same refusal, or the same patches in reverse. So an accepted strip gives the same curve, whatever other patches are listed with them.
+- **No crash (14).** Neither call panics, and both always end.
 
 The proofs stop at these places:
+- A cell is where the corners put it. Nothing checks them against the scan, or allows for a sheet that was cockled.
 - The range and evenness are about 16-bit inks. An 8-bit negative is proved to have the nearest inks that it can hold, which may be half a level off, even past an end of the range.
 - They take C's pointers and sizes to be true. It's checked on every call that `pixels.kind` is valid, and that the photograph shares no memory with the scan or the patches. The process aborts if that check fails or memory runs out, unless the call is inside `sunprint_TRY`.
 
 ## What's only tested
 - That the negative prints evenly on a paper that curves between its patches. The simulated papers have grain and streaks. With 21 equal steps, a 16-bit ramp keeps within 1% of full scale of a straight line. With 11 to 256 inks, uneven steps, repeats and either depth of scan, it strays by at most 0.8% more than the paper bends between its patches. No real print has been measured.
 - That a fit with those properties is the least-squares one, which is compared with a textbook formula.
-- That the order of the patches doesn't change the negative, the count of tones or which patches are flat.
-- The C tool, and calls from C, including those from several threads. test/hosts.sh builds and tests both, and needs cc and python3.
+- That the order of the patches doesn't change the count of tones or which patches are flat, and that `make_negative8` then gives the same pixels.
+- That a chart cancels an uneven coat. In the example above, the printed ramp strays by at most 4 levels of 255.
+- The C tool, with its `--chart` and its reading of the patch file, and calls from C, including those from several threads. test/hosts.sh builds and tests both, and needs cc and python3.
