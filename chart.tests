@@ -1,4 +1,3 @@
-import arrays
 import random
 
 test "the smallest chart has five inks, in a frame with a mark above its first cell" {
@@ -51,7 +50,12 @@ test "a side has 1 to 1000 pixels" {
 const three_by_three = Chart { columns: 3, rows: 3 }
 
 fn corners_of(xy: [u32; 8]) -> [Corner; 4] {
-  arrays.map([0, 2, 4, 6], i => Corner { x: xy[i], y: xy[i + 1] })
+  [
+    Corner { x: xy[0], y: xy[1] },
+    Corner { x: xy[2], y: xy[3] },
+    Corner { x: xy[4], y: xy[5] },
+    Corner { x: xy[6], y: xy[7] },
+  ]
 }
 
 // Returns the x, y and side of a patch of the smallest chart. It's numbered from 1, as in the tool.
@@ -130,10 +134,14 @@ fn Sheet.margin(self) -> Int { 10 * (Int(@chart.columns) + @chart.rows) }
 
 fn Sheet.corners(self) -> [Corner; 4] {
   (columns, rows) = (Int(@chart.columns), Int(@chart.rows))
-  arrays.map([(0, 0), (columns, 0), (columns, rows), (0, rows)], ((column, row)) => Corner {
+  [@corner_at(0, 0), @corner_at(columns, 0), @corner_at(columns, rows), @corner_at(0, rows)]
+}
+
+fn Sheet.corner_at(self, column: Int, row: Int) -> Corner {
+  Corner {
     x: u32(@margin() + column * @along.0 + row * @down.0),
     y: u32(@margin() + column * @along.1 + row * @down.1),
-  })
+  }
 }
 
 // Returns the column and row of the drawn picture that hold the center of a pixel of the scan.
@@ -174,11 +182,13 @@ test "starting from the opposite corner only reverses the patches" (seed: u32) {
 
   // The sheet is stretched by any amount that fits, and its corners are a little off.
   zoom = 1 << rng.below(24)
-  [a, b, c, d] = arrays.map(sheet.corners(), corner => Corner {
-    x: u32(corner.x * zoom + rng.below(8 * zoom)),
-    y: u32(corner.y * zoom + rng.below(8 * zoom)),
-  })
+  var corners = sheet.corners()
+  for edit corner in corners {
+    corner.x = u32(corner.x * zoom + rng.below(8 * zoom))
+    corner.y = u32(corner.y * zoom + rng.below(8 * zoom))
+  }
 
+  [a, b, c, d] = corners
   (patches, refusal) = sheet.chart.patches_or_refusal([a, b, c, d])
   expect sheet.chart.patches_or_refusal([c, d, a, b]) == (patches.reversed(), refusal)
 }

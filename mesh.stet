@@ -1,6 +1,5 @@
 // Divides a crooked grid into cells, and finds a square of pixels in the middle of each.
 
-import arrays
 import ./outline { Outline, Point, bend, stays_inside, stays_on_one_side }
 
 part proofs/mesh
@@ -19,9 +18,11 @@ pub data Mesh { corners: [Corner; 4], columns: Count, rows: Count }
 pub fn Mesh.is_convex(self) -> Bool {
   claim result == @turns_one_way()
 
-  [a, b, c, d] = arrays.map(@corners, corner => Point { x: corner.x, y: corner.y })
-  Outline { a, b, c, d }.is_convex()
+  [a, b, c, d] = @corners
+  Outline { a: a.point(), b: b.point(), c: c.point(), d: d.point() }.is_convex()
 }
+
+fn Corner.point(self) -> Point { Point { x: @x, y: @y } }
 
 // Points are counted in this many parts of a pixel, so that none of them has to be rounded.
 fn Mesh.pixel(self) -> Int { 8 * @columns * 8 * @rows }

@@ -1,4 +1,3 @@
-import arrays
 import random
 
 // This is a slow model, from the words of NOTES.md. It draws whole lines between the marks on the
@@ -9,24 +8,28 @@ data Line { per_x: i128, per_y: i128, offset: i128 }
 
 fn Line.at(self, x: Int, y: Int) -> i128 { x * @per_x + y * @per_y + @offset }
 
+// The mark's position is multiplied by `whole`.
+fn mark_on(side: (Corner, Corner), part: Int, whole: Int) -> (i128, i128) {
+  (from, to) = side
+  (
+    i128(from.x) * whole + (i128(to.x) - from.x) * part,
+    i128(from.y) * whole + (i128(to.y) - from.y) * part,
+  )
+}
+
 // Joins the marks that are `part / whole` of the way along two opposite sides.
 fn joining(one: (Corner, Corner), other: (Corner, Corner), part: Int, whole: Int) -> Line {
-  [(x1, y1), (x2, y2)] = arrays.map(
-    [one, other],
-    ((from, to)) => (
-      i128(from.x) * whole + (i128(to.x) - from.x) * part,
-      i128(from.y) * whole + (i128(to.y) - from.y) * part,
-    ),
-  )
+  (x1, y1) = mark_on(one, part, whole)
+  (x2, y2) = mark_on(other, part, whole)
   Line { per_x: (y1 - y2) * whole, per_y: (x2 - x1) * whole, offset: x1 * y2 - x2 * y1 }
 }
 
 fn Mesh.slow_square_in(self, column: Int, row: Int) -> Square? {
   [a, b, c, d] = @corners
-  [left, down, right] =
-    arrays.map([1, 4, 7], at => joining((a, b), (d, c), 8 * column + at, 8 * @columns))
-  [top, across, bottom] =
-    arrays.map([1, 4, 7], at => joining((a, d), (b, c), 8 * row + at, 8 * @rows))
+  downs = [1, 4, 7].map(at => joining((a, b), (d, c), 8 * column + at, 8 * @columns))
+  acrosses = [1, 4, 7].map(at => joining((a, d), (b, c), 8 * row + at, 8 * @rows))
+  (left, down, right) = (downs[0], downs[1], downs[2])
+  (top, across, bottom) = (acrosses[0], acrosses[1], acrosses[2])
 
   // The center is where two of the lines meet.
   divisor = down.per_x * across.per_y - across.per_x * down.per_y
@@ -52,7 +55,11 @@ fn random_mesh(seed: u32) -> Mesh {
   var rng = random.new(seed)
   (columns, rows, span) = (1 + rng.below(32), 1 + rng.below(6), 4 + rng.below(600))
   loop {
-    corners = arrays.map([0; 4], _ => Corner { x: u32(rng.below(span)), y: u32(rng.below(span)) })
+    var corners = [Corner { x: 0, y: 0 }; 4]
+    for edit corner in corners {
+      corner = Corner { x: u32(rng.below(span)), y: u32(rng.below(span)) }
+    }
+
     grid = Mesh { corners, columns, rows }
     if grid.is_convex() { return grid }
   }
