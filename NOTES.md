@@ -1,7 +1,7 @@
 # Notes
 
 ## Open questions
-- **Should the mark above a chart's cell 1 be read from the scan?** It isn't, since the corners alone give the patches. So if they start at the wrong end of a row, the patches get the wrong inks, and the strip is only refused if that spoils too many or leaves too few tones.
+- **Should a limit that leaves only a faint print be refused?** It's only refused if it leaves less than 4 levels of ink, which rule 8 calls for. The tones are counted over the whole strip, so a limit a little above black's ink is accepted, though its print may show just one tone.
 
 ## Rules that must always hold
 1. A lighter tone in my photograph never gets less ink in the negative.
@@ -18,6 +18,8 @@
 12. However my sheet lay, each patch of a chart is wholly inside its own cell, and has just the ink that was drawn there.
 13. Starting a chart's corners from the opposite one never changes my negative.
 14. No chart or corners crash my tool.
+15. My negative never has more ink than my limit, but for rounding to 8 bits.
+16. With no limit, or one that my usable range doesn't pass, I get just the negative and the report that I got before there were limits.
 
 ## Other rules
 - Two patches clash if one reads at least 30 levels of 255 lighter than the other, though it has the same ink or less.
@@ -29,20 +31,23 @@
 - A usable range of less than 4 levels of ink in 255 is refused, at either depth. That refusal lists no patches, flat or spoiled.
 - Evenness is in the scan's own values: equal steps in the photograph become equal steps in a scan of the print. No gamma or color profile is applied, so the scan should be encoded as the photograph is.
 - Scans and photographs are gray, with 8 or 16 bits.
-- An 8-bit negative gets the nearest ink that 8 bits hold, which may be half a level outside the usable range.
+- An 8-bit negative gets the nearest ink that 8 bits hold, which may be half a level outside the usable range, or over the limit.
 - Neighboring patches that print alike are believed, and aren't smoothed. The negative skips the inks between them, which can draw a contour in a smooth sky.
 - A patch is flat if its fitted tone can't be told from that of a patch with a different ink. So patches that were pooled for being out of order are flat, and so is every patch of a strip whose steps are very fine. Small steps still add up to distinguishable tones, and flat patches alone never cause a refusal.
 - A strip with fewer than five different inks is refused for too few tones, and its list of flat patches may be empty.
 - Patches may come in any order, and may overlap. Repeats of an ink are averaged. Each patch counts once, whatever its size.
 - A patch with an even number of pixels reads as the darker of its two middle tones.
-- The usable range runs from the most ink that still looks like the darkest fitted tone, to the least that already looks like the lightest.
+- The usable range runs from the most ink that still looks like the darkest fitted tone, to the least that already looks like the lightest, or to the ink limit if that's less.
 - Between patches, the response is taken to be straight. A pool inside the range counts as one point at its mean ink.
+- If the range ends at the limit, its tone there is on that straight line, rounded down out of 65535. White gets just the limit, even where less ink prints the same. If the whole range then has one tone, the inks are spread in equal steps.
+- A limit never changes the count of tones, or the flat and spoiled patches, which come from the whole strip. It doesn't apply to charts.
+- A limit that's less than 4 levels of 255 above black's ink is refused, and the C tool exits with 2. That refusal comes after all of the strip's own, and lists no patches.
 - The photograph's own range isn't stretched: 0 is black and the depth's largest value is white.
 - The negative isn't mirrored. That's part of printing, which the tool keeps.
 - A chart has 1 to 32 columns, 1 to 32 rows, and 9 to 512 cells, numbered row by row from the top left. It's drawn as an 8-bit negative, with a cell's side from 1 to 1000 pixels. If both are wrong, the refusal is for the columns and rows.
 - A chart's first and last cells have full ink, the second and the last but one have the next, and so on to clear film at the middle cell or pair. The inks are equal steps from 255 to 0, each rounded to a whole level, halves up.
 - A clear frame, one cell wide, goes round the grid. Its four corner cells have full ink, and so does the one above cell 1.
-- A chart's corners are those of its grid, inside the frame. They start at cell 1, go to the other end of its row, and on round in either direction. Pixel x spans from x to x + 1.
+- A chart's corners are those of its grid, inside the frame. They start at cell 1, go to the other end of its row, and on round in either direction. The mark above cell 1 isn't read from the scan. Pixel x spans from x to x + 1.
 - The cells come from dividing each of the grid's sides equally, and joining the opposite marks by straight lines. Dividing eight times as finely gives a cell's center, and its middle, which is the cell less an eighth at each side.
 - A cell's patch is the largest upright square with an odd side that's centered on the pixel holding the cell's center, and lies wholly in the middle. It may touch the middle's edge. A center between pixels belongs to the one to the right, or below.
 - Finding a chart's patches is refused for columns and rows outside the limits, then for corners whose outline crosses itself, is dented or has three on a line, and then for any cell that's too small for a patch of one pixel. The corners may be outside the scan, so long as the patches aren't.
@@ -50,7 +55,8 @@
 - The C tool replaces a file only once the whole negative or chart is saved beside it, so the output may be the photograph itself. That needs a folder that it can write to. If it's killed, it may leave that draft behind.
 - If the negative goes to standard output, the C tool's report goes to standard error.
 - The C tool refuses a PGM file with bytes after its last pixel, even a second picture. It allows white space there, unless the first pixel could be white space or a comment from the header.
-- A number in the patch file, or after `--chart`, may be in any form that C reads, such as `+20`, `2e1` or `0x14`.
+- A number in the patch file, or after `--chart` or `--max-ink`, may be in any form that C reads, such as `+20`, `2e1` or `0x14`.
+- The C tool rounds a percentage, of a patch or of `--max-ink`, to the nearest ink out of 65535. It reports inks to the nearest whole percent, so a limit of 72.5 shows as 73%.
 - A line of the patch file, and so a comment, ends at LF, CR LF or CR alone. Each counts as one line's end when a message gives a line's number.
 - The C tool prints its line of spoiled patches after the flat ones, and only if there are some.
 - The C tool numbers patches from 1, and the library from 0.
