@@ -10,6 +10,7 @@ Two patches clash if one reads at least 30 levels of 255 lighter than the other,
 ## Limits
 - A scan can't always show which patch is wrong. A bad patch that clashes with fewer than two others is still pooled, and good patches may be left out where bad ones lie together or the coat is very uneven.
 - The chart cancels a coat that changes steadily across the sheet, unless that spoils patches. It doesn't cancel stronger light in the middle.
+- A chart's columns, rows and corners are believed, and its mark isn't read. Wrong ones may give a poor negative with no refusal. The chart in the example below, given as 7 by 6, is accepted, and its ramp strays by 58 levels of 255.
 - A chart has 1 to 32 columns, 1 to 32 rows, and 9 to 512 cells, and is drawn with cells of 1 to 1000 pixels a side. The largest takes 612 MB.
 - The library's inks are out of 65535. Inks out of 100, 255 or 1023 are refused, because a usable range has to span 4 levels of 255. Inks out of 4095 can get past that, and give a very thin negative.
 
