@@ -70,13 +70,17 @@ fn ink_to_print(points: [Reading], tone: u16) -> u16 {
   proved require is_rising(points)
   claim is_even_ink(points, tone, result)
 
+  // The points may end in a level stretch, and white still gets the last one's ink. If they're all
+  // level, any ink prints the tone, and equal steps keep the photograph's detail in the negative.
+  (first, last) = (points[0], points[points.size - 1])
+  if tone == white { return last.ink }
+  if first.tone == last.tone { return between(first.ink, last.ink, tone, white) }
+
   // Printed tones are scaled by `white` here, so that a faint strip loses nothing to rounding.
-  darkest = Int(points[0].tone)
-  lightest = Int(points[points.size - 1].tone)
-  target = darkest * white + (lightest - darkest) * tone
+  target = Int(first.tone) * white + (Int(last.tone) - first.tone) * tone
 
   at = points.partition_point(point => Int(point.tone) * white < target)
-  if at == 0 { return points[0].ink }
+  if at == 0 { return first.ink }
   (below, above) = (points[at - 1], points[at])
   between(
     below.ink,
@@ -88,7 +92,7 @@ fn ink_to_print(points: [Reading], tone: u16) -> u16 {
 
 // Returns the ink that's `part / whole` of the way from `low` to `high`, rounded down.
 fn between(low: u16, high: u16, part: Int, whole: Int) -> u16 {
-  proved require low <= high, 0 < part <= whole <= white * white
+  proved require low <= high, 0 <= part <= whole, 0 < whole <= white * white
   claim low <= result <= high
   claim (result - low) * whole <= (high - low) * part < (result - low + 1) * whole
 

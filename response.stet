@@ -295,13 +295,11 @@ pub fn Response.is_flat(self, ink: u16) -> Bool {
     or (@pools.get(at + 1) is some(lighter) and is_alike(lighter.tone(), pool.tone()))
 }
 
-// Each point has more ink than the one before and is no darker, and only the last is the lightest.
+// Each point has more ink than the one before and is no darker.
 pub spec fn is_rising(points: [Reading]) -> Bool {
-  points.size >= 2
-    and points[points.size - 2].tone < points[points.size - 1].tone
-    and every i in 0..points.size, j in i + 1..points.size {
-      points[i].ink < points[j].ink and points[i].tone <= points[j].tone
-    }
+  points.size >= 2 and every i in 0..points.size, j in i + 1..points.size {
+    points[i].ink < points[j].ink and points[i].tone <= points[j].tone
+  }
 }
 
 // Whether a tone can be told from both ends of the response, which keeps those ends apart.
@@ -353,6 +351,7 @@ spec fn Pool.stands_at(self, point: Reading) -> Bool {
 pub fn Response.usable_points(self) -> List<Reading> {
   proved require @has_middle_tone()
   claim is_rising(result), @is_traced_by(result)
+  claim result[result.size - 2].tone < result[result.size - 1].tone
 
   darkest = @pools[0].tone()
   lightest = @pools[@pools.size - 1].tone()
