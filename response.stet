@@ -374,3 +374,15 @@ pub fn Response.usable_points(self) -> List<Reading> {
     Reading { ink, tone: pool.tone() }
   })
 }
+
+// Returns the points up to an ink limit. If they pass it, they end at the limit instead, on the
+// straight line between the points on either side.
+pub fn points_up_to(points: [Reading], max_ink: u16) -> List<Reading> {
+  proved require is_rising(points), points[0].ink < max_ink
+
+  at = points.partition_point(point => point.ink < max_ink)
+  if at == points.size { return copy points }
+  (below, above) = (points[at - 1], points[at])
+  rise = Int(above.tone - below.tone) * (max_ink - below.ink) / (above.ink - below.ink)
+  points[..at] + [Reading { ink: max_ink, tone: below.tone + u16(rise) }]
+}

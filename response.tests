@@ -136,3 +136,18 @@ test "the usable range is the one that a comparison of every pair finds" (sample
   expect points.first() == dark.max_by(each => each.ink)
   expect points.last() == light.min_by(each => each.ink)
 }
+
+fn limited(max_ink: u16) -> List<(u16, u16)> {
+  require max_ink > 0
+
+  points_up_to(strip([100, 2099, 2099, 5000]), max_ink).map(point => (point.ink, point.tone))
+}
+
+test limited {
+  1      => [(0, 100), (1, 101)]  // The line is at 101.999.
+  1000   => [(0, 100), (1000, 2099)]
+  1500   => [(0, 100), (1000, 2099), (1500, 2099)]
+  2999   => [(0, 100), (1000, 2099), (2000, 2099), (2999, 4997)]
+  3000   => [(0, 100), (1000, 2099), (2000, 2099), (3000, 5000)]
+  65_535 => [(0, 100), (1000, 2099), (2000, 2099), (3000, 5000)]
+}

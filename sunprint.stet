@@ -9,7 +9,7 @@ import ./curve {
 }
 import ./mesh { Corner }
 import ./response {
-  Reading, Response, clean_strip_is_traced, fit_ignores_order, is_clean, is_rising,
+  Reading, Response, clean_strip_is_traced, fit_ignores_order, is_clean, is_rising, points_up_to,
 }
 import ./scan { Patch, Scan }
 import ./spoilage {
@@ -20,6 +20,9 @@ part proofs/sunprint
 
 // A strip has to show this many distinguishable tones.
 export const min_tones = 5
+
+// As an ink limit, this is the same as none.
+export const full_ink: u16 = 65535
 
 // A strip's spoiled patches are left out, because they clash with too many others. Of the rest,
 // this says how many tones can be told apart, and which patches can't be told from one with a
@@ -33,6 +36,7 @@ pub type Refusal =
   | too_few_tones(Findings)
   | narrow_ink_range  // The usable inks are nearly the same. They may not be on a scale of 65535.
   | too_many_spoiled(Findings)  // More than a quarter of the patches are spoiled.
+  | low_ink_limit  // The strip is usable, but the limit leaves too little of its range, or none.
 
 // What a usable strip showed. `darkest` and `lightest` are the ends of its usable range, and
 // `curve` converts any number of photographs.
@@ -63,7 +67,13 @@ export fn calibrate(scan: Scan, patches: [Patch]) -> Calibration fails Refusal {
   claim if is_washed_out(scan, patches) { fails }
   claim terminates
 
-  calibration_from(measure(scan, patches))
+  calibrate_up_to(scan, patches, full_ink)
+}
+
+// This is `calibrate` for film that takes at most `max_ink`, out of 65535. If the usable range
+// would pass that limit, it ends there. The findings are still those of the whole strip.
+export fn calibrate_up_to(scan: Scan, patches: [Patch], max_ink: u16) -> Calibration fails Refusal {
+  calibration_from(measure(scan, patches), max_ink)
 }
 
 // Reads a strip, and rewrites an 8-bit gray photograph as its corrected negative. If the strip is
@@ -105,6 +115,31 @@ export fn make_negative16(scan: Scan, patches: [Patch], edit photo: [u16]) -> Ca
   calibration
 }
 
+// This is `make_negative8` with an ink limit, as in `calibrate_up_to`. Each pixel gets the nearest
+// ink that 8 bits hold, which may be half a level over the limit.
+export fn make_negative8_up_to(
+  scan: Scan,
+  patches: [Patch],
+  max_ink: u16,
+  edit photo: [u8],
+) -> Calibration fails Refusal {
+  calibration = calibrate_up_to(scan, patches, max_ink)
+  calibration.curve.convert8(edit photo)
+  calibration
+}
+
+// This is `make_negative16` with an ink limit, as in `calibrate_up_to`.
+export fn make_negative16_up_to(
+  scan: Scan,
+  patches: [Patch],
+  max_ink: u16,
+  edit photo: [u16],
+) -> Calibration fails Refusal {
+  calibration = calibrate_up_to(scan, patches, max_ink)
+  calibration.curve.convert16(edit photo)
+  calibration
+}
+
 fn readings_of(scan: Scan, patches: [Patch]) -> List<Reading> {
   proved require scan.has_all_its_rows(), every patch in patches { scan.contains(patch) }
   claim result == patches.map(patch => reading_of(scan, patch))
@@ -112,7 +147,7 @@ fn readings_of(scan: Scan, patches: [Patch]) -> List<Reading> {
   patches.map(patch => Reading { ink: patch.ink, tone: scan.tone_of(patch) })
 }
 
-fn calibration_from(readings: [Reading]) -> Calibration fails Refusal {
+fn calibration_from(readings: [Reading], max_ink: u16) -> Calibration fails Refusal {
   claim succeeds
     == (has_enough_tones(readings) and has_few_spoiled(readings) and has_enough_ink(readings))
   claim if fails why { explains_readings(why, readings) }
@@ -127,10 +162,13 @@ fn calibration_from(readings: [Reading]) -> Calibration fails Refusal {
   if findings.tones < min_tones { fail :too_few_tones(findings) }
   if findings.spoiled_patches.size > readings.size / 4 { fail :too_many_spoiled(findings) }
 
-  points = response.usable_points()
-  (darkest, lightest) = (points[0], points[points.size - 1])
-  if lightest.ink - darkest.ink < min_ink_range { fail :narrow_ink_range }
+  usable = response.usable_points()
+  darkest = usable[0]
+  if usable[usable.size - 1].ink - darkest.ink < min_ink_range { fail :narrow_ink_range }
+  if Int(max_ink) - darkest.ink < min_ink_range { fail :low_ink_limit }
 
+  points = points_up_to(usable, max_ink)
+  lightest = points[points.size - 1]
   calibration = Calibration { curve: Curve.invert(points), darkest, lightest, findings }
 
   prove if is_clean(kept) {

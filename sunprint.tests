@@ -304,6 +304,90 @@ test "flat ends don't count toward the range of ink" {
   expect calibrate(scan_of([40, 80, 120, 160, 200]), patches) fails :narrow_ink_range
 }
 
+const six_inks: List<u8> = [0, 20, 40, 60, 80, 100]
+const steep_middle: List<u8> = [40, 60, 100, 180, 220, 240]
+const blocked_shadows: List<u8> = [40, 40, 60, 140, 200, 240]
+const three_quarters: u16 = 49_151
+
+// Returns what a strip shows under a limit, and the negative of an 8-bit photograph.
+fn limited_to(max_ink: u16, tones: [u8], percents: [u8], photo: [u8]) -> (Calibration, List<u8>) {
+  var negative = copy photo
+  result = make_negative8_up_to(scan_of(tones), patches_at(percents), max_ink, edit negative)
+  (result, negative)
+}
+
+test "the whole photograph fits under an ink limit" {
+  (result, negative) =
+    limited_to(three_quarters, steep_middle, six_inks, [0, 51, 102, 153, 204, 255])
+  expect negative == [255, 186, 148, 126, 105, 64]
+  expect result.findings == Findings { tones: 6, flat_patches: [], spoiled_patches: [] }
+}
+
+test "the range ends at the limit, with the tone that's on the line there" {
+  var photo: List<u16> = [0, 32_768, 65_535]
+  result = make_negative16_up_to(scan_of(steep_middle), patches_at(six_inks), 49_151, edit photo)
+  expect result.lightest == Reading { ink: 49_151, tone: 53_969 }
+  expect photo == [65_535, 35_226, 16_384]
+}
+
+test "a limit may be at a patch, or between two" {
+  expect limited_to(52_428, steep_middle, six_inks, [0, 51, 255]).1 == [255, 184, 51]
+  expect limited_to(47_513, steep_middle, six_inks, [0, 51, 255]).1 == [255, 187, 70]
+}
+
+test "a limit only matters below the range's light end, and never changes the findings" {
+  max_ink = each(three_quarters, 52_428, 62_258, full_ink)
+  (result, negative) = limited_to(max_ink, [40, 60, 100, 180, 240, 240], six_inks, [0, 51, 255])
+  expect negative == if max_ink == three_quarters { [255, 182, 64] } else { [255, 179, 51] }
+  expect result.lightest.ink == min(max_ink, 52_428)
+  expect result.findings == Findings { tones: 5, flat_patches: [4, 5], spoiled_patches: [] }
+}
+
+test "black keeps its ink under a limit, and white gets the nearest that 8 bits hold" {
+  (result, negative) = limited_to(55_705, blocked_shadows, six_inks, [0, 51, 255])
+  expect result.darkest.ink == 13_107 and result.lightest.ink == 55_705
+  expect negative == [204, 144, 38]
+}
+
+test "white gets the limit, even where less ink prints the same" {
+  tones: List<u8> = [40, 80, 120, 160, 200, 200, 240]
+  expect limited_to(three_quarters, tones, [0, 20, 40, 60, 70, 80, 100], [0, 254, 255]).1
+    == [255, 77, 64]
+}
+
+test "a patch above the limit can still be spoiled" {
+  (result, negative) =
+    limited_to(three_quarters, steep_middle + [40], six_inks + [95], [0, 51, 255])
+  expect result.findings.spoiled_patches == [6] and negative == [255, 186, 64]
+}
+
+test "a limit has to leave four levels of ink above black's" {
+  (scan, patches) = (scan_of(blocked_shadows), patches_at(six_inks))
+  low = each(u16(0), 13_106, 13_107, 13_108, 13_107 + 1027)
+  var narrow: List<u8> = [0, 64, 128, 192, 255], wide: List<u16> = [0, 32_768, 65_535]
+  expect make_negative8_up_to(scan, patches, low, edit narrow) fails :low_ink_limit
+  expect make_negative16_up_to(scan, patches, low, edit wide) fails :low_ink_limit
+  expect narrow == [0, 64, 128, 192, 255] and wide == [0, 32_768, 65_535]
+
+  _ = make_negative8_up_to(scan, patches, 13_107 + 1028, edit narrow)
+  expect narrow == [204, 203, 202, 201, 200]
+}
+
+test "a strip's own refusal comes before the limit's" {
+  scan = scan_of([40, 80, 120, 160, 200])
+  expect calibrate_up_to(scan, patches_up_to(1027), 0) fails :narrow_ink_range
+  expect calibrate_up_to(scan, row_of_patches(4), 0) fails :too_few_tones(_)
+}
+
+test "a limit that leaves just one tone doesn't flatten the negative" {
+  tones: List<u16> = [0, 1284, 1285, 20_000, 40_000, 60_000]
+  scan = Scan { width: 6, height: 1, stride: 6, pixels: :gray16(tones) }
+  var photo: List<u8> = [0, 85, 170, 255]
+  result = make_negative8_up_to(scan, patches_at(six_inks), 81 * 257, edit photo)
+  expect result.darkest.tone == 1284 and result.lightest.tone == 1284
+  expect photo == [204, 194, 184, 174]
+}
+
 // A simulated paper, which stays dark up to the `toe` ink and is blank from the `shoulder` on.
 // Between them it follows a lopsided S. Inks and tones go from 0 to 1.
 data Paper { toe: F64, shoulder: F64, skew: F64 }
@@ -348,17 +432,20 @@ fn Paper.scan_pixels(self, patches: [Patch], edit rng: random.Rng) -> List<u16> 
   pixels
 }
 
-test "a ramp prints evenly on the paper that the strip was printed on" (seed: u32) {
-  var rng = random.new(seed)
-  paper = Paper.random(edit rng)
-  patches = List.filled_by(21, i => Patch {
+fn twenty_equal_steps() -> List<Patch> {
+  List.filled_by(21, i => Patch {
     x: 0,
     y: u32(i * side),
     width: side,
     height: side,
     ink: u16(i * 65535 / 20),
   })
+}
 
+test "a ramp prints evenly on the paper that the strip was printed on" (seed: u32) {
+  var rng = random.new(seed)
+  paper = Paper.random(edit rng)
+  patches = twenty_equal_steps()
   pixels = paper.scan_pixels(patches, edit rng)
   scan = Scan { width: side, height: 21 * side, stride: side, pixels: :gray16(pixels) }
 
@@ -371,6 +458,31 @@ test "a ramp prints evenly on the paper that the strip was printed on" (seed: u3
   for step, tone in print {
     even = print[0] + (print[255] - print[0]) * F64(step) / 255.0
     expect (tone - even).abs() < 0.01
+  }
+}
+
+test "a ramp prints evenly under any limit that leaves room for it" (seed: u32) {
+  var rng = random.new(seed)
+  paper = Paper.random(edit rng)
+  patches = twenty_equal_steps()
+  pixels = paper.scan_pixels(patches, edit rng)
+  scan = Scan { width: side, height: 21 * side, stride: side, pixels: :gray16(pixels) }
+  whole = calibrate(scan, patches)
+  least = Int(whole.darkest.ink) + 4 * 257
+  max_ink = u16(least + rng.below(65_536 - least))
+
+  var ramp = List.filled_by(256, step => u16(step * 257))
+  result = make_negative16_up_to(scan, patches, max_ink, edit ramp)
+  inks = ramp.map(value => 65535 - value)
+  expect result.findings == whole.findings and inks.is_sorted()
+  expect inks[0] == whole.darkest.ink and inks[255] == min(max_ink, whole.lightest.ink)
+
+  // The limit may be between two patches, where the paper bends away from the line.
+  allowed = paper.sag(patches) + 0.008
+  print = inks.map(ink => paper.tone(ink))
+  for step, tone in print {
+    even = print[0] + (print[255] - print[0]) * F64(step) / 255.0
+    expect (tone - even).abs() < allowed
   }
 }
 

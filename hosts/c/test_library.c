@@ -67,6 +67,20 @@ static void test_a_strip_is_measured_and_its_curve_reused(void) {
   sunprint_drop_Calibration(&result.ok);
 }
 
+static void test_an_ink_limit_ends_the_range(void) {
+  sunprint_Scan scan = scan_of((const uint8_t[]){40, 60, 100, 180, 220, 240});
+  uint16_t photo[] = {0, 32768, 65535};
+  sunprint_CalibrationOrRefusal result =
+    sunprint_make_negative16_up_to(&scan, patches, 49151, (sunprint_MutableU16Slice){photo, 3});
+  EXPECT(result.kind == sunprint_CalibrationOrRefusal_ok);
+  EXPECT(result.ok.lightest.ink == 49151 && result.ok.lightest.tone == 53969);
+  EXPECT(photo[0] == 65535 && photo[1] == 35226 && photo[2] == 16384);
+  sunprint_drop_Calibration(&result.ok);
+
+  result = sunprint_calibrate_up_to(&scan, patches, 75);  // This isn't out of 65535.
+  EXPECT(result.kind == sunprint_CalibrationOrRefusal_failed && result.failed.kind == sunprint_Refusal_low_ink_limit);
+}
+
 // Returns why a strip is refused, and checks that the photograph wasn't touched.
 static sunprint_Refusal refusal_of(sunprint_Scan scan, sunprint_PatchSlice some_patches) {
   uint16_t photo[] = {1, 2, 3};
@@ -215,6 +229,7 @@ static void test_a_million_patches(void) {
 int main(void) {
   test_a_photograph_becomes_its_negative();
   test_a_strip_is_measured_and_its_curve_reused();
+  test_an_ink_limit_ends_the_range();
   test_a_flat_strip_lists_its_flat_patches();
   test_mistakes_are_refused();
   test_a_stopped_call_harms_nothing();
