@@ -1,6 +1,6 @@
 // A small artist's tool. It keeps the files, and leaves the tones to the library.
 //
-//     negative SCAN.pgm PATCHES.txt PHOTO.pgm NEGATIVE.pgm
+//     negative [--max-ink PERCENT] SCAN.pgm PATCHES.txt PHOTO.pgm NEGATIVE.pgm
 //     negative --chart COLUMNS ROWS SIDE CHART.pgm
 //
 // It exits with 0 if it wrote the negative or the chart, 1 if the strip has too few tones or too many
@@ -163,18 +163,22 @@ static bool parse_whole(const char **text, uint32_t *whole) {
   return *whole == number;
 }
 
+// Reads a percentage that ends the text, and rounds it to an ink out of 65535.
+static bool parse_ink(const char *text, uint16_t *ink) {
+  double percent;
+  if (!parse_number(&text, &percent) || *text != '\0' || !(percent >= 0 && percent <= 100)) return false;
+  *ink = percent * 655.35 + 0.5;
+  return true;
+}
+
 static bool parse_patch(const char *line, sunprint_Patch *patch) {
   uint32_t box[4];
-  double percent;
   for (int i = 0; i < 4; i++) {
     if (!parse_whole(&line, &box[i])) return false;
   }
-  if (!parse_number(&line, &percent) || *line != '\0') return false;
-  if (!(percent >= 0 && percent <= 100)) return false;
 
-  *patch = (sunprint_Patch){
-    .x = box[0], .y = box[1], .width = box[2], .height = box[3], .ink = percent * 655.35 + 0.5};
-  return true;
+  *patch = (sunprint_Patch){.x = box[0], .y = box[1], .width = box[2], .height = box[3]};
+  return parse_ink(line, &patch->ink);
 }
 
 // Returns what follows the word `chart`, or NULL if the line doesn't begin with it.
@@ -294,15 +298,16 @@ static void save_chart(const char *columns, const char *rows, const char *cell_s
 
 // ---- The call ----
 
-static sunprint_CalibrationOrRefusal convert(const Picture *strip, sunprint_PatchSlice patches, Picture *photo) {
+static sunprint_CalibrationOrRefusal convert(
+  const Picture *strip, sunprint_PatchSlice patches, uint16_t max_ink, Picture *photo) {
   sunprint_Scan scan = {.width = strip->width, .height = strip->height, .stride = strip->width};
   scan.pixels = strip->white == 255
     ? (sunprint_Pixels){.kind = sunprint_Pixels_gray8, .gray8 = {strip->pixels, strip->size}}
     : (sunprint_Pixels){.kind = sunprint_Pixels_gray16, .gray16 = {strip->pixels, strip->size}};
 
   return photo->white == 255
-    ? sunprint_make_negative8(&scan, patches, (sunprint_MutableBytes){photo->pixels, photo->size})
-    : sunprint_make_negative16(&scan, patches, (sunprint_MutableU16Slice){photo->pixels, photo->size});
+    ? sunprint_make_negative8_up_to(&scan, patches, max_ink, (sunprint_MutableBytes){photo->pixels, photo->size})
+    : sunprint_make_negative16_up_to(&scan, patches, max_ink, (sunprint_MutableU16Slice){photo->pixels, photo->size});
 }
 
 static double percent_of(uint16_t ink) { return ink / 655.35; }
@@ -328,15 +333,23 @@ int main(int argc, char **argv) {
     return 0;
   }
 
+  uint16_t max_ink = sunprint_full_ink;
+  if (argc > 1 && strcmp(argv[1], "--max-ink") == 0) {
+    if (argc == 2 || !parse_ink(argv[2], &max_ink)) give_up("--max-ink", "needs a number from 0 to 100, with no % sign");
+    argc -= 2;
+    argv += 2;
+  }
+
   if (argc != 5) {
-    give_up("usage", "negative SCAN.pgm PATCHES.txt PHOTO.pgm NEGATIVE.pgm, or --chart COLUMNS ROWS SIDE CHART.pgm");
+    give_up("usage", "negative [--max-ink PERCENT] SCAN.pgm PATCHES.txt PHOTO.pgm NEGATIVE.pgm, "
+      "or --chart COLUMNS ROWS SIDE CHART.pgm");
   }
   Picture strip = read_picture(argv[1]);
   sunprint_PatchSlice patches = read_patches(argv[2]);
   Picture photo = read_picture(argv[3]);
   FILE *report = is_standard_output(argv[4]) ? stderr : stdout;
 
-  sunprint_CalibrationOrRefusal result = convert(&strip, patches, &photo);
+  sunprint_CalibrationOrRefusal result = convert(&strip, patches, max_ink, &photo);
   bool is_made = result.kind == sunprint_CalibrationOrRefusal_ok;
   if (is_made) {
     save_picture(argv[4], &photo);
@@ -363,6 +376,8 @@ int main(int argc, char **argv) {
     give_up(argv[2], why);
   } else if (result.failed.kind == sunprint_Refusal_narrow_ink_range) {
     give_up(argv[2], "its usable inks are nearly the same. Are they in percent?");
+  } else if (result.failed.kind == sunprint_Refusal_low_ink_limit) {
+    give_up("--max-ink", "has to be at least 4 levels of 255 (1.6%) above the start of the usable ink");
   } else {
     give_up(argv[1], "its size doesn't match its pixels");
   }

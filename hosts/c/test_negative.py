@@ -32,15 +32,15 @@ def inputs(scan=row(GOOD_STRIP), patches=SIX_PATCHES, photo=row([0, 204, 255])):
         yield folder
 
 
-def call(folder, out, **options):
+def call(folder, out, flags=(), **options):
     options = {"stdout": subprocess.PIPE, "stderr": subprocess.PIPE, **options}
-    return subprocess.run([TOOL, "scan.pgm", "patches.txt", "photo.pgm", out], cwd=folder, **options)
+    return subprocess.run([TOOL, *flags, "scan.pgm", "patches.txt", "photo.pgm", out], cwd=folder, **options)
 
 
-def run(out="negative.pgm", **files):
+def run(out="negative.pgm", flags=(), **files):
     """Returns the tool's exit code, what it printed, and the negative, if it wrote one."""
     with inputs(**files) as folder:
-        done = call(folder, out, text=True)
+        done = call(folder, out, flags, text=True)
         negative = folder / out
         return done.returncode, done.stdout + done.stderr, negative.read_bytes() if negative.exists() else None
 
@@ -152,6 +152,84 @@ class SpoiledPatches(unittest.TestCase):
             "Flat patches: none\nSpoiled patches: 4 (30%), 5 (40%), 6 (50%), 7 (60%)\n"
         )
         self.assertEqual(run_steps([40, 60, 80, 170, 170, 130, 140, 180, 200, 220, 240]), (1, report, None))
+
+
+STEEP_MIDDLE = [40, 60, 100, 180, 220, 240]
+BAD_LIMIT = "negative: --max-ink: needs a number from 0 to 100, with no % sign\n"
+
+
+def run_limited(percent, tones=STEEP_MIDDLE, inks=range(0, 101, 20), photo=row([0, 51, 255])):
+    patches = "".join(f"{i} 0 1 1 {ink}\n" for i, ink in enumerate(inks))
+    flags = [] if percent is None else ["--max-ink", str(percent)]
+    return run(flags=flags, scan=row(tones), patches=patches, photo=photo)
+
+
+def made(tones, usable, flat, negative):
+    return 0, f"Distinguishable tones: {tones}\nUsable ink: {usable}\nFlat patches: {flat}\n", row(negative)
+
+
+class InkLimit(unittest.TestCase):
+    def test_the_whole_photograph_fits_under_it(self):
+        ramp = row([0, 51, 102, 153, 204, 255])
+        self.assertEqual(run_limited(75, photo=ramp), made(6, "0% to 75%", "none", [255, 186, 148, 126, 105, 64]))
+        self.assertEqual(run_limited(80), made(6, "0% to 80%", "none", [255, 184, 51]))
+        self.assertEqual(run_limited(72.5), made(6, "0% to 73%", "none", [255, 187, 70]))
+        self.assertEqual(run_limited(75, photo=row([0, 32768, 65535], 65535))[2], row([65535, 35226, 16384], 65535))
+
+    def test_it_only_matters_below_the_light_end(self):
+        tones, flat = [40, 60, 100, 180, 240, 240], "5 (80%), 6 (100%)"
+        for percent in [None, 80, 95, 100]:
+            self.assertEqual(run_limited(percent, tones), made(5, "0% to 80%", flat, [255, 179, 51]))
+        self.assertEqual(run_limited(75, tones), made(5, "0% to 75%", flat, [255, 182, 64]))
+
+    def test_black_keeps_its_ink(self):
+        self.assertEqual(run_limited(85, GOOD_STRIP), made(5, "20% to 85%", "1 (0%), 2 (20%)", [204, 144, 38]))
+
+    def test_white_gets_it_even_in_a_flat_stretch(self):
+        tones, inks = [40, 80, 120, 160, 200, 200, 240], [0, 20, 40, 60, 70, 80, 100]
+        self.assertEqual(run_limited(75, tones, inks, row([0, 254, 255]))[2], row([255, 77, 64]))
+
+    def test_a_spoiled_patch_above_it_is_listed(self):
+        report = "Distinguishable tones: 6\nUsable ink: 0% to 75%\nFlat patches: none\nSpoiled patches: 7 (95%)\n"
+        inks = [0, 20, 40, 60, 80, 100, 95]
+        self.assertEqual(run_limited(75, STEEP_MIDDLE + [40], inks), (0, report, row([255, 186, 64])))
+
+    def test_it_is_written_and_rounded_as_the_ink_of_a_patch(self):
+        white = row([65535], 65535)
+        for percent in ["90", "85.0007", "+81", "8.3e1", "0x55", " 99.9999 "]:
+            as_a_patch = run_limited(None, inks=[0, 20, 40, 60, 80, percent], photo=white)
+            self.assertEqual((as_a_patch[0], run_limited(percent, photo=white)), (0, as_a_patch))
+
+    def test_anything_else_is_refused(self):
+        for percent in ["101", "-1", "75%", "nan", "inf", "", "100.001", "7 5", "75,5"]:
+            self.assertEqual(run_limited(percent), (2, BAD_LIMIT, None))
+        self.assertEqual(run(flags=["--max-ink"]), (2, BAD_LIMIT, None))
+
+    def test_it_comes_before_just_four_files(self):
+        usage = (
+            "negative: usage: negative [--max-ink PERCENT] SCAN.pgm PATCHES.txt PHOTO.pgm NEGATIVE.pgm, "
+            "or --chart COLUMNS ROWS SIDE CHART.pgm\n"
+        )
+        for args, message in [
+            ("--max-ink", BAD_LIMIT),
+            ("--max-ink 75 scan.pgm patches.txt photo.pgm", usage),
+            ("--max-ink 75 --chart 3 3 1 chart.pgm", usage),
+            ("scan.pgm patches.txt photo.pgm negative.pgm --max-ink 75", usage),
+        ]:
+            with self.subTest(args=args), inputs() as folder:
+                before = contents(folder)
+                done = subprocess.run([TOOL, *args.split()], cwd=folder, capture_output=True, text=True)
+                self.assertEqual((done.returncode, done.stderr, contents(folder)), (2, message, before))
+
+    def test_one_that_leaves_too_little_ink_is_refused(self):
+        message = "negative: --max-ink: has to be at least 4 levels of 255 (1.6%) above the start of the usable ink\n"
+        for percent in [0, 0.75, 20, 21.5]:
+            self.assertEqual(run_limited(percent, GOOD_STRIP), (2, message, None))
+        self.assertEqual(run_limited(21.6, GOOD_STRIP)[2], row([204, 203, 200]))
+
+    def test_a_refused_strip_is_reported_as_without_it(self):
+        for strip, percent in product([{"tones": [40] * 6}, {"inks": [0, 0.2, 0.4, 0.6, 0.8, 1]}], [0, 75]):
+            self.assertEqual(run_limited(percent, **strip), run_limited(None, **strip))
 
 
 LINE_ENDS = ["\n", "\r\n", "\r"]
