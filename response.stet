@@ -375,10 +375,32 @@ pub fn Response.usable_points(self) -> List<Reading> {
   })
 }
 
+// The point is on the straight line from `a` to `b`, with its tone rounded down.
+spec fn is_on_line(point: Reading, a: Reading, b: Reading) -> Bool {
+  exact = a.tone * (b.ink - point.ink) + b.tone * (point.ink - a.ink)  // It's scaled by the run.
+  point.tone * (b.ink - a.ink) <= exact < (point.tone + 1) * (b.ink - a.ink)
+}
+
+// **Ink limit.** The points below it are kept, and are followed by one on their line at the limit.
+pub spec fn is_cut_at(cut: [Reading], points: [Reading], max_ink: Int) -> Bool {
+  last = cut.size - 1
+  1 <= last < points.size
+    and (every i in 0..last { cut[i] == points[i] })
+    and cut[last].ink == max_ink
+    and points[last - 1].ink < max_ink <= points[last].ink
+    and is_on_line(cut[last], points[last - 1], points[last])
+}
+
 // Returns the points up to an ink limit. If they pass it, they end at the limit instead, on the
 // straight line between the points on either side.
 pub fn points_up_to(points: [Reading], max_ink: u16) -> List<Reading> {
   proved require is_rising(points), points[0].ink < max_ink
+  claim is_rising(result)
+  claim if max_ink >= points[points.size - 1].ink {
+    result == points
+  } else {
+    is_cut_at(result, points, max_ink)
+  }
 
   at = points.partition_point(point => point.ink < max_ink)
   if at == points.size { return copy points }

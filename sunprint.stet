@@ -9,7 +9,8 @@ import ./curve {
 }
 import ./mesh { Corner }
 import ./response {
-  Reading, Response, clean_strip_is_traced, fit_ignores_order, is_clean, is_rising, points_up_to,
+  Reading, Response, clean_strip_is_traced, fit_ignores_order, is_clean, is_cut_at, is_rising,
+  points_up_to,
 }
 import ./scan { Patch, Scan }
 import ./spoilage {
@@ -73,6 +74,18 @@ export fn calibrate(scan: Scan, patches: [Patch]) -> Calibration fails Refusal {
 // This is `calibrate` for film that takes at most `max_ink`, out of 65535. If the usable range
 // would pass that limit, it ends there. The findings are still those of the whole strip.
 export fn calibrate_up_to(scan: Scan, patches: [Patch], max_ink: u16) -> Calibration fails Refusal {
+  claim succeeds == is_usable_up_to(scan, patches, max_ink)
+  claim if fails why { explains_up_to(why, scan, patches) }
+  claim if succeeds {
+    calibrates_up_to(result, readings_of(scan, patches), max_ink)
+  }
+
+  claim if is_washed_out(scan, patches) { fails }
+  claim terminates
+  claim if succeeds {
+    every tone: u16 { result.curve.ink_for(tone) <= max_ink }
+  }
+
   calibration_from(measure(scan, patches), max_ink)
 }
 
@@ -123,6 +136,23 @@ export fn make_negative8_up_to(
   max_ink: u16,
   edit photo: [u8],
 ) -> Calibration fails Refusal {
+  claim succeeds == is_usable_up_to(scan, patches, max_ink)
+  claim if fails why { explains_up_to(why, scan, patches) }
+  claim if succeeds {
+    calibrates_up_to(result, readings_of(scan, patches), max_ink)
+  }
+
+  claim if is_washed_out(scan, patches) { fails }
+  claim terminates
+  claim if fails { photo == old photo }
+  claim keeps_equals(old photo, photo)
+  claim if succeeds { keeps_order(old photo, photo) }
+  claim if succeeds { keeps_contrast(old photo, photo) }
+  claim if succeeds { result.curve.gives8(old photo, photo) }
+  claim if succeeds {
+    every value in photo { (255 - value) * 257 <= max_ink + 128 }
+  }
+
   calibration = calibrate_up_to(scan, patches, max_ink)
   calibration.curve.convert8(edit photo)
   calibration
@@ -135,6 +165,22 @@ export fn make_negative16_up_to(
   max_ink: u16,
   edit photo: [u16],
 ) -> Calibration fails Refusal {
+  claim succeeds == is_usable_up_to(scan, patches, max_ink)
+  claim if fails why { explains_up_to(why, scan, patches) }
+  claim if succeeds {
+    calibrates_up_to(result, readings_of(scan, patches), max_ink)
+  }
+
+  claim if is_washed_out(scan, patches) { fails }
+  claim terminates
+  claim if fails { photo == old photo }
+  claim keeps_equals(old photo, photo)
+  claim if succeeds { keeps_order(old photo, photo) }
+  claim if succeeds { result.curve.gives16(old photo, photo) }
+  claim if succeeds {
+    every value in photo { 65535 - value <= max_ink }
+  }
+
   calibration = calibrate_up_to(scan, patches, max_ink)
   calibration.curve.convert16(edit photo)
   calibration
@@ -148,10 +194,12 @@ fn readings_of(scan: Scan, patches: [Patch]) -> List<Reading> {
 }
 
 fn calibration_from(readings: [Reading], max_ink: u16) -> Calibration fails Refusal {
-  claim succeeds
-    == (has_enough_tones(readings) and has_few_spoiled(readings) and has_enough_ink(readings))
-  claim if fails why { explains_readings(why, readings) }
-  claim if succeeds { calibrates(result, readings) }
+  claim succeeds == (are_usable(readings) and leaves_enough_ink(readings, max_ink))
+  claim if fails why {
+    if are_usable(readings) { why is :low_ink_limit } else { explains_readings(why, readings) }
+  }
+
+  claim if succeeds { calibrates_up_to(result, readings, max_ink) }
   claim if spans_too_little(readings) { fails }
 
   spoiled = spoiled_readings(readings)
@@ -171,10 +219,10 @@ fn calibration_from(readings: [Reading], max_ink: u16) -> Calibration fails Refu
   lightest = points[points.size - 1]
   calibration = Calibration { curve: Curve.invert(points), darkest, lightest, findings }
 
-  prove if is_clean(kept) {
+  prove if is_clean(kept) and max_ink >= usable[usable.size - 1].ink {
     wastes_no_range(calibration, kept) and follows_the_patches(calibration, kept)
   } by {
-    clean_strip_is_traced(response, kept, points)
+    clean_strip_is_traced(response, kept, usable)
     neighbors_are_points(calibration, kept, points)
   }
 
@@ -227,10 +275,15 @@ spec fn is_readable(scan: Scan, patches: [Patch]) -> Bool {
 }
 
 spec fn is_usable(scan: Scan, patches: [Patch]) -> Bool {
-  is_readable(scan, patches)
-    and has_enough_tones(readings_of(scan, patches))
-    and has_few_spoiled(readings_of(scan, patches))
-    and has_enough_ink(readings_of(scan, patches))
+  is_readable(scan, patches) and are_usable(readings_of(scan, patches))
+}
+
+spec fn is_usable_up_to(scan: Scan, patches: [Patch], max_ink: u16) -> Bool {
+  is_usable(scan, patches) and leaves_enough_ink(readings_of(scan, patches), max_ink)
+}
+
+spec fn are_usable(readings: [Reading]) -> Bool {
+  has_enough_tones(readings) and has_few_spoiled(readings) and has_enough_ink(readings)
 }
 
 spec fn has_enough_tones(readings: [Reading]) -> Bool {
@@ -246,6 +299,11 @@ spec fn has_enough_ink(readings: [Reading]) -> Bool {
   if not fitted.has_middle_tone() { return false }
   points = fitted.usable_points()
   points[points.size - 1].ink - points[0].ink >= 4 * 257
+}
+
+spec fn leaves_enough_ink(readings: [Reading], max_ink: u16) -> Bool {
+  fitted = Response.fit(unspoiled(readings))
+  fitted.has_middle_tone() and max_ink - fitted.usable_points()[0].ink >= 4 * 257
 }
 
 // However the tones are counted, a strip that spans less than 20 levels of 255 is never used.
@@ -268,6 +326,10 @@ spec fn explains(why: Refusal, scan: Scan, patches: [Patch]) -> Bool {
       and not scan.contains(patches[index])
     else => is_readable(scan, patches) and explains_readings(why, readings_of(scan, patches))
   }
+}
+
+spec fn explains_up_to(why: Refusal, scan: Scan, patches: [Patch]) -> Bool {
+  if is_usable(scan, patches) { why is :low_ink_limit } else { explains(why, scan, patches) }
 }
 
 spec fn explains_readings(why: Refusal, readings: [Reading]) -> Bool {
@@ -322,6 +384,27 @@ spec fn calibrates(calibration: Calibration, readings: [Reading]) -> Bool {
     }
 }
 
+// **Ink limit.** One that the range doesn't pass is ignored. Otherwise the range ends there, and
+// the tones print evenly over what's left of it. The findings are those of the whole strip.
+spec fn calibrates_up_to(calibration: Calibration, readings: [Reading], max_ink: u16) -> Bool {
+  fitted = Response.fit(unspoiled(readings))
+  if not fitted.has_middle_tone() { return false }
+  usable = fitted.usable_points()
+  if max_ink >= usable[usable.size - 1].ink { return calibrates(calibration, readings) }
+  if max_ink - usable[0].ink < 4 * 257 { return false }
+
+  Calibration { curve, darkest, lightest, findings } = calibration
+  points = points_up_to(usable, max_ink)
+  reports(findings, readings)
+    and is_cut_at(points, usable, max_ink)
+    and darkest == usable[0]
+    and lightest == points[points.size - 1]
+    and curve.ink_for(0) == darkest.ink
+    and curve.ink_for(65535) == max_ink
+    and identical(curve, Curve.invert(points))
+    and curve.prints_evenly(points)
+}
+
 // These last two say what the artist sees on a clean strip, with no word of the fit. The range
 // ends at two patches, and leaves out just those that look as dark or as light as any.
 spec fn wastes_no_range(calibration: Calibration, readings: [Reading]) -> Bool {
@@ -349,12 +432,32 @@ spec fn are_neighbors(a: Reading, b: Reading, readings: [Reading]) -> Bool {
   every other in readings { not (a.ink < other.ink < b.ink) }
 }
 
-// **Order.** It never changes whether a strip is accepted, or its curve.
-pub proof fn order_changes_no_curve(scan: Scan, patches: [Patch], shuffled: [Patch]) {
+// **A high limit.** If the usable range doesn't pass it, the strip gives just what it does with
+// none.
+pub proof fn high_limit_changes_nothing(scan: Scan, patches: [Patch], max_ink: u16) {
+  claim if calibrate(scan, patches) returns whole {
+    if whole.lightest.ink <= max_ink {
+      calibrate_up_to(scan, patches, max_ink) returns limited and identical(limited, whole)
+    }
+  }
+
+  // A strip that's refused with no limit gets the same refusal with any.
+  claim if calibrate(scan, patches) fails why {
+    calibrate_up_to(scan, patches, max_ink) fails same and identical(same, why)
+  }
+}
+
+// **Order.** It never changes whether a strip is accepted, or its curve, with any limit or none.
+pub proof fn order_changes_no_curve(scan: Scan, patches: [Patch], shuffled: [Patch], max_ink: u16) {
   require is_permutation(patches, shuffled)
   claim is_usable(scan, shuffled) == is_usable(scan, patches)
   claim if calibrate(scan, patches) returns first {
     identical(calibrate(scan, shuffled).curve, first.curve)
+  }
+
+  claim is_usable_up_to(scan, shuffled, max_ink) == is_usable_up_to(scan, patches, max_ink)
+  claim if calibrate_up_to(scan, patches, max_ink) returns first {
+    identical(calibrate_up_to(scan, shuffled, max_ink).curve, first.curve)
   }
 
   prove is_readable(scan, shuffled) == is_readable(scan, patches)
@@ -378,6 +481,7 @@ pub proof fn opposite_corner_changes_no_curve(
   corners: [Corner; 4],
   before: [Patch],
   after: [Patch],
+  max_ink: u16,
 ) {
   require before.size + after.size + 512 <= 1 << 48  // No list in Stet is longer.
 
@@ -388,8 +492,17 @@ pub proof fn opposite_corner_changes_no_curve(
     }
   }
 
+  claim if chart.patches([a, b, c, d]) returns found {
+    if calibrate_up_to(scan, before + found + after, max_ink) returns first {
+      identical(
+        calibrate_up_to(scan, before + chart.patches([c, d, a, b]) + after, max_ink).curve,
+        first.curve,
+      )
+    }
+  }
+
   opposite_corner_reverses(chart, a, b, c, d)
   if chart.patches([a, b, c, d]) returns found {
-    order_changes_no_curve(scan, before + found + after, before + found.reversed() + after)
+    order_changes_no_curve(scan, before + found + after, before + found.reversed() + after, max_ink)
   }
 }
