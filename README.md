@@ -3,6 +3,8 @@ A library for C that makes negatives for cyanotypes. Give it a scan of a printed
 
 It reads each patch by its median, so brush streaks are ignored. It leaves out spoiled patches, pools others that came out in the wrong order, drops the flat ends, and inverts the response that's left. If the strip shows fewer than five distinguishable tones, or more than a quarter of its patches are spoiled, it leaves the photograph alone. With those refusals, as with a negative, it lists the flat patches and the spoiled ones. NOTES.md has the finer rules.
 
+If your film only takes so much ink, give that as a limit. The usable range then ends there, and the whole photograph is fitted under it, so no highlights are clipped.
+
 It can also draw a test chart, and find that chart's patches in a crooked scan from four corners. The chart has each ink at two opposite places, to cancel an uneven coat.
 
 Two patches clash if one reads at least 30 levels of 255 lighter than the other, though it has the same ink or less. Those with the most clashes are set aside as spoiled, until none has more than one.
@@ -13,6 +15,7 @@ Two patches clash if one reads at least 30 levels of 255 lighter than the other,
 - A chart's columns, rows and corners are believed, and its mark isn't read. Wrong ones may give a poor negative with no refusal. The chart in the example below, given as 7 by 6, is accepted, and its ramp strays by 58 levels of 255.
 - A chart has 1 to 32 columns, 1 to 32 rows, and 9 to 512 cells, and is drawn with cells of 1 to 1000 pixels a side. The largest takes 612 MB.
 - The library's inks are out of 65535. Inks out of 100, 255 or 1023 are refused, because a usable range has to span 4 levels of 255. Inks out of 4095 can get past that, and give a very thin negative.
+- An ink limit has to be at least 4 levels of 255 above black's ink, or it's refused. The tones are counted over the whole strip, so a limit that's only a little higher is accepted, and gives a print that's dark all over. An 8-bit negative may be up to half a level over the limit.
 
 ## Try it
 Build the library, and the small tool that calls it:
@@ -34,7 +37,11 @@ Find the corners of the grid in that scan, inside the frame. Start at cell 1, wh
 
 A line of the patch file is either `chart COLUMNS ROWS X1 Y1 X2 Y2 X3 Y3 X4 Y4`, or one patch's x, y, width, height and ink in percent, with white space between them. The two kinds can be mixed. For a streaky strip with typed patches, try tmp/demo/scan.pgm and tmp/demo/patches.txt.
 
-The tool reads binary PGM files of 8 or 16 bits. It exits with 0 if it wrote the negative or the chart, 1 if the strip has too few tones or too many spoiled patches, and 2 for bad input or a failed save.
+To limit the ink, put `--max-ink` and a percentage from 0 to 100 before the four files:
+
+    dist/negative --max-ink 70 tmp/demo/crooked.pgm tmp/demo/corners.txt tmp/demo/photo.pgm tmp/demo/negative.pgm
+
+The tool reads binary PGM files of 8 or 16 bits. It exits with 0 if it wrote the negative or the chart, 1 if the strip has too few tones or too many spoiled patches, and 2 for bad input, a limit that's too low or a failed save.
 
 ## Call it from C
 ```c
@@ -84,6 +91,7 @@ int main(void) {
 |-|-|
 | `make_negative8`, `make_negative16` | Reads a strip, and converts a photograph. The scan may have either depth |
 | `calibrate` | Reads a strip, and returns its usable range, its flat and spoiled patches and a curve |
+| `calibrate_up_to`, `make_negative8_up_to`, `make_negative16_up_to` | The same, with an ink limit out of 65535 after the patches. One that's too low is refused as `low_ink_limit` |
 | `Curve_convert8`, `Curve_convert16` | Converts more photographs, or one a row at a time. Threads can share a curve |
 | `Curve_ink_for` | Returns the ink for one tone, as for drawing the curve |
 | `measure` | Returns the tone that each patch printed, even if it's spoiled |
@@ -107,10 +115,17 @@ These hold for every scan, list of patches and photograph, of `calibrate` and bo
 - **No blank negative (8).** Black and white get inks that are at least 4 levels of 255 apart, at either depth and from any curve.
 - **The patches' order (13).** It never changes whether a strip is accepted, or the curve that `calibrate` returns.
 
+These hold for every ink limit, of the three `_up_to` calls.
+- **Never over the limit (15).** No tone of the curve and no pixel of a 16-bit negative has more ink than the limit. No pixel of an 8-bit negative is more than half a level over.
+- **A high limit (16).** If the usable range doesn't pass it, the curve, the range and the findings are just those with no limit. A strip that's refused with no limit gets the same refusal from `calibrate_up_to` with any.
+- **A lower limit (5, 6).** The range ends at the limit, with the tone that's on the response's straight line there, rounded down. Black keeps its ink, and white gets just the limit. Evenness holds as above, over that range.
+- **Too low a limit (8).** A usable strip is refused just when the limit is less than 4 levels of 255 above black's ink, and the photograph is then untouched.
+- **The rest.** All else in the first list still holds, except that "A clean strip" is only claimed where the limit doesn't shorten the range. So the findings are those of the whole strip.
+
 These hold for every chart, side and set of corners.
 - **The picture.** `Chart_draw` refuses just what's outside the limits, and otherwise each pixel has the ink of its cell or of the frame.
 - **Its patches (12).** `Chart_patches` gives one for each cell, in order. It's the largest square with an odd side that's centered on the pixel holding the cell's center and lies in the middle. It's wholly inside its own cell, and has the ink that's drawn there. The call refuses just what NOTES.md says, and names the first reason.
-- **The opposite corner (13).** Starting there gives the same refusal, or the same patches in reverse. So an accepted strip gives the same curve, whatever other patches are listed with them.
+- **The opposite corner (13).** Starting there gives the same refusal, or the same patches in reverse. So an accepted strip gives the same curve, whatever other patches are listed with them, with any limit or none.
 - **No crash (14).** Neither call panics, and both always end.
 
 The proofs stop at these places:
@@ -120,7 +135,8 @@ The proofs stop at these places:
 
 ## What's only tested
 - That the negative prints evenly on a paper that curves between its patches. The simulated papers have grain and streaks. With 21 equal steps, a 16-bit ramp keeps within 1% of full scale of a straight line. With 11 to 256 inks, uneven steps, repeats and either depth of scan, it strays by at most 0.8% more than the paper bends between its patches. No real print has been measured.
+- That a ramp keeps within that same 0.8% under an ink limit, with 21 equal steps, and that the inks are spread in equal steps if the limit leaves a range of just one tone.
 - That a fit with those properties is the least-squares one, which is compared with a textbook formula.
 - That the order of the patches doesn't change the count of tones or which patches are flat, and that `make_negative8` then gives the same pixels.
 - That a chart cancels an uneven coat. In the example above, the printed ramp strays by at most 4 levels of 255.
-- The C tool, with its `--chart` and its reading of the patch file, and calls from C, including those from several threads. test/hosts.sh builds and tests both, and needs cc and python3.
+- The C tool, with its `--chart`, its `--max-ink` and its reading of the patch file, and calls from C, including those from several threads. test/hosts.sh builds and tests both, and needs cc and python3.
