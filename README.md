@@ -101,42 +101,51 @@ int main(void) {
 The header, dist/c/sunprint.h, describes each type. An A4 scan at 1200 dpi takes under a second to read, and a photograph of 100 megapixels about a tenth of that to convert. Looking for spoiled patches adds about 0.2 s for a million patches, and each round of setting them aside visits all that are left. So a strip of pure noise takes about 0.2 s with 10,000 patches, and 10 s with 65,536.
 
 ## What's proved
-These hold for every scan, list of patches and photograph, of `calibrate` and both `make_negative` calls. The numbers are those of the rules in NOTES.md.
-- **Spoiled patches (9, 10, 11).** The patches that are left out are just those that the rule in NOTES.md spoils, whatever their order. A patch with fewer than two clashes is never one of them. The curve depends only on the patches that are left, and a strip of just those has none spoiled. Below, the fit and all that comes from it are of those patches.
+The proofs are about the library, and the C tool is only tested. The numbers are those of the rules in NOTES.md. Two tones can be told apart if they differ by at least 5 levels of 255, and otherwise they look alike.
+
+These hold for every scan, list of patches and photograph, in `calibrate`, `make_negative8` and `make_negative16`.
 - **Order (1, 2).** A lighter tone never gets less ink, and equal values give equal values. That's also true of `Curve_convert8` and `Curve_convert16`.
-- **Refusals (3, 7).** A refusal leaves the photograph untouched. A strip is refused just when its rows overlap or lack pixels, a patch is empty or outside the scan, its fitted tones have fewer than five that can be told apart, more than a quarter of its patches are spoiled, or its usable range spans less than 4 levels of ink in 255. The refusal names the first of those that applies, and the first bad patch. A strip whose readings span less than 20 levels of 255 is always refused.
-- **Findings (3).** Whether a strip is accepted, or has too few tones or too many spoiled patches, the count of its tones is right. One list has just the spoiled patches, and the other has just those of the rest whose fitted tone can't be told from another ink's. Each comes once, in rising order.
 - **Streaks (4).** A patch reads as the median of its own pixels, here and in `measure`. So if more than half of it lies between two tones, so does its reading.
-- **The fit.** Each patch counts once, in one pool. Its fitted tone is that pool's mean, rounded down, and more ink never has a darker one. Different inks share a pool only if, wherever it's cut between them, the side with less ink printed lighter on average.
-- **The usable range (5).** It runs from the most ink on the strip whose fitted tone looks like the darkest, to the least whose fitted tone looks like the lightest. Black gets the first of those inks, white gets the second, and the other tones fall between.
-- **Evenness (6).** Take a paper that responds in straight lines from one end of the range, through each pool at its mean ink, to the other end. On it, each tone's ink is within one step in 65535 of an ink that would print that tone evenly.
-- **A clean strip (5, 6).** If no patch is out of order and repeats agree, none is spoiled, and the last two hold of the readings themselves, with no fit in between.
-- **No crash (7).** The library doesn't panic, and those three calls always end.
+- **Spoiled patches (9, 10, 11).** Just the patches that the rule in NOTES.md spoils are left out, whatever their order. A patch with fewer than two clashes is never one of them. Striking them from the list gives the same curve, and spoils no more.
+- **The fit.** Each patch that's left counts once, in one pool. Its fitted tone is that pool's mean, rounded down, and more ink never has a darker one. Different inks share a pool only if they came out in the wrong order: wherever the pool is split between two inks, the side with less ink printed lighter on average.
+- **The usable range (5).** It runs from the most ink whose fitted tone looks like the darkest, to the least whose fitted tone looks like the lightest. Black gets the first of those inks, white gets the second, and the other tones fall between.
+- **Evenness (6).** Equal steps in the photograph print as equal steps, to within one step of ink in 65535, on a paper that follows the fit. Such a paper responds in straight lines from one end of the range, through each pool at its mean ink, to the other end.
+- **A clean strip (5, 6).** If no patch is out of order and repeats agree, none is spoiled. The range and evenness then hold of the tones just as they were read.
+- **Refusals (3, 7).** A refusal leaves the photograph untouched, and names the first of these that applies. Nothing else is refused.
+  1. The scan's rows overlap or lack pixels.
+  2. A patch is empty or outside the scan. The first such patch is named.
+  3. Fewer than five fitted tones can be told apart. That's always so if the readings span less than 20 levels of 255.
+  4. More than a quarter of the patches are spoiled.
+  5. The usable range spans less than 4 levels of ink in 255.
+- **Findings (3).** A strip that's accepted, or refused for its tones or spoiled patches, comes with a count and two lists. The count is the most fitted tones that can all be told apart. One list has just the spoiled patches, and the other has just those of the rest whose fitted tone looks like another ink's. Each patch comes once, in rising order.
 - **No blank negative (8).** Black and white get inks that are at least 4 levels of 255 apart, at either depth and from any curve.
 - **The patches' order (13).** It never changes whether a strip is accepted, or the curve that `calibrate` returns.
+- **No crash (7).** The library doesn't panic, and those three calls always end.
 
-These hold for every ink limit, of the three `_up_to` calls.
-- **Never over the limit (15).** No tone of the curve and no pixel of a 16-bit negative has more ink than the limit. No pixel of an 8-bit negative is more than half a level over.
+These hold for every ink limit, in the three `_up_to` calls.
+- **Never over the limit (15).** No tone of the curve and no pixel of a 16-bit negative has more ink than the limit. No pixel of an 8-bit negative is more than half a level over. Charts have no limit, and are drawn up to full ink.
 - **A high limit (16).** If the usable range doesn't pass it, the curve, the range and the findings are just those with no limit. A strip that's refused with no limit gets the same refusal from `calibrate_up_to` with any.
-- **A lower limit (5, 6).** The range ends at the limit, with the tone that's on the response's straight line there, rounded down. Black keeps its ink, and white gets just the limit. Evenness holds as above, over that range.
+- **A lower limit (5, 6).** The range ends at the limit, with the tone that's on the fit's straight line there, rounded down. Black keeps its ink, white gets just the limit, and the tones between are even, as above.
 - **Too low a limit (8).** A usable strip is refused just when the limit is less than 4 levels of 255 above black's ink, and the photograph is then untouched.
-- **The rest.** All else in the first list still holds, except that "A clean strip" is only claimed where the limit doesn't shorten the range. So the findings are those of the whole strip.
+- **The rest.** All else in the first list still holds, but "A clean strip" is only proved where the limit doesn't shorten the range. The fit and the findings are those of the whole strip. So patches above the limit still count, and smeared ones can shorten the range or get the strip refused.
 
 These hold for every chart, side and set of corners.
 - **The picture.** `Chart_draw` refuses just what's outside the limits, and otherwise each pixel has the ink of its cell or of the frame.
-- **Its patches (12).** `Chart_patches` gives one for each cell, in order. It's the largest square with an odd side that's centered on the pixel holding the cell's center and lies in the middle. It's wholly inside its own cell, and has the ink that's drawn there. The call refuses just what NOTES.md says, and names the first reason.
+- **Its patches (12).** `Chart_patches` gives one for each cell, in order. Each is wholly inside its own cell, and has the ink that's drawn there. It's the largest upright square with an odd side that's centered on the pixel holding the cell's center, and leaves an eighth of the cell clear at each side. The call refuses just what NOTES.md says, and names the first reason.
 - **The opposite corner (13).** Starting there gives the same refusal, or the same patches in reverse. So an accepted strip gives the same curve, whatever other patches are listed with them, with any limit or none.
 - **No crash (14).** Neither call panics, and both always end.
 
 The proofs stop at these places:
+- Nothing proves that a print has five tones that can be told apart. They're counted over the whole strip, and "No blank negative" is only about ink. Under a low limit, the whole print may look like one tone.
+- Evenness is in the scan's own values, with no gamma or color profile applied.
 - A cell is where the corners put it. Nothing checks them against the scan, or allows for a sheet that was cockled.
 - The range and evenness are about 16-bit inks. An 8-bit negative is proved to have the nearest inks that it can hold, which may be half a level off, even past an end of the range.
-- They take C's pointers and sizes to be true. It's checked on every call that `pixels.kind` is valid, and that the photograph shares no memory with the scan or the patches. The process aborts if that check fails or memory runs out, unless the call is inside `sunprint_TRY`.
+- C's pointers and sizes are taken to be true. It's checked on every call that `pixels.kind` is valid, and that the photograph shares no memory with the scan or the patches. The process aborts if that check fails or memory runs out, unless the call is inside `sunprint_TRY`.
 
 ## What's only tested
 - That the negative prints evenly on a paper that curves between its patches. The simulated papers have grain and streaks. With 21 equal steps, a 16-bit ramp keeps within 1% of full scale of a straight line. With 11 to 256 inks, uneven steps, repeats and either depth of scan, it strays by at most 0.8% more than the paper bends between its patches. No real print has been measured.
-- That a ramp keeps within that same 0.8% under an ink limit, with 21 equal steps, and that the inks are spread in equal steps if the limit leaves a range of just one tone.
-- That a fit with those properties is the least-squares one, which is compared with a textbook formula.
+- That under an ink limit, with 21 equal steps, a ramp also strays by at most 0.8% more than the paper bends, and that the inks are spread in equal steps if the limit leaves a range of just one tone.
+- That the fit is the least-squares one. It's compared with a textbook formula.
 - That the order of the patches doesn't change the count of tones or which patches are flat, and that `make_negative8` then gives the same pixels.
 - That a chart cancels an uneven coat. In the example above, the printed ramp strays by at most 4 levels of 255.
 - The C tool, with its `--chart`, its `--max-ink` and its reading of the patch file, and calls from C, including those from several threads. test/hosts.sh builds and tests both, and needs cc and python3.
