@@ -1,7 +1,7 @@
 # Notes
 
 ## Open questions
-- **Should a limit that leaves only a faint print be refused?** It's only refused if it leaves less than 4 levels of ink, which rule 8 calls for. The tones are counted over the whole strip, so a limit a little above black's ink is accepted, though its print may show just one tone.
+- **If the first ink that reaches my limit is spoiled, should the next one count in its place?** It doesn't, as rule 17 says. So rule 9 is about the list that's left once the ignored patches are struck. Striking just the spoiled patch by hand lets the next ink count, which can change the negative. Say that inks of 0, 10, … 90% read 40, 60, … 180, and then 60 and 220. Under a limit of 75%, the range ends at 70%, but with the 80% patch struck it ends at 75%.
 
 ## Rules that must always hold
 1. A lighter tone in my photograph never gets less ink in the negative.
@@ -12,22 +12,25 @@
 6. The negative prints evenly on paper that behaves as my strip did.
 7. A patch outside the scan, or a scan that lacks pixels, is refused, and never crashes my tool or harms my photograph.
 8. My photograph is never replaced by a blank negative because my inks were too close together.
-9. An accepted strip gives just the negative that I'd get by striking its spoiled patches from my list, and I'm told of each one.
-10. A strip with no spoiled patch is judged and fitted on all of its patches.
+9. An accepted strip gives just the negative that I'd get by striking its spoiled patches from my list, along with any that my limit ignores, and I'm told of each spoiled one.
+10. A strip with no spoiled patch is judged and fitted on all of its patches that count.
 11. The order of my patches never changes which of them are spoiled.
 12. However my sheet lay, each patch of a chart is wholly inside its own cell, and has just the ink that was drawn there.
 13. Starting a chart's corners from the opposite one never changes my negative.
 14. No chart or corners crash my tool.
 15. My negative never has more ink than my limit, but for rounding to 8 bits.
-16. With no limit, or one that my usable range doesn't pass, I get just the negative and the report that I got before there were limits.
+16. With no limit, or one that no patch passes, I get just the negative and the report that I got before there were limits.
+17. Patches beyond the first ink that reaches my limit never change my negative or my report, whatever they read.
 
 ## Other rules
+- Under an ink limit, a strip counts only as far as its least ink that's at or above the limit, with every patch of that ink. If no ink reaches the limit, all patches count.
+- Patches with more ink are ignored. They have no part in the clashes, the tones, the fit, the range or the quarter that may be spoiled, and are in neither list. They keep their numbers, and one that's empty or outside the scan is still refused.
 - Two patches clash if one reads at least 30 levels of 255 lighter than the other, though it has the same ink or less.
 - If the highest count of clashes is two or more, every patch with that count is spoiled. Those are set aside and the rest are counted again, until no patch has more than one clash.
 - The fit, the count of tones, the flat patches and the range come from the patches that are left. A spoiled patch is never listed as flat.
 - Wherever the flat patches are listed, so are the spoiled ones. Both lists have places in the list that was given, each once, in rising order.
 - A strip is refused if more than a quarter of its patches are spoiled, with the count of tones and both lists. That refusal comes after too few tones, and before a narrow range of ink.
-- A strip needs five tones, 5 levels of 255 apart. They're counted over the whole strip, less its spoiled patches. The range then gives up almost 5 levels at each end, so a faint strip can pass whose print has only three tones.
+- A strip needs five tones, 5 levels of 255 apart. They're counted over the patches that count, less the spoiled ones, so a limit that leaves too few is refused as any such strip is. The range then gives up almost 5 levels at each end, so a faint strip can pass whose print has only three tones.
 - A usable range of less than 4 levels of ink in 255 is refused, at either depth. That refusal lists no patches, flat or spoiled.
 - Evenness is in the scan's own values: equal steps in the photograph become equal steps in a scan of the print. No gamma or color profile is applied, so the scan should be encoded as the photograph is.
 - Scans and photographs are gray, with 8 or 16 bits.
@@ -39,9 +42,9 @@
 - A patch with an even number of pixels reads as the darker of its two middle tones.
 - The usable range runs from the most ink that still looks like the darkest fitted tone, to the least that already looks like the lightest, or to the ink limit if that's less.
 - Between patches, the response is taken to be straight. A pool inside the range counts as one point at its mean ink.
-- If the range ends at the limit, its tone there is on that straight line, rounded down out of 65535. White gets just the limit, even where less ink prints the same. If the whole range then has one tone, the inks are spread in equal steps.
-- A limit never changes the count of tones, or the flat and spoiled patches, which come from the whole strip. It doesn't apply to charts.
-- A limit that's less than 4 levels of 255 above black's ink is refused, and the C tool exits with 2. That refusal comes after all of the strip's own, and lists no patches.
+- If the range ends at the limit, its tone there is on that straight line, rounded down out of 65535. White gets just the limit, even where less ink prints the same.
+- A limit doesn't apply to drawing a chart. A chart's patches count, or are ignored, as any others are.
+- A limit that's less than 4 levels of 255 above black's ink is refused, and the C tool exits with 2. That refusal comes after all of those for the patches that count, and lists no patches.
 - The photograph's own range isn't stretched: 0 is black and the depth's largest value is white.
 - The negative isn't mirrored. That's part of printing, which the tool keeps.
 - A chart has 1 to 32 columns, 1 to 32 rows, and 9 to 512 cells, numbered row by row from the top left. It's drawn as an 8-bit negative, with a cell's side from 1 to 1000 pixels. If both are wrong, the refusal is for the columns and rows.
