@@ -27,7 +27,8 @@ export const full_ink: u16 = 65535
 
 // A strip's spoiled patches are left out, because they clash with too many others. Of the rest,
 // this says how many tones can be told apart, and which patches can't be told from one with a
-// different ink. Both lists have indexes in the caller's array, in rising order.
+// different ink. Both lists have indexes in the caller's array, in rising order. Patches that an
+// ink limit ignores are in neither.
 pub data Findings { tones: Size, flat_patches: List<Size>, spoiled_patches: List<Size> }
 
 // Why a strip can't be used. A patch is named by its index in the caller's array.
@@ -36,8 +37,8 @@ pub type Refusal =
   | bad_patch(Size)  // This patch is empty, or isn't wholly inside the scan.
   | too_few_tones(Findings)
   | narrow_ink_range  // The usable inks are nearly the same. They may not be on a scale of 65535.
-  | too_many_spoiled(Findings)  // More than a quarter of the patches are spoiled.
-  | low_ink_limit  // The strip is usable, but the limit leaves too little of its range, or none.
+  | too_many_spoiled(Findings)  // More than a quarter of those that count are spoiled.
+  | low_ink_limit  // The strip is usable, but the limit leaves too little of its range.
 
 // What a usable strip showed. `darkest` and `lightest` are the ends of its usable range, and
 // `curve` converts any number of photographs.
@@ -71,8 +72,9 @@ export fn calibrate(scan: Scan, patches: [Patch]) -> Calibration fails Refusal {
   calibrate_up_to(scan, patches, full_ink)
 }
 
-// This is `calibrate` for film that takes at most `max_ink`, out of 65535. If the usable range
-// would pass that limit, it ends there. The findings are still those of the whole strip.
+// This is `calibrate` for film that takes at most `max_ink`, out of 65535. The strip counts only as
+// far as its least ink that's at or above that limit. Patches with more are ignored, though they
+// have to be inside the scan. If the usable range would pass the limit, it ends there.
 export fn calibrate_up_to(scan: Scan, patches: [Patch], max_ink: u16) -> Calibration fails Refusal {
   claim succeeds == is_usable_up_to(scan, patches, max_ink)
   claim if fails why { explains_up_to(why, scan, patches) }
@@ -202,13 +204,15 @@ fn calibration_from(readings: [Reading], max_ink: u16) -> Calibration fails Refu
   claim if succeeds { calibrates_up_to(result, readings, max_ink) }
   claim if spans_too_little(readings) { fails }
 
-  spoiled = spoiled_readings(readings)
-  kept = without_spoiled(readings, spoiled)
+  last_ink = last_counted_ink(readings, max_ink)
+  strip = readings.filter(reading => reading.ink <= last_ink)
+  spoiled = spoiled_readings(strip)
+  kept = without_spoiled(strip, spoiled)
   response = Response.fit(kept)
-  findings = Findings.of(response, readings, spoiled)
+  findings = Findings.of(response, readings, last_ink, spoiled)
   prove if spans_too_little(readings) { spans_too_little(kept) }
   if findings.tones < min_tones { fail :too_few_tones(findings) }
-  if findings.spoiled_patches.size > readings.size / 4 { fail :too_many_spoiled(findings) }
+  if findings.spoiled_patches.size > strip.size / 4 { fail :too_many_spoiled(findings) }
 
   usable = response.usable_points()
   darkest = usable[0]
@@ -229,6 +233,11 @@ fn calibration_from(readings: [Reading], max_ink: u16) -> Calibration fails Refu
   calibration
 }
 
+// Returns the least ink that reaches the limit, or full ink if none does.
+fn last_counted_ink(readings: [Reading], max_ink: u16) -> u16 {
+  readings.map(reading => reading.ink).filter(ink => ink >= max_ink).min() else full_ink
+}
+
 fn without_spoiled(readings: [Reading], spoiled: Set<Reading>) -> List<Reading> {
   proved require are_spoiled(spoiled, readings)
   claim result == unspoiled(readings) by { striking_leaves_the_rest(readings) }
@@ -236,7 +245,12 @@ fn without_spoiled(readings: [Reading], spoiled: Set<Reading>) -> List<Reading> 
   readings.filter(reading => not spoiled.has(reading))
 }
 
-fn Findings.of(response: Response, readings: [Reading], spoiled: Set<Reading>) -> Findings {
+fn Findings.of(
+  response: Response,
+  readings: [Reading],
+  last_ink: u16,
+  spoiled: Set<Reading>,
+) -> Findings {
   proved require are_spoiled(spoiled, readings),
     identical(response, Response.fit(unspoiled(readings)))
   claim reports(result, readings)
@@ -246,7 +260,7 @@ fn Findings.of(response: Response, readings: [Reading], spoiled: Set<Reading>) -
     tones: response.distinct_tones().size,
     flat_patches: indexes_where(
       readings,
-      each => not spoiled.has(each) and response.is_flat(each.ink),
+      each => each.ink <= last_ink and not spoiled.has(each) and response.is_flat(each.ink),
     ),
     spoiled_patches: indexes_where(readings, each => spoiled.has(each)),
   }

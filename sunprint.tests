@@ -212,8 +212,7 @@ test "however wild the strip, its negative is in order and fills the usable rang
 data Swatch { step: u8, stray: u8 }
 type Swatches = List<Swatch> where it.size <= 30
 
-// Returns a strip's findings, and a ramp after the call, which is its negative unless it's refused.
-fn outcome_of(swatches: [Swatch]) -> (Findings, List<u8>) {
+fn strip_of(swatches: [Swatch]) -> (List<u8>, List<Patch>) {
   tones = swatches.map(swatch => if swatch.stray % 16 == 7 {
     u8(240)
   } else {
@@ -228,6 +227,12 @@ fn outcome_of(swatches: [Swatch]) -> (Findings, List<u8>) {
     ink: u16(swatches[i].step % 12) * 5000,
   })
 
+  (tones, patches)
+}
+
+// Returns a strip's findings, and a ramp after the call, which is its negative unless it's refused.
+fn outcome_of(swatches: [Swatch]) -> (Findings, List<u8>) {
+  (tones, patches) = strip_of(swatches)
   var ramp = List.filled_by(256, tone => u8(tone))
   calibration = make_negative8(scan_of(tones), patches, edit ramp) catch :too_few_tones(found)
       | :too_many_spoiled(found) {
@@ -320,7 +325,7 @@ test "the whole photograph fits under an ink limit" {
   (result, negative) =
     limited_to(three_quarters, steep_middle, six_inks, [0, 51, 102, 153, 204, 255])
   expect negative == [255, 186, 148, 126, 105, 64]
-  expect result.findings == Findings { tones: 6, flat_patches: [], spoiled_patches: [] }
+  expect result.findings == Findings { tones: 5, flat_patches: [], spoiled_patches: [] }
 }
 
 test "the range ends at the limit, with the tone that's on the line there" {
@@ -335,12 +340,13 @@ test "a limit may be at a patch, or between two" {
   expect limited_to(47_513, steep_middle, six_inks, [0, 51, 255]).1 == [255, 187, 70]
 }
 
-test "a limit only matters below the range's light end, and never changes the findings" {
+test "a flat light end is only listed if it counts under the limit" {
   max_ink = each(three_quarters, 52_428, 62_258, full_ink)
   (result, negative) = limited_to(max_ink, [40, 60, 100, 180, 240, 240], six_inks, [0, 51, 255])
   expect negative == if max_ink == three_quarters { [255, 182, 64] } else { [255, 179, 51] }
   expect result.lightest.ink == min(max_ink, 52_428)
-  expect result.findings == Findings { tones: 5, flat_patches: [4, 5], spoiled_patches: [] }
+  flat_patches: List<Size> = if max_ink <= 52_428 { [] } else { [4, 5] }
+  expect result.findings == Findings { tones: 5, flat_patches, spoiled_patches: [] }
 }
 
 test "black keeps its ink under a limit, and white gets the nearest that 8 bits hold" {
@@ -350,42 +356,149 @@ test "black keeps its ink under a limit, and white gets the nearest that 8 bits 
 }
 
 test "white gets the limit, even where less ink prints the same" {
-  tones: List<u8> = [40, 80, 120, 160, 200, 200, 240]
-  expect limited_to(three_quarters, tones, [0, 20, 40, 60, 70, 80, 100], [0, 254, 255]).1
-    == [255, 77, 64]
+  tones: List<u8> = [40, 80, 120, 160, 200, 200, 205]
+  (result, negative) =
+    limited_to(three_quarters + 1, tones, [0, 20, 40, 60, 70, 75, 100], [0, 254, 255])
+  expect result.lightest.tone == 200 * 257 and negative == [255, 77, 64]
 }
 
-test "a patch above the limit can still be spoiled" {
+test "the range ends short of the limit if the last patch that counts is flat" {
+  tones: List<u8> = [40, 80, 120, 160, 200, 200, 240]
+  expect limited_to(three_quarters, tones, [0, 20, 40, 60, 70, 80, 100], [0, 254, 255]).1
+    == [255, 77, 76]
+}
+
+const seven_tenths: u16 = 45_875
+const up_to_the_smears: List<u8> = [40, 60, 80, 100, 120, 140, 160, 180]
+
+test "smears beyond the limit don't spoil a good patch, or the strip" {
+  smear = each(u8(135), 60)
+  (result, negative) = limited_to(seven_tenths, up_to_the_smears + [smear; 3], tenths, [0, 51, 255])
+  expect negative == [255, 219, 76]
+  expect result.darkest.ink == 0 and result.lightest.ink == seven_tenths
+  expect result.findings == Findings { tones: 8, flat_patches: [], spoiled_patches: [] }
+}
+
+test "ignored patches keep their numbers, and have to be in the scan" {
+  tones: List<u8> = [135, 135, 135, 180, 160, 140, 120, 100, 80, 40, 40]
+  (result, negative) = limited_to(seven_tenths, tones, tenths.reversed(), [0, 51, 255])
+  expect negative == [229, 212, 76]
+  expect result.darkest.ink == 6554 and result.lightest.ink == seven_tenths
+  expect result.findings == Findings { tones: 7, flat_patches: [9, 10], spoiled_patches: [] }
+
+  var patches = patches_at(tenths.reversed())
+  patches[0] = each(Patch { ..patches[0], x: 11 }, Patch { ..patches[0], width: 0 })
+  expect calibrate_up_to(scan_of(tones), patches, seven_tenths) fails :bad_patch(0)
+}
+
+test "the first ink above the limit counts, and the next doesn't take its place if it's spoiled" {
+  tones = up_to_the_smears + [60, each(u8(60), 220), 60]
+  (result, negative) = limited_to(three_quarters, tones, tenths, [0, 51, 255])
+  expect negative == [255, 219, 76]
+  expect result.darkest.ink == 0 and result.lightest.ink == seven_tenths
+  expect result.findings == Findings { tones: 8, flat_patches: [], spoiled_patches: [8] }
+}
+
+test "every patch of the first ink above the limit counts" {
+  (ink, spoiled) = each((u8(80), 1), (81, 0))
   (result, negative) =
-    limited_to(three_quarters, steep_middle + [40], six_inks + [95], [0, 51, 255])
-  expect result.findings.spoiled_patches == [6] and negative == [255, 186, 64]
+    limited_to(three_quarters, steep_middle + [40], six_inks + [ink], [0, 51, 255])
+  expect result.findings.spoiled_patches == List.filled(spoiled, Size(6))
+  expect negative == [255, 186, 64]
+}
+
+test "ignored patches don't count toward the quarter that may be spoiled" {
+  scan = scan_of([240, 40, 80, 120, 160, 200, 40, 220, 230, 240, 250])
+  expect calibrate(scan, patches_at(tenths)).findings.spoiled_patches == [0, 6]
+  expect calibrate_up_to(scan, patches_at(tenths), 39_321) fails :too_many_spoiled(Findings {
+    tones: 5,
+    flat_patches: [],
+    spoiled_patches: [0, 6],
+  })
+}
+
+test "a limit that leaves too few tones is refused" {
+  (max_ink, tones) = each((u16(0), 1), (13_107, 2), (13_108, 3), (39_321, 4))
+  (found, ramp) = outcome_up_to(max_ink, steep_middle, patches_at(six_inks))
+  expect found == Findings { tones, flat_patches: [], spoiled_patches: [] }
+  expect ramp == List.filled_by(256, tone => u8(tone))
 }
 
 test "a limit has to leave four levels of ink above black's" {
-  (scan, patches) = (scan_of(blocked_shadows), patches_at(six_inks))
-  low = each(u16(0), 13_106, 13_107, 13_108, 13_107 + 1027)
-  var narrow: List<u8> = [0, 64, 128, 192, 255], wide: List<u16> = [0, 32_768, 65_535]
+  scan = scan_of(blocked_shadows)
+  inks: List<u16> = [0, 13_107, 13_108, 13_109, 13_110, 65_535]
+  patches = row_of_patches(6).map(patch => Patch { ..patch, ink: inks[patch.x] })
+  low = each(u16(13_111), 13_107 + 1027)
+  var narrow: List<u8> = [0, 255], wide: List<u16> = [0, 32_768, 65_535]
   expect make_negative8_up_to(scan, patches, low, edit narrow) fails :low_ink_limit
   expect make_negative16_up_to(scan, patches, low, edit wide) fails :low_ink_limit
-  expect narrow == [0, 64, 128, 192, 255] and wide == [0, 32_768, 65_535]
+  expect narrow == [0, 255] and wide == [0, 32_768, 65_535]
 
   _ = make_negative8_up_to(scan, patches, 13_107 + 1028, edit narrow)
-  expect narrow == [204, 203, 202, 201, 200]
+  expect narrow == [204, 200]
 }
 
-test "a strip's own refusal comes before the limit's" {
+test "the refusal of the patches that count comes before the limit's" {
   scan = scan_of([40, 80, 120, 160, 200])
-  expect calibrate_up_to(scan, patches_up_to(1027), 0) fails :narrow_ink_range
+  expect calibrate_up_to(scan, patches_up_to(1027), 1000) fails :narrow_ink_range
   expect calibrate_up_to(scan, row_of_patches(4), 0) fails :too_few_tones(_)
 }
 
-test "a limit that leaves just one tone doesn't flatten the negative" {
+test "a limit that leaves just one tone doesn't cost the photograph" {
   tones: List<u16> = [0, 1284, 1285, 20_000, 40_000, 60_000]
   scan = Scan { width: 6, height: 1, stride: 6, pixels: :gray16(tones) }
   var photo: List<u8> = [0, 85, 170, 255]
-  result = make_negative8_up_to(scan, patches_at(six_inks), 81 * 257, edit photo)
-  expect result.darkest.tone == 1284 and result.lightest.tone == 1284
-  expect photo == [204, 194, 184, 174]
+  expect make_negative8_up_to(
+    scan,
+    patches_at(six_inks),
+    81 * 257,
+    edit photo,
+  ) fails :too_few_tones(_)
+  expect photo == [0, 85, 170, 255]
+}
+
+// Returns the patches that count under a limit, as if the artist had struck the others by hand.
+fn struck_beyond(max_ink: u16, patches: [Patch]) -> List<Patch> {
+  patches.filter(patch => not patches.any(other => max_ink <= other.ink < patch.ink))
+}
+
+// This is `outcome_of` with a limit.
+fn outcome_up_to(max_ink: u16, tones: [u8], patches: [Patch]) -> (Findings, List<u8>) {
+  var ramp = List.filled_by(256, tone => u8(tone))
+  calibration = make_negative8_up_to(
+    scan_of(tones),
+    patches,
+    max_ink,
+    edit ramp,
+  ) catch :too_few_tones(found) | :too_many_spoiled(found) {
+    return (found, ramp)
+  }
+
+  (calibration.findings, ramp)
+}
+
+test "ignored patches might as well be struck from the list, whatever they read" (seed: u32) {
+  var rng = random.new(seed)
+  swatches = List.filled_by(rng.below(31), _ => Swatch {
+    step: u8(rng.below(256)),
+    stray: u8(rng.below(256)),
+  })
+
+  max_ink = u16(rng.below(27) * 2500)
+  (tones, patches) = strip_of(swatches)
+  struck = struck_beyond(max_ink, patches)
+  smeared =
+    patches.map(patch => if struck.has(patch) { tones[patch.x] } else { u8(rng.below(256)) })
+
+  (found, ramp) = outcome_up_to(max_ink, smeared, patches)
+  (found_struck, ramp_struck) = outcome_up_to(max_ink, tones, struck)
+  expect ramp == ramp_struck and found.tones == found_struck.tones
+  expect found.flat_patches.map(i => patches[i]) == found_struck.flat_patches.map(i => struck[i])
+  expect found.spoiled_patches.map(i => patches[i])
+    == found_struck.spoiled_patches.map(i => struck[i])
+
+  // What's left is judged as it is with no limit.
+  expect found_struck == outcome_up_to(full_ink, tones, struck).0
 }
 
 // A simulated paper, which stays dark up to the `toe` ink and is blank from the `shoulder` on.
@@ -467,15 +580,18 @@ test "a ramp prints evenly under any limit that leaves room for it" (seed: u32) 
   patches = twenty_equal_steps()
   pixels = paper.scan_pixels(patches, edit rng)
   scan = Scan { width: side, height: 21 * side, stride: side, pixels: :gray16(pixels) }
-  whole = calibrate(scan, patches)
-  least = Int(whole.darkest.ink) + 4 * 257
+  least = Int(calibrate(scan, patches).darkest.ink) + 4 * 257
   max_ink = u16(least + rng.below(65_536 - least))
+  unlimited = calibrate(scan, struck_beyond(max_ink, patches)) catch :too_few_tones(_) {
+    expect calibrate_up_to(scan, patches, max_ink) fails :too_few_tones(_)
+    return
+  }
 
   var ramp = List.filled_by(256, step => u16(step * 257))
   result = make_negative16_up_to(scan, patches, max_ink, edit ramp)
   inks = ramp.map(value => 65535 - value)
-  expect result.findings == whole.findings and inks.is_sorted()
-  expect inks[0] == whole.darkest.ink and inks[255] == min(max_ink, whole.lightest.ink)
+  expect result.findings == unlimited.findings and inks.is_sorted()
+  expect inks[0] == unlimited.darkest.ink and inks[255] == min(max_ink, unlimited.lightest.ink)
 
   // The limit may be between two patches, where the paper bends away from the line.
   allowed = paper.sag(patches) + 0.008

@@ -78,6 +78,14 @@ static void test_an_ink_limit_ends_the_range(void) {
   sunprint_drop_Calibration(&result.ok);
 
   result = sunprint_calibrate_up_to(&scan, patches, 75);  // This isn't out of 65535.
+  EXPECT(result.kind == sunprint_CalibrationOrRefusal_failed && result.failed.kind == sunprint_Refusal_too_few_tones);
+  EXPECT(result.failed.too_few_tones.tones == 2);
+  sunprint_drop_Refusal(&result.failed);
+
+  sunprint_Patch crowded[6];
+  memcpy(crowded, six_patches, sizeof crowded);
+  for (int i = 0; i < 5; i++) crowded[i].ink = i;
+  result = sunprint_calibrate_up_to(&scan, (sunprint_PatchSlice){crowded, 6}, 75);
   EXPECT(result.kind == sunprint_CalibrationOrRefusal_failed && result.failed.kind == sunprint_Refusal_low_ink_limit);
 }
 

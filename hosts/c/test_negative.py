@@ -155,6 +155,8 @@ class SpoiledPatches(unittest.TestCase):
 
 
 STEEP_MIDDLE = [40, 60, 100, 180, 220, 240]
+UP_TO_THE_SMEARS = [40, 60, 80, 100, 120, 140, 160, 180]
+TENTHS = range(0, 101, 10)
 BAD_LIMIT = "negative: --max-ink: needs a number from 0 to 100, with no % sign\n"
 
 
@@ -171,28 +173,41 @@ def made(tones, usable, flat, negative):
 class InkLimit(unittest.TestCase):
     def test_the_whole_photograph_fits_under_it(self):
         ramp = row([0, 51, 102, 153, 204, 255])
-        self.assertEqual(run_limited(75, photo=ramp), made(6, "0% to 75%", "none", [255, 186, 148, 126, 105, 64]))
-        self.assertEqual(run_limited(80), made(6, "0% to 80%", "none", [255, 184, 51]))
-        self.assertEqual(run_limited(72.5), made(6, "0% to 73%", "none", [255, 187, 70]))
+        self.assertEqual(run_limited(75, photo=ramp), made(5, "0% to 75%", "none", [255, 186, 148, 126, 105, 64]))
+        self.assertEqual(run_limited(80), made(5, "0% to 80%", "none", [255, 184, 51]))
+        self.assertEqual(run_limited(72.5), made(5, "0% to 73%", "none", [255, 187, 70]))
         self.assertEqual(run_limited(75, photo=row([0, 32768, 65535], 65535))[2], row([65535, 35226, 16384], 65535))
 
-    def test_it_only_matters_below_the_light_end(self):
+    def test_a_flat_light_end_is_only_listed_if_it_counts(self):
         tones, flat = [40, 60, 100, 180, 240, 240], "5 (80%), 6 (100%)"
-        for percent in [None, 80, 95, 100]:
+        for percent in [None, 81, 95, 100]:
             self.assertEqual(run_limited(percent, tones), made(5, "0% to 80%", flat, [255, 179, 51]))
-        self.assertEqual(run_limited(75, tones), made(5, "0% to 75%", flat, [255, 182, 64]))
+        self.assertEqual(run_limited(80, tones), made(5, "0% to 80%", "none", [255, 179, 51]))
+        self.assertEqual(run_limited(75, tones), made(5, "0% to 75%", "none", [255, 182, 64]))
 
     def test_black_keeps_its_ink(self):
         self.assertEqual(run_limited(85, GOOD_STRIP), made(5, "20% to 85%", "1 (0%), 2 (20%)", [204, 144, 38]))
 
     def test_white_gets_it_even_in_a_flat_stretch(self):
-        tones, inks = [40, 80, 120, 160, 200, 200, 240], [0, 20, 40, 60, 70, 80, 100]
-        self.assertEqual(run_limited(75, tones, inks, row([0, 254, 255]))[2], row([255, 77, 64]))
+        tones, inks = [40, 80, 120, 160, 200, 200, 205], [0, 20, 40, 60, 70, 75, 100]
+        self.assertEqual(run_limited(75.01, tones, inks, row([0, 254, 255]))[2], row([255, 77, 64]))
 
-    def test_a_spoiled_patch_above_it_is_listed(self):
-        report = "Distinguishable tones: 6\nUsable ink: 0% to 75%\nFlat patches: none\nSpoiled patches: 7 (95%)\n"
-        inks = [0, 20, 40, 60, 80, 100, 95]
-        self.assertEqual(run_limited(75, STEEP_MIDDLE + [40], inks), (0, report, row([255, 186, 64])))
+    def test_smears_beyond_it_are_ignored(self):
+        for smear in [135, 60]:
+            outcome = run_limited(70, UP_TO_THE_SMEARS + [smear] * 3, TENTHS)
+            self.assertEqual(outcome, made(8, "0% to 70%", "none", [255, 219, 76]))
+
+    def test_ignored_patches_keep_their_numbers_and_have_to_be_in_the_scan(self):
+        tones, inks = [135, 135, 135, 180, 160, 140, 120, 100, 80, 40, 40], TENTHS[::-1]
+        self.assertEqual(run_limited(70, tones, inks), made(7, "10% to 70%", "10 (10%), 11 (0%)", [229, 212, 76]))
+
+        patches = "".join(f"{i or 11} 0 1 1 {ink}\n" for i, ink in enumerate(inks))
+        message = "negative: patches.txt: patch 1 is empty, or isn't inside the scan\n"
+        self.assertEqual(run(flags=["--max-ink", "70"], scan=row(tones), patches=patches), (2, message, None))
+
+    def test_the_first_ink_above_it_can_be_spoiled(self):
+        report = "Distinguishable tones: 8\nUsable ink: 0% to 70%\nFlat patches: none\nSpoiled patches: 9 (80%)\n"
+        self.assertEqual(run_limited(75, UP_TO_THE_SMEARS + [60] * 3, TENTHS), (0, report, row([255, 219, 76])))
 
     def test_it_is_written_and_rounded_as_the_ink_of_a_patch(self):
         white = row([65535], 65535)
@@ -223,13 +238,24 @@ class InkLimit(unittest.TestCase):
 
     def test_one_that_leaves_too_little_ink_is_refused(self):
         message = "negative: --max-ink: has to be at least 4 levels of 255 (1.6%) above the start of the usable ink\n"
-        for percent in [0, 0.75, 20, 21.5]:
-            self.assertEqual(run_limited(percent, GOOD_STRIP), (2, message, None))
-        self.assertEqual(run_limited(21.6, GOOD_STRIP)[2], row([204, 203, 200]))
+        self.assertEqual(run_limited(1, [40, 80, 120, 160, 200], [0, 0.3, 0.6, 0.9, 50]), (2, message, None))
+        inks = [0, 20, 20.1, 20.2, 20.3, 100]
+        self.assertEqual(run_limited(21.5, GOOD_STRIP, inks), (2, message, None))
+        self.assertEqual(run_limited(21.6, GOOD_STRIP, inks, row([0, 255]))[2], row([204, 200]))
 
-    def test_a_refused_strip_is_reported_as_without_it(self):
-        for strip, percent in product([{"tones": [40] * 6}, {"inks": [0, 0.2, 0.4, 0.6, 0.8, 1]}], [0, 75]):
-            self.assertEqual(run_limited(percent, **strip), run_limited(None, **strip))
+    def test_one_that_leaves_too_few_tones_is_refused(self):
+        for percent, tones in [(0, 1), (0.75, 2), (20, 2), (21.5, 3), (60, 4)]:
+            report = f"Distinguishable tones: {tones}. A negative needs 5, so none was made.\nFlat patches: none\n"
+            self.assertEqual(run_limited(percent), (1, report, None))
+
+    def test_a_refused_strip_is_reported_as_the_patches_that_count_are_without_it(self):
+        for tones, inks, percent, counted in [
+            ([40] * 6, range(0, 101, 20), 0, 1),
+            ([40] * 6, range(0, 101, 20), 75, 5),
+            (STEEP_MIDDLE, [0, 0.2, 0.4, 0.6, 0.8, 1], 0, 1),
+            (STEEP_MIDDLE, [0, 0.2, 0.4, 0.6, 0.8, 1], 75, 6),
+        ]:
+            self.assertEqual(run_limited(percent, tones, inks), run_limited(None, tones, inks[:counted]))
 
 
 LINE_ENDS = ["\n", "\r\n", "\r"]
