@@ -350,6 +350,8 @@ spec fn Pool.stands_at(self, point: Reading) -> Bool {
 // the darkest tone to the least that already looks like the lightest.
 pub fn Response.usable_points(self) -> List<Reading> {
   proved require @has_middle_tone()
+  claim never panics
+  claim terminates
   claim is_rising(result), @is_traced_by(result)
   claim result[result.size - 2].tone < result[result.size - 1].tone
 

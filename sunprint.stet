@@ -10,7 +10,7 @@ import ./curve {
 import ./mesh { Corner }
 import ./response {
   Reading, Response, clean_strip_is_traced, fit_ignores_order, is_clean, is_cut_at, is_rising,
-  points_up_to,
+  points_up_to, range_ends_at_a_reading,
 }
 import ./scan { Patch, Scan }
 import ./spoilage {
@@ -69,6 +69,7 @@ export fn calibrate(scan: Scan, patches: [Patch]) -> Calibration fails Refusal {
   claim if is_washed_out(scan, patches) { fails }
   claim terminates
 
+  proof every_patch_counts(scan, patches, full_ink)
   calibrate_up_to(scan, patches, full_ink)
 }
 
@@ -77,12 +78,12 @@ export fn calibrate(scan: Scan, patches: [Patch]) -> Calibration fails Refusal {
 // have to be inside the scan. If the usable range would pass the limit, it ends there.
 export fn calibrate_up_to(scan: Scan, patches: [Patch], max_ink: u16) -> Calibration fails Refusal {
   claim succeeds == is_usable_up_to(scan, patches, max_ink)
-  claim if fails why { explains_up_to(why, scan, patches) }
+  claim if fails why { explains_up_to(why, scan, patches, max_ink) }
   claim if succeeds {
     calibrates_up_to(result, readings_of(scan, patches), max_ink)
   }
 
-  claim if is_washed_out(scan, patches) { fails }
+  claim if is_washed_out_up_to(scan, patches, max_ink) { fails }
   claim terminates
   claim if succeeds {
     every tone: u16 { result.curve.ink_for(tone) <= max_ink }
@@ -139,12 +140,12 @@ export fn make_negative8_up_to(
   edit photo: [u8],
 ) -> Calibration fails Refusal {
   claim succeeds == is_usable_up_to(scan, patches, max_ink)
-  claim if fails why { explains_up_to(why, scan, patches) }
+  claim if fails why { explains_up_to(why, scan, patches, max_ink) }
   claim if succeeds {
     calibrates_up_to(result, readings_of(scan, patches), max_ink)
   }
 
-  claim if is_washed_out(scan, patches) { fails }
+  claim if is_washed_out_up_to(scan, patches, max_ink) { fails }
   claim terminates
   claim if fails { photo == old photo }
   claim keeps_equals(old photo, photo)
@@ -168,12 +169,12 @@ export fn make_negative16_up_to(
   edit photo: [u16],
 ) -> Calibration fails Refusal {
   claim succeeds == is_usable_up_to(scan, patches, max_ink)
-  claim if fails why { explains_up_to(why, scan, patches) }
+  claim if fails why { explains_up_to(why, scan, patches, max_ink) }
   claim if succeeds {
     calibrates_up_to(result, readings_of(scan, patches), max_ink)
   }
 
-  claim if is_washed_out(scan, patches) { fails }
+  claim if is_washed_out_up_to(scan, patches, max_ink) { fails }
   claim terminates
   claim if fails { photo == old photo }
   claim keeps_equals(old photo, photo)
@@ -196,21 +197,19 @@ fn readings_of(scan: Scan, patches: [Patch]) -> List<Reading> {
 }
 
 fn calibration_from(readings: [Reading], max_ink: u16) -> Calibration fails Refusal {
-  claim succeeds == (are_usable(readings) and leaves_enough_ink(readings, max_ink))
-  claim if fails why {
-    if are_usable(readings) { why is :low_ink_limit } else { explains_readings(why, readings) }
-  }
-
+  claim succeeds == are_usable_up_to(readings, max_ink)
+  claim if fails why { explains_readings_up_to(why, readings, max_ink) }
   claim if succeeds { calibrates_up_to(result, readings, max_ink) }
-  claim if spans_too_little(readings) { fails }
+  claim if spans_too_little(counted(readings, max_ink)) { fails }
 
   last_ink = last_counted_ink(readings, max_ink)
   strip = readings.filter(reading => reading.ink <= last_ink)
+  prove strip == counted(readings, max_ink)
   spoiled = spoiled_readings(strip)
   kept = without_spoiled(strip, spoiled)
   response = Response.fit(kept)
   findings = Findings.of(response, readings, last_ink, spoiled)
-  prove if spans_too_little(readings) { spans_too_little(kept) }
+  proof part_spans_no_more(strip, kept)
   if findings.tones < min_tones { fail :too_few_tones(findings) }
   if findings.spoiled_patches.size > strip.size / 4 { fail :too_many_spoiled(findings) }
 
@@ -235,6 +234,10 @@ fn calibration_from(readings: [Reading], max_ink: u16) -> Calibration fails Refu
 
 // Returns the least ink that reaches the limit, or full ink if none does.
 fn last_counted_ink(readings: [Reading], max_ink: u16) -> u16 {
+  claim every reading in readings {
+    (reading.ink <= result) == counts(reading.ink, readings, max_ink)
+  }
+
   readings.map(reading => reading.ink).filter(ink => ink >= max_ink).min() else full_ink
 }
 
@@ -251,10 +254,13 @@ fn Findings.of(
   last_ink: u16,
   spoiled: Set<Reading>,
 ) -> Findings {
-  proved require are_spoiled(spoiled, readings),
-    identical(response, Response.fit(unspoiled(readings)))
-  claim reports(result, readings)
-  claim result.spoiled_patches.size == readings.count(reading => is_spoiled(reading, readings))
+  spec strip = readings.filter(reading => reading.ink <= last_ink)
+  proved require are_spoiled(spoiled, strip), identical(response, Response.fit(unspoiled(strip)))
+  claim reports(result, strip, readings)
+  claim result.spoiled_patches.size == strip.count(reading => is_spoiled(reading, strip))
+
+  prove readings.count(each => each.ink <= last_ink and spoiled.has(each))
+    == strip.count(each => spoiled.has(each))
 
   Findings {
     tones: response.distinct_tones().size,
@@ -262,7 +268,7 @@ fn Findings.of(
       readings,
       each => each.ink <= last_ink and not spoiled.has(each) and response.is_flat(each.ink),
     ),
-    spoiled_patches: indexes_where(readings, each => spoiled.has(each)),
+    spoiled_patches: indexes_where(readings, each => each.ink <= last_ink and spoiled.has(each)),
   }
 }
 
@@ -293,7 +299,21 @@ spec fn is_usable(scan: Scan, patches: [Patch]) -> Bool {
 }
 
 spec fn is_usable_up_to(scan: Scan, patches: [Patch], max_ink: u16) -> Bool {
-  is_usable(scan, patches) and leaves_enough_ink(readings_of(scan, patches), max_ink)
+  is_readable(scan, patches) and are_usable_up_to(readings_of(scan, patches), max_ink)
+}
+
+// **What counts.** A patch is ignored if some other has less ink, and already reaches the limit.
+spec fn counts(ink: u16, readings: [Reading], max_ink: u16) -> Bool {
+  every other in readings { not (max_ink <= other.ink < ink) }
+}
+
+spec fn counted(readings: [Reading], max_ink: u16) -> [Reading] {
+  readings.filter(reading => counts(reading.ink, readings, max_ink))
+}
+
+spec fn are_usable_up_to(readings: [Reading], max_ink: u16) -> Bool {
+  strip = counted(readings, max_ink)
+  are_usable(strip) and leaves_enough_ink(strip, max_ink)
 }
 
 spec fn are_usable(readings: [Reading]) -> Bool {
@@ -325,6 +345,10 @@ spec fn is_washed_out(scan: Scan, patches: [Patch]) -> Bool {
   is_readable(scan, patches) and spans_too_little(readings_of(scan, patches))
 }
 
+spec fn is_washed_out_up_to(scan: Scan, patches: [Patch], max_ink: u16) -> Bool {
+  is_readable(scan, patches) and spans_too_little(counted(readings_of(scan, patches), max_ink))
+}
+
 spec fn spans_too_little(readings: [Reading]) -> Bool {
   any low: u16, high: u16 {
     high - low < 20 * 257 and readings.all(reading => low <= reading.tone <= high)
@@ -338,35 +362,44 @@ spec fn explains(why: Refusal, scan: Scan, patches: [Patch]) -> Bool {
     :bad_patch(index) => index < patches.size
       and is_readable(scan, patches[..index])
       and not scan.contains(patches[index])
-    else => is_readable(scan, patches) and explains_readings(why, readings_of(scan, patches))
+    else => is_readable(scan, patches)
+      and explains_readings(why, readings_of(scan, patches), readings_of(scan, patches))
   }
 }
 
-spec fn explains_up_to(why: Refusal, scan: Scan, patches: [Patch]) -> Bool {
-  if is_usable(scan, patches) { why is :low_ink_limit } else { explains(why, scan, patches) }
+spec fn explains_up_to(why: Refusal, scan: Scan, patches: [Patch], max_ink: u16) -> Bool {
+  if not is_readable(scan, patches) { return explains(why, scan, patches) }
+  explains_readings_up_to(why, readings_of(scan, patches), max_ink)
 }
 
-spec fn explains_readings(why: Refusal, readings: [Reading]) -> Bool {
+spec fn explains_readings_up_to(why: Refusal, readings: [Reading], max_ink: u16) -> Bool {
+  strip = counted(readings, max_ink)
+  if are_usable(strip) { why is :low_ink_limit } else { explains_readings(why, strip, readings) }
+}
+
+// Here and in `reports`, `listed` has all of the caller's patches, and `strip` has those that
+// count.
+spec fn explains_readings(why: Refusal, strip: [Reading], listed: [Reading]) -> Bool {
   match why {
-    :too_few_tones(found) => found.tones < 5 and reports(found, readings)
+    :too_few_tones(found) => found.tones < 5 and reports(found, strip, listed)
     :too_many_spoiled(found) =>
-      has_enough_tones(readings) and not has_few_spoiled(readings) and reports(found, readings)
+      has_enough_tones(strip) and not has_few_spoiled(strip) and reports(found, strip, listed)
     :narrow_ink_range =>
-      has_enough_tones(readings) and has_few_spoiled(readings) and not has_enough_ink(readings)
+      has_enough_tones(strip) and has_few_spoiled(strip) and not has_enough_ink(strip)
     else => false
   }
 }
 
 // **Findings.** The tones are counted, and just the flat and the spoiled patches are listed.
-spec fn reports(found: Findings, readings: [Reading]) -> Bool {
-  fitted = Response.fit(unspoiled(readings))
+spec fn reports(found: Findings, strip: [Reading], listed: [Reading]) -> Bool {
+  fitted = Response.fit(unspoiled(strip))
   found.tones == fitted.distinct_tones().size
-    and lists_in_order(found.flat_patches, readings.size)
-    and lists_in_order(found.spoiled_patches, readings.size)
-    and every index, reading in readings {
-      found.spoiled_patches.has(index) == is_spoiled(reading, readings)
+    and lists_in_order(found.flat_patches, listed.size)
+    and lists_in_order(found.spoiled_patches, listed.size)
+    and every index, reading in listed {
+      found.spoiled_patches.has(index) == (strip.has(reading) and is_spoiled(reading, strip))
         and found.flat_patches.has(index)
-          == (not is_spoiled(reading, readings) and fitted.is_flat(reading.ink))
+          == (strip.has(reading) and not is_spoiled(reading, strip) and fitted.is_flat(reading.ink))
     }
 }
 
@@ -376,21 +409,26 @@ spec fn lists_in_order(indexes: [Size], count: Int) -> Bool {
     and every i in 0..indexes.size, j in i + 1..indexes.size { indexes[i] < indexes[j] }
 }
 
+spec fn calibrates(calibration: Calibration, readings: [Reading]) -> Bool {
+  reports(calibration.findings, readings, readings) and uses_whole_range(calibration, readings)
+}
+
 // **Usable range.** It ends where the strip says, and black and white get the inks at its ends.
 // **Evenness.** Each tone between them prints where it should, on the fitted response.
 // **Striking.** The curve depends on nothing but the patches that aren't spoiled.
-spec fn calibrates(calibration: Calibration, readings: [Reading]) -> Bool {
-  Calibration { curve, darkest, lightest, findings } = calibration
+spec fn uses_whole_range(calibration: Calibration, readings: [Reading]) -> Bool {
+  Calibration { curve, darkest, lightest, .. } = calibration
   kept = unspoiled(readings)
   fitted = Response.fit(kept)
-  reports(findings, readings)
-    and fitted.starts_at(darkest)
+  fitted.starts_at(darkest)
     and fitted.ends_at(lightest)
     and darkest.ink < lightest.ink
     and curve.ink_for(0) == darkest.ink
     and curve.ink_for(65535) == lightest.ink
     and fitted.has_middle_tone()
     and has_enough_ink(readings)
+    and fitted.usable_points().first() == darkest
+    and fitted.usable_points().last() == lightest
     and identical(curve, Curve.invert(fitted.usable_points()))
     and curve.prints_evenly(fitted.usable_points())
     and if is_clean(kept) {
@@ -398,19 +436,19 @@ spec fn calibrates(calibration: Calibration, readings: [Reading]) -> Bool {
     }
 }
 
-// **Ink limit.** One that the range doesn't pass is ignored. Otherwise the range ends there, and
-// the tones print evenly over what's left of it. The findings are those of the whole strip.
+// **Ink limit.** Everything comes from the patches that count. If their range passes the limit, it
+// ends there, and the tones print evenly over what's left of it.
 spec fn calibrates_up_to(calibration: Calibration, readings: [Reading], max_ink: u16) -> Bool {
-  fitted = Response.fit(unspoiled(readings))
-  if not fitted.has_middle_tone() { return false }
+  Calibration { curve, darkest, lightest, findings } = calibration
+  strip = counted(readings, max_ink)
+  fitted = Response.fit(unspoiled(strip))
+  if not (reports(findings, strip, readings) and fitted.has_middle_tone()) { return false }
   usable = fitted.usable_points()
-  if max_ink >= usable[usable.size - 1].ink { return calibrates(calibration, readings) }
+  if max_ink >= usable[usable.size - 1].ink { return uses_whole_range(calibration, strip) }
   if max_ink - usable[0].ink < 4 * 257 { return false }
 
-  Calibration { curve, darkest, lightest, findings } = calibration
   points = points_up_to(usable, max_ink)
-  reports(findings, readings)
-    and is_cut_at(points, usable, max_ink)
+  is_cut_at(points, usable, max_ink)
     and darkest == usable[0]
     and lightest == points[points.size - 1]
     and curve.ink_for(0) == darkest.ink
@@ -446,18 +484,72 @@ spec fn are_neighbors(a: Reading, b: Reading, readings: [Reading]) -> Bool {
   every other in readings { not (a.ink < other.ink < b.ink) }
 }
 
-// **A high limit.** If the usable range doesn't pass it, the strip gives just what it does with
-// none.
+// **A high limit.** If no patch passes it, the strip gives just what it does with none. So it does
+// if every patch counts, and the usable range doesn't pass the limit.
 pub proof fn high_limit_changes_nothing(scan: Scan, patches: [Patch], max_ink: u16) {
+  require every a in patches, b in patches { not (max_ink <= a.ink < b.ink) }
   claim if calibrate(scan, patches) returns whole {
-    if whole.lightest.ink <= max_ink {
+    if whole.lightest.ink <= max_ink or patches.all(patch => patch.ink <= max_ink) {
       calibrate_up_to(scan, patches, max_ink) returns limited and identical(limited, whole)
     }
   }
 
-  // A strip that's refused with no limit gets the same refusal with any.
   claim if calibrate(scan, patches) fails why {
     calibrate_up_to(scan, patches, max_ink) fails same and identical(same, why)
+  }
+
+  every_patch_counts(scan, patches, max_ink)
+  if is_readable(scan, patches) {
+    readings = readings_of(scan, patches)
+    if calibrate(scan, patches) returns whole {
+      range_ends_at_a_patch(whole, readings)
+      prove if patches.all(patch => patch.ink <= max_ink) { whole.lightest.ink <= max_ink }
+      if whole.lightest.ink <= max_ink {
+        prove are_usable_up_to(readings, max_ink)
+        if calibrate_up_to(scan, patches, max_ink) returns limited {
+          calibrations_agree(whole, limited, readings, readings, max_ink)
+        }
+      }
+    }
+
+    if calibrate_up_to(scan, patches, max_ink) fails same {
+      if calibrate(scan, patches) fails why {
+        refusals_agree(why, same, readings, readings, max_ink)
+      }
+    }
+  }
+}
+
+// **Smears.** If two scans differ only in the patches beyond the first ink that reaches the limit,
+// they give the same curve, range and findings, or the same refusal.
+pub proof fn smears_change_nothing(scan: Scan, smeared: Scan, patches: [Patch], max_ink: u16) {
+  require is_readable(scan, patches), is_readable(smeared, patches)
+  require every patch in patches {
+    smeared.tone_of(patch) == scan.tone_of(patch)
+      or any other in patches { max_ink <= other.ink < patch.ink }
+  }
+
+  claim if calibrate_up_to(scan, patches, max_ink) returns first {
+    calibrate_up_to(smeared, patches, max_ink) returns second and identical(second, first)
+  }
+
+  claim if calibrate_up_to(scan, patches, max_ink) fails why {
+    calibrate_up_to(smeared, patches, max_ink) fails same and identical(same, why)
+  }
+
+  (a, b) = (readings_of(scan, patches), readings_of(smeared, patches))
+  same_patches_count(a, b, max_ink)
+  prove are_usable_up_to(a, max_ink) == are_usable_up_to(b, max_ink)
+  if calibrate_up_to(scan, patches, max_ink) returns first {
+    if calibrate_up_to(smeared, patches, max_ink) returns second {
+      calibrations_agree(first, second, a, b, max_ink)
+    }
+  }
+
+  if calibrate_up_to(scan, patches, max_ink) fails why {
+    if calibrate_up_to(smeared, patches, max_ink) fails same {
+      refusals_agree(why, same, a, b, max_ink)
+    }
   }
 }
 
@@ -479,11 +571,8 @@ pub proof fn order_changes_no_curve(scan: Scan, patches: [Patch], shuffled: [Pat
   if is_readable(scan, patches) {
     (a, b) = (readings_of(scan, patches), readings_of(scan, shuffled))
     readings_are_shuffled(scan, patches, shuffled)
-    order_is_ignored(a, b)
-    fit_ignores_order(unspoiled(a), unspoiled(b))
-    spoiled_are_the_rest(a)
-    spoiled_are_the_rest(b)
-    prove has_few_spoiled(a) == has_few_spoiled(b)
+    order_changes_no_fit(a, b)
+    order_changes_no_fit(counted(a, max_ink), counted(b, max_ink))
   }
 }
 

@@ -117,3 +117,10 @@ pub proof fn clean_strip_is_traced(response: Response, readings: [Reading], poin
       == every other in readings { other.tone - reading.tone < 5 * 257 }
   }
 }
+
+pub proof fn range_ends_at_a_reading(readings: [Reading], point: Reading) {
+  require readings.size <= 1 << 48, Response.fit(readings).ends_at(point)
+  claim any reading in readings { reading.ink == point.ink }
+
+  pools_hold_the_members(Response.fit(readings).pools)
+}
