@@ -539,7 +539,6 @@ pub proof fn smears_change_nothing(scan: Scan, smeared: Scan, patches: [Patch], 
 
   (a, b) = (readings_of(scan, patches), readings_of(smeared, patches))
   same_patches_count(a, b, max_ink)
-  prove are_usable_up_to(a, max_ink) == are_usable_up_to(b, max_ink)
   if calibrate_up_to(scan, patches, max_ink) returns first {
     if calibrate_up_to(smeared, patches, max_ink) returns second {
       calibrations_agree(first, second, a, b, max_ink)
@@ -570,7 +569,6 @@ pub proof fn order_changes_no_curve(scan: Scan, patches: [Patch], shuffled: [Pat
 
   if is_readable(scan, patches) {
     (a, b) = (readings_of(scan, patches), readings_of(scan, shuffled))
-    readings_are_shuffled(scan, patches, shuffled)
     order_changes_no_fit(a, b)
     order_changes_no_fit(counted(a, max_ink), counted(b, max_ink))
   }

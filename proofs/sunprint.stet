@@ -32,11 +32,6 @@ spec fn reading_of(scan: Scan, patch: Patch) -> Reading {
   Reading { ink: patch.ink, tone }
 }
 
-proof fn readings_are_shuffled(scan: Scan, a: [Patch], b: [Patch]) {
-  require is_permutation(a, b), is_readable(scan, a), is_readable(scan, b), a.size <= 1 << 48
-  claim is_permutation(readings_of(scan, a), readings_of(scan, b))
-}
-
 proof fn order_changes_no_fit(a: [Reading], b: [Reading]) {
   require is_permutation(a, b), a.size <= 1 << 48
   claim identical(Response.fit(unspoiled(a)), Response.fit(unspoiled(b)))
@@ -44,6 +39,8 @@ proof fn order_changes_no_fit(a: [Reading], b: [Reading]) {
 
   order_is_ignored(a, b)
   fit_ignores_order(unspoiled(a), unspoiled(b))
+
+  // Both lists keep as many patches, so both lose as many.
   spoiled_are_the_rest(a)
   spoiled_are_the_rest(b)
 }
@@ -116,25 +113,12 @@ proof fn calibrations_agree(
   claim identical(first, second)
 
   reports_agree(first.findings, second.findings, a, b, max_ink)
-  prove identical(first.curve, second.curve)
-  prove first.darkest == second.darkest
-  prove first.lightest == second.lightest
 }
 
 proof fn refusals_agree(first: Refusal, second: Refusal, a: [Reading], b: [Reading], max_ink: u16) {
   require a.size <= 1 << 48, count_alike(a, b, max_ink)
   require explains_readings_up_to(first, a, max_ink), explains_readings_up_to(second, b, max_ink)
   claim identical(first, second)
-
-  prove identical(
-    Response.fit(unspoiled(counted(a, max_ink))),
-    Response.fit(unspoiled(counted(b, max_ink))),
-  )
-  prove are_usable(counted(a, max_ink)) == are_usable(counted(b, max_ink))
-  prove (first is :low_ink_limit) == (second is :low_ink_limit)
-  prove (first is :too_few_tones(_)) == (second is :too_few_tones(_))
-  prove (first is :too_many_spoiled(_)) == (second is :too_many_spoiled(_))
-  prove (first is :narrow_ink_range) == (second is :narrow_ink_range)
 
   if first is :too_few_tones(found) and second is :too_few_tones(other) {
     reports_agree(found, other, a, b, max_ink)
@@ -170,6 +154,8 @@ proof fn lists_are_equal(a: [Size], b: [Size], count: Size) {
     last = a[a.size - 1]
     prove b.has(last)
     prove a.has(b[b.size - 1])
+
+    // Each list's last index is in the other, so neither is the greater.
     prove b[b.size - 1] == last
     lists_are_equal(a[..a.size - 1], b[..b.size - 1], last)
   } else if b.size > 0 {
