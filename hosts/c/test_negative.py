@@ -1,6 +1,9 @@
 """Runs the built tool, dist/negative, on files."""
+import errno
+import os
 import resource
 import signal
+import struct
 import subprocess
 import sys
 import tempfile
@@ -444,6 +447,63 @@ class DrawingAChart(unittest.TestCase):
                 line = b"".join(bytes([pixel]) * 1000 for pixel in small[start : start + 34])
                 self.assertTrue(tool.stdout.read(34000 * 1000) == line * 1000)
             self.assertEqual((tool.stdout.read(), tool.wait()), (b"", 0))
+
+
+ACCESS_LIST, DEFAULT_LIST = "system.posix_acl_access", "system.posix_acl_default"
+COLLEAGUE, STUDIO = 4321, 8765
+needs_root = unittest.skipUnless(os.geteuid() == 0, "only root can give a file away")
+
+
+def list_for(user):
+    """Returns an access list that lets the owner and this user read and write, and gives the group nothing."""
+    entries = [(0x01, 6, -1), (0x02, 6, user), (0x04, 0, -1), (0x10, 6, -1), (0x20, 0, -1)]
+    return struct.pack("<I", 2) + b"".join(struct.pack("<HHi", *entry) for entry in entries)
+
+
+def set_list(path, name, entries):
+    try:
+        os.setxattr(path, name, entries)
+    except OSError as error:
+        if error.errno != errno.ENOTSUP:
+            raise
+        raise unittest.SkipTest("this disk has no access lists")
+
+
+def access_to(path):
+    found = path.stat()
+    entries = os.getxattr(path, ACCESS_LIST) if ACCESS_LIST in os.listxattr(path) else None
+    return found.st_uid, found.st_gid, oct(found.st_mode), entries
+
+
+def draw_in(folder, out, **options):
+    options = {"stdout": subprocess.PIPE, "stderr": subprocess.PIPE, **options}
+    return subprocess.run([TOOL, "--chart", "3", "3", "1", out], cwd=folder, **options)
+
+
+SAVES = [(call, row([204, 51, 0])), (draw_in, SMALL_CHART)]
+
+
+class Access(unittest.TestCase):
+    def assert_is_kept(self, prepare):
+        for save, picture in SAVES:
+            with inputs() as folder:
+                photo = folder / "photo.pgm"
+                photo.chmod(0o660)
+                prepare(photo)
+                before = access_to(photo)
+                done = save(folder, "photo.pgm")
+                self.assertEqual((done.returncode, access_to(photo), photo.read_bytes()), (0, before, picture))
+
+    @needs_root
+    def test_a_photograph_stays_in_the_studio(self):
+        self.assert_is_kept(lambda photo: os.chown(photo, -1, STUDIO))
+
+    def test_a_photograph_keeps_its_list(self):
+        self.assert_is_kept(lambda photo: set_list(photo, ACCESS_LIST, list_for(COLLEAGUE)))
+
+    @needs_root
+    def test_root_does_not_take_a_photograph_from_its_owner(self):
+        self.assert_is_kept(lambda photo: os.chown(photo, COLLEAGUE, -1))
 
 
 def squares(columns, tones):
