@@ -13,4 +13,5 @@ compile test_library
 dist/test_library
 
 compile negative
+cc -O2 -Wall -Wextra -Werror -shared -fPIC hosts/c/faults.c -ldl -o dist/faults.so
 python3 -B hosts/c/test_negative.py

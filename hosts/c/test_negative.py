@@ -13,6 +13,7 @@ from itertools import product
 from pathlib import Path
 
 TOOL = Path("dist/negative").resolve()
+FAULTS = Path("dist/faults.so").resolve()
 SIX_PATCHES = "# x y width height ink\n\n" + "".join(f"{i} 0 1 1 {i * 20}  # a step\n" for i in range(6))
 GOOD_STRIP = [40, 40, 60, 140, 200, 240]
 GOOD_REPORT = "Distinguishable tones: 5\nUsable ink: 20% to 100%\nFlat patches: 1 (0%), 2 (20%)\n"
@@ -332,6 +333,11 @@ def with_room_for(size, on_overflow=signal.SIG_IGN):
     return limit
 
 
+def failing(name, error, first=1, last=2**30):
+    """Returns an environment in which these calls of a C function fail, as faults.c describes."""
+    return {"LD_PRELOAD": FAULTS, "FAULT": f"{name} {first} {last} {error}"}
+
+
 def contents(folder):
     return {file.name: file.read_bytes() for file in folder.iterdir()}
 
@@ -504,6 +510,62 @@ class Access(unittest.TestCase):
     @needs_root
     def test_root_does_not_take_a_photograph_from_its_owner(self):
         self.assert_is_kept(lambda photo: os.chown(photo, COLLEAGUE, -1))
+
+    def test_any_file_in_any_folder_is_open_to_just_those_that_it_was(self):
+        owners = product([-1, COLLEAGUE], [-1, STUDIO]) if os.geteuid() == 0 else [(-1, -1)]
+        for (owner, group), mode, entries, is_shared, out, (save, picture) in product(
+            owners, [0o600, 0o606, 0o664, 0o7775], [None, list_for(77)], [False, True], ["photo.pgm", "link.pgm"], SAVES
+        ):
+            with self.subTest(owner=owner, group=group, mode=mode, entries=entries, is_shared=is_shared, out=out):
+                with inputs() as folder:
+                    photo = folder / "photo.pgm"
+                    (folder / "link.pgm").symlink_to("photo.pgm")
+                    os.chown(photo, owner, group)
+                    if entries:
+                        set_list(photo, ACCESS_LIST, entries)
+                    photo.chmod(mode)
+                    if is_shared:  # The folder gives its group and a list to each new file.
+                        os.chown(folder, -1, STUDIO + 1 if os.geteuid() == 0 else -1)
+                        set_list(folder, DEFAULT_LIST, list_for(88))
+                        folder.chmod(0o2770)
+
+                    before = access_to(photo)
+                    done = save(folder, out)
+                    self.assertEqual((done.returncode, access_to(photo), photo.read_bytes()), (0, before, picture))
+
+    @needs_root
+    def test_a_file_is_left_alone_if_any_part_cannot_be_kept(self):
+        for (name, has_list, part, errors), (save, _) in product(
+            [
+                ("fchown", False, "owner and group", [errno.EPERM, errno.EDQUOT, 0]),
+                ("fchmod", False, "mode", [errno.EPERM, errno.ENOTSUP, 0]),
+                ("getxattr", True, "access list", [errno.EIO]),
+                ("fsetxattr", True, "access list", [errno.ENOSPC, errno.ENOTSUP, 0]),
+                ("fremovexattr", False, "access list", [errno.EPERM, 0]),
+            ],
+            SAVES,
+        ):
+            for error in errors:
+                with self.subTest(name=name, error=error), inputs() as folder:
+                    photo = folder / "photo.pgm"
+                    os.chown(photo, COLLEAGUE, STUDIO)
+                    photo.chmod(0o666)
+                    if has_list:
+                        set_list(photo, ACCESS_LIST, list_for(77))
+                    set_list(folder, DEFAULT_LIST, list_for(88))
+
+                    before = access_to(photo), contents(folder)
+                    done = save(folder, "photo.pgm", env=failing(name, error), text=True)
+                    message = f"negative: photo.pgm: can't keep its {part}: {os.strerror(error or errno.EPERM)}\n"
+                    self.assertEqual((done.returncode, done.stdout, done.stderr), (2, "", message))
+                    self.assertEqual((access_to(photo), contents(folder)), before)
+
+    def test_a_memory_card_needs_no_permissions(self):
+        for out, (save, picture) in product(["photo.pgm", "new.pgm"], SAVES):
+            with self.subTest(out=out), inputs() as folder:
+                expected = contents(folder) | {out: picture}
+                done = save(folder, out, env={"LD_PRELOAD": FAULTS, "FAULT_CARD": "1"})
+                self.assertEqual((done.returncode, contents(folder)), (0, expected))
 
 
 def squares(columns, tones):
