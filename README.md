@@ -16,6 +16,7 @@ Two patches clash if one reads at least 30 levels of 255 lighter than the other,
 - A chart has 1 to 32 columns, 1 to 32 rows, and 9 to 512 cells, and is drawn with cells of 1 to 1000 pixels a side. The largest takes 612 MB.
 - The library's inks are out of 65535. Inks out of 100, 255 or 1023 are refused, because a usable range has to span 4 levels of 255. Inks out of 4095 can get past that, and give a very thin negative.
 - An ink limit has to be at least 4 levels of 255 above black's ink, or it's refused. The tones are counted over the whole strip, so a limit that's only a little higher is accepted, and gives a print that's dark all over. An 8-bit negative may be up to half a level over the limit.
+- The tool only replaces a file if it can keep its owner, group, mode and access list. Otherwise it says why, leaves the file as it was and exits with 2. So you can't replace a colleague's file, even if you may write to it, unless you're root. Save under a new name instead. A memory card, which has no permissions, is fine. The tool reads access lists as Linux keeps them, so it needs Linux.
 
 ## Try it
 Build the library, and the small tool that calls it:

@@ -12,10 +12,14 @@
 #include <stdlib.h>
 #include <string.h>
 #include <sys/stat.h>
+#include <sys/xattr.h>
 #include <unistd.h>
 #include "sunprint.h"
 
+static void undo_save(void);
+
 static _Noreturn void give_up(const char *path, const char *why) {
+  undo_save();
   fprintf(stderr, "negative: %s: %s\n", path, why);
   exit(2);
 }
@@ -100,23 +104,90 @@ static bool write_picture(FILE *file, Picture *picture) {
   return fflush(file) == 0 && !ferror(file);
 }
 
+// ---- Who can open a file ----
+
+typedef struct {
+  struct stat status;
+  const char *list_name;
+  size_t list_size;  // This is 0 if the file has no access list.
+  char list[XATTR_SIZE_MAX];
+} Access;
+
+static _Noreturn void cannot_keep(const char *path, const char *part, int error) {
+  char why[200];
+  snprintf(why, sizeof why, "can't keep its %s: %s", part, strerror(error));
+  give_up(path, why);
+}
+
+// `path` is the output as the artist named it, for messages.
+static void read_access(const char *file, Access *access, const char *path) {
+  if (stat(file, &access->status) != 0) give_up(path, strerror(errno));
+
+  // A disk has one of these kinds of list, or neither.
+  access->list_name = "system.posix_acl_access";
+  ssize_t size = getxattr(file, access->list_name, access->list, sizeof access->list);
+  if (size < 0 && errno == ENOTSUP) {
+    access->list_name = "system.nfs4_acl";
+    size = getxattr(file, access->list_name, access->list, sizeof access->list);
+  }
+  if (size < 0 && errno != ENODATA && errno != ENOTSUP) cannot_keep(path, "access list", errno);
+  access->list_size = size < 0 ? 0 : size;
+}
+
+static bool have_same_list(const Access *a, const Access *b) {
+  return a->list_size == b->list_size && memcmp(a->list, b->list, a->list_size) == 0;
+}
+
+// Returns what to blame if a call turns out to have had no effect.
+static int error_from(int result) { return result == 0 ? EPERM : errno; }
+
+// Gives a private draft the target's owner, group, list and mode. Each step is judged by what the draft
+// then has, since a memory card refuses calls that it doesn't need, and some disks ignore them. The order
+// lets nobody else in on the way, and the mode is last because the other steps change it.
+static void keep_access(const char *target, const char *draft, int descriptor, const char *path) {
+  static Access old, now;
+  read_access(target, &old, path);
+
+  int error = error_from(fchown(descriptor, old.status.st_uid, old.status.st_gid));
+  read_access(draft, &now, path);
+  if (now.status.st_uid != old.status.st_uid || now.status.st_gid != old.status.st_gid) {
+    cannot_keep(path, "owner and group", error);
+  }
+
+  // The draft may have got a list from its folder.
+  error = error_from(old.list_size > 0 ? fsetxattr(descriptor, old.list_name, old.list, old.list_size, 0)
+                                       : fremovexattr(descriptor, old.list_name));
+  read_access(draft, &now, path);
+  if (!have_same_list(&now, &old)) cannot_keep(path, "access list", error);
+
+  if (now.status.st_mode == old.status.st_mode) return;
+  error = error_from(fchmod(descriptor, old.status.st_mode & 07777));
+  read_access(draft, &now, path);
+  if (now.status.st_mode != old.status.st_mode || !have_same_list(&now, &old)) cannot_keep(path, "mode", error);
+}
+
+// ---- Saving ----
+
+static char draft[PATH_MAX + sizeof ".XXXXXX"];
+static bool has_draft;
+
+static void undo_save(void) {
+  if (has_draft) unlink(draft);
+}
+
 // The old file may be the artist's only photograph, so it stays until a whole draft can take its place.
-static void replace_file(const char *path, mode_t permissions, Picture *picture) {
-  char target[PATH_MAX], draft[PATH_MAX + sizeof ".XXXXXX"];
+static void replace_file(const char *path, Picture *picture) {
+  char target[PATH_MAX];
   if (!realpath(path, target) || access(target, W_OK) != 0) give_up(path, strerror(errno));
   snprintf(draft, sizeof draft, "%s.XXXXXX", target);
   int descriptor = mkstemp(draft);
   if (descriptor < 0) give_up(path, strerror(errno));
+  has_draft = true;
 
-  fchmod(descriptor, permissions);  // This may fail on a memory card, which has no permissions.
   FILE *file = fdopen(descriptor, "wb");
-  bool is_saved = file && write_picture(file, picture) && fsync(descriptor) == 0 && fclose(file) == 0 &&
-    rename(draft, target) == 0;
-  if (!is_saved) {
-    const char *why = strerror(errno);
-    unlink(draft);
-    give_up(path, why);
-  }
+  if (!file || !write_picture(file, picture)) give_up(path, strerror(errno));
+  keep_access(target, draft, descriptor, path);
+  if (fsync(descriptor) != 0 || fclose(file) != 0 || rename(draft, target) != 0) give_up(path, strerror(errno));
 }
 
 static bool is_standard_output(const char *path) {
@@ -130,7 +201,7 @@ static void save_picture(const char *path, Picture *picture) {
   if (is_standard_output(path)) {
     if (!write_picture(stdout, picture)) give_up(path, strerror(errno));
   } else if (stat(path, &old) == 0 && S_ISREG(old.st_mode)) {
-    replace_file(path, old.st_mode & 0777, picture);
+    replace_file(path, picture);
   } else {
     FILE *file = open_file(path, "wb");
     if (!write_picture(file, picture) || fclose(file) != 0) give_up(path, strerror(errno));
