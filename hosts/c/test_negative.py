@@ -568,6 +568,14 @@ class Access(unittest.TestCase):
                 self.assertEqual((done.returncode, contents(folder)), (0, expected))
 
 
+class Names(unittest.TestCase):
+    def test_the_longest_can_be_replaced(self):
+        out = "n" * 251 + ".pgm"
+        with inputs() as folder:
+            for save, picture in [SAVES[0], *SAVES]:
+                self.assertEqual((save(folder, out).returncode, (folder / out).read_bytes()), (0, picture))
+
+
 def squares(columns, tones):
     """Returns a scan with a square of 16 pixels for each tone."""
     width, height = 16 * columns, 16 * len(tones) // columns
