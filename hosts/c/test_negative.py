@@ -568,12 +568,67 @@ class Access(unittest.TestCase):
                 self.assertEqual((done.returncode, contents(folder)), (0, expected))
 
 
+@contextmanager
+def nested_folders(depth):
+    """Makes folders with long names inside each other, and gives a descriptor of the innermost."""
+    with tempfile.TemporaryDirectory() as name:
+        folder = os.open(name, os.O_RDONLY)
+        for _ in range(depth):
+            os.mkdir("f" * 255, dir_fd=folder)
+            outer, folder = folder, os.open("f" * 255, os.O_RDONLY, dir_fd=folder)
+            os.close(outer)
+        yield folder
+        os.close(folder)
+
+
 class Names(unittest.TestCase):
     def test_the_longest_can_be_replaced(self):
         out = "n" * 251 + ".pgm"
         with inputs() as folder:
             for save, picture in [SAVES[0], *SAVES]:
                 self.assertEqual((save(folder, out).returncode, (folder / out).read_bytes()), (0, picture))
+
+    def assert_is_saved_where_it_leads(self, start, out):
+        """Saves a new file and then replaces it, from a folder that's given by its descriptor."""
+        with inputs() as folder:
+            files = [folder / name for name in ["scan.pgm", "patches.txt", "photo.pgm"]]
+            for args, picture in [(files, row([204, 51, 0])), (["--chart", "3", "3", "1"], SMALL_CHART)]:
+                done = subprocess.run([TOOL, *args, out], preexec_fn=lambda: os.fchdir(start), capture_output=True)
+                self.assertEqual((done.returncode, done.stderr), (0, b""))
+                with open(os.open(out, os.O_RDONLY, dir_fd=start), "rb") as saved:
+                    self.assertEqual(saved.read(), picture)
+
+    def test_any_that_the_system_takes_can_be_saved_and_replaced(self):
+        with nested_folders(0) as start:
+            names = ["n" * size for size in range(1, 256)] + ["藍" * 85, "-", " ", "%s\n"]
+            for name in names:
+                with self.subTest(name=name):
+                    self.assert_is_saved_where_it_leads(start, name)
+            self.assertEqual(sorted(os.listdir(start)), sorted(names))
+
+    def test_so_can_the_longest_path_and_a_name_in_a_folder_that_is_deeper_still(self):
+        with nested_folders(20) as deep:
+            self.assert_is_saved_where_it_leads(deep, "n")
+            self.assert_is_saved_where_it_leads(deep, "./" * 2047 + "m")
+
+    def test_a_link_is_followed_even_to_a_file_that_is_not_there_yet(self):
+        with nested_folders(0) as start:
+            os.mkdir("a", dir_fd=start)
+            os.symlink("a/second", "first", dir_fd=start)
+            os.symlink("../a/" + "n" * 255, "a/second", dir_fd=start)
+            self.assert_is_saved_where_it_leads(start, "first")
+            self.assertEqual(os.readlink("first", dir_fd=start), "a/second")
+            self.assertEqual(os.readlink("a/second", dir_fd=start), "../a/" + "n" * 255)
+
+    def test_one_that_the_system_refuses_is_reported(self):
+        for out, error in [("n" * 256, errno.ENAMETOOLONG), ("loop", errno.ELOOP), (".", errno.EISDIR), ("", errno.ENOENT)]:
+            with self.subTest(out=out), inputs() as folder:
+                (folder / "loop").symlink_to("loop")
+                before = set(folder.iterdir())
+                done = call(folder, out, text=True)
+                message = f"negative: {out}: {os.strerror(error)}\n"
+                self.assertEqual((done.returncode, done.stdout, done.stderr), (2, "", message))
+                self.assertEqual(set(folder.iterdir()), before)
 
 
 def squares(columns, tones):
