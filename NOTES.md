@@ -56,7 +56,7 @@
 - A cell's patch is the largest upright square with an odd side that's centered on the pixel holding the cell's center, and lies wholly in the middle. It may touch the middle's edge. A center between pixels belongs to the one to the right, or below.
 - Finding a chart's patches is refused for columns and rows outside the limits, then for corners whose outline crosses itself, is dented or has three on a line, and then for any cell that's too small for a patch of one pixel. The corners may be outside the scan, so long as the patches aren't.
 - In the patch file, a line `chart COLUMNS ROWS X1 Y1 X2 Y2 X3 Y3 X4 Y4` stands for that chart's patches, at that place in the list, and each counts when patches are numbered. The word is in lower case.
-- The C tool replaces a file only once the whole negative or chart is saved beside it, so the output may be the photograph itself. That needs a folder that it can write to. If it's killed, it may leave that draft behind.
+- The C tool replaces a file only once the whole negative or chart is saved beside it, so the output may be the photograph itself. That needs a folder that it can write to. If it's killed, it may leave that draft behind, with a name that begins `negative-draft`.
 - A replaced file keeps its owner, group, whole mode and access list, and gains no list from its folder. If the C tool can't keep one of those, it says which, leaves the file as it was and exits with 2.
 - If the negative goes to standard output, the C tool's report goes to standard error.
 - The C tool refuses a PGM file with bytes after its last pixel, even a second picture. It allows white space there, unless the first pixel could be white space or a comment from the header.

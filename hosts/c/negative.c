@@ -168,18 +168,38 @@ static void keep_access(const char *target, const char *draft, int descriptor, c
 
 // ---- Saving ----
 
-static char draft[PATH_MAX + sizeof ".XXXXXX"];
+static char draft[] = "negative-draft.XXXXXX";
 static bool has_draft;
 
 static void undo_save(void) {
   if (has_draft) unlink(draft);
 }
 
+// Moves to the folder of the file that a path leads to, through any links, and returns its name there.
+// A path that was built from this one might be too long, though this one isn't.
+static const char *enter_folder_of(const char *path) {
+  enum { MOST_LINKS = 40 };  // Linux follows no more.
+  static char target[PATH_MAX], link[PATH_MAX];
+  snprintf(target, sizeof target, "%s", path);
+  for (int links = 0; links <= MOST_LINKS; links++) {
+    char *slash = strrchr(target, '/'), *name = slash ? slash + 1 : target;
+    if (slash) {
+      *slash = '\0';
+      if (chdir(slash == target ? "/" : target) != 0) give_up(path, strerror(errno));
+    }
+
+    ssize_t size = readlink(name, link, sizeof link - 1);
+    if (size < 0 && errno == EINVAL) return name;
+    if (size < 0) give_up(path, strerror(errno));
+    snprintf(target, sizeof target, "%.*s", (int)size, link);
+  }
+  give_up(path, strerror(ELOOP));
+}
+
 // The old file may be the artist's only photograph, so it stays until a whole draft can take its place.
 static void replace_file(const char *path, Picture *picture) {
-  char target[PATH_MAX];
-  if (!realpath(path, target) || access(target, W_OK) != 0) give_up(path, strerror(errno));
-  snprintf(draft, sizeof draft, "%s.XXXXXX", target);
+  const char *target = enter_folder_of(path);
+  if (access(target, W_OK) != 0) give_up(path, strerror(errno));
   int descriptor = mkstemp(draft);
   if (descriptor < 0) give_up(path, strerror(errno));
   has_draft = true;
