@@ -631,6 +631,22 @@ class Names(unittest.TestCase):
                 self.assertEqual(set(folder.iterdir()), before)
 
 
+class FailedWrites(unittest.TestCase):
+    def test_a_lost_report_costs_neither_the_photograph_nor_the_exit_code(self):
+        with inputs(scan=row(STEEP_MIDDLE), photo=row([0, 51, 255])) as folder, open("/dev/full", "w") as full:
+            before = contents(folder)
+            done = call(folder, "photo.pgm", stdout=full)
+            self.assertEqual((done.returncode, done.stderr), (2, b"negative: the report: No space left on device\n"))
+            self.assertEqual(contents(folder), before)
+
+    def test_a_failed_save_to_a_new_name_leaves_nothing(self):
+        with inputs(photo=row([51] * 100_000)) as folder:
+            before = contents(folder)
+            done = call(folder, "new.pgm", preexec_fn=with_room_for(4096))
+            self.assertEqual((done.returncode, done.stderr), (2, b"negative: new.pgm: File too large\n"))
+            self.assertEqual(contents(folder).keys(), before.keys())
+
+
 def squares(columns, tones):
     """Returns a scan with a square of 16 pixels for each tone."""
     width, height = 16 * columns, 16 * len(tones) // columns
