@@ -1,11 +1,12 @@
 // Makes the C library's calls fail for the tests of the tool, which load this by LD_PRELOAD.
 //
 // FAULT="CALL FIRST LAST ERRNO" fails those calls of one function, counting from 1. With an ERRNO of 0,
-// they do nothing but say that they worked. With FAULT_CARD set, the disk acts as a memory card, whose
-// files all have the same owner and mode.
+// they do nothing but say that they worked, and with -1 they kill the tool. With FAULT_CARD set, the disk
+// acts as a memory card, whose files all have the same owner and mode.
 #define _GNU_SOURCE
 #include <dlfcn.h>
 #include <errno.h>
+#include <signal.h>
 #include <stdbool.h>
 #include <stdio.h>
 #include <stdlib.h>
@@ -23,6 +24,7 @@ static bool fails(const char *call) {
   int first, last, error;
   if (!fault || sscanf(fault, "%19s %d %d %d", name, &first, &last, &error) != 4) return false;
   if (strcmp(name, call) != 0 || ++calls < first || calls > last) return false;
+  if (error == -1) raise(SIGKILL);
   errno = error;
   return true;
 }
@@ -66,3 +68,14 @@ int fsetxattr(int file, const char *name, const void *value, size_t size, int fl
 int fremovexattr(int file, const char *name) {
   return fails("fremovexattr") || card_refuses(ENOTSUP) ? failure() : REAL(fremovexattr)(file, name);
 }
+
+int fflush(FILE *file) { return fails("fflush") ? EOF : REAL(fflush)(file); }
+
+int fclose(FILE *file) {
+  int result = REAL(fclose)(file);
+  return fails("fclose") ? EOF : result;
+}
+
+int fsync(int file) { return fails("fsync") ? -1 : REAL(fsync)(file); }
+
+int rename(const char *from, const char *to) { return fails("rename") ? -1 : REAL(rename)(from, to); }

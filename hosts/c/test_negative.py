@@ -8,8 +8,9 @@ import subprocess
 import sys
 import tempfile
 import unittest
+from concurrent.futures import ThreadPoolExecutor
 from contextlib import contextmanager
-from itertools import product
+from itertools import count, product
 from pathlib import Path
 
 TOOL = Path("dist/negative").resolve()
@@ -323,7 +324,7 @@ class PatchFile(unittest.TestCase):
 
 
 def with_room_for(size, on_overflow=signal.SIG_IGN):
-    """Returns a setup after which a write past `size` fails. With SIG_DFL, it kills the tool."""
+    """Returns a setup after which a write past `size` fails. With SIG_DFL, it would kill a tool that let it."""
 
     def limit():
         signal.signal(signal.SIGXFSZ, on_overflow)
@@ -339,7 +340,7 @@ def failing(name, error, first=1, last=2**30):
 
 
 def contents(folder):
-    return {file.name: file.read_bytes() for file in folder.iterdir()}
+    return {file.name: file.read_bytes() if file.exists() else None for file in folder.iterdir()}
 
 
 class Saving(unittest.TestCase):
@@ -351,25 +352,50 @@ class Saving(unittest.TestCase):
 
     def test_a_file_is_kept_whole_or_replaced_whole(self):
         photo, negative = row([0, 204, 255] * 5000), row([204, 51, 0] * 5000)
-        for out, room, (on_overflow, failure) in product(
-            ["scan.pgm", "patches.txt", "photo.pgm", "earlier.pgm", "link.pgm"],
+        for out, room, on_overflow in product(
+            ["scan.pgm", "patches.txt", "photo.pgm", "earlier.pgm", "link.pgm", "new.pgm", "link-to-new.pgm"],
             [0, 1, 4096, 8192, len(negative) - 1, len(negative)],
-            [(signal.SIG_IGN, 2), (signal.SIG_DFL, -signal.SIGXFSZ)],
+            [signal.SIG_IGN, signal.SIG_DFL],
         ):
-            with self.subTest(out=out, room=room, failure=failure), inputs(photo=photo) as folder:
+            with self.subTest(out=out, room=room, on_overflow=on_overflow), inputs(photo=photo) as folder:
                 (folder / "earlier.pgm").write_bytes(row([1, 2, 3]))
                 (folder / "link.pgm").symlink_to("earlier.pgm")
+                (folder / "link-to-new.pgm").symlink_to("new.pgm")
                 expected = contents(folder)
                 fits = room == len(negative)
                 if fits:
-                    expected |= {name: negative for name in expected if (folder / name).samefile(folder / out)}
+                    target = (folder / out).resolve()
+                    expected |= {name: negative for name in [*expected, "new.pgm"] if (folder / name).resolve() == target}
 
                 done = call(folder, out, preexec_fn=with_room_for(room, on_overflow))
-                found = contents(folder)
-                if done.returncode < 0:  # A tool that's killed can't clear up after itself.
-                    found = {name: found[name] for name in expected}
-                self.assertEqual(done.returncode, 0 if fits else failure)
-                self.assertTrue(found == expected)
+                self.assertEqual(done.returncode, 0 if fits else 2)
+                self.assertTrue(contents(folder) == expected)
+
+    def test_a_tool_that_is_killed_leaves_only_its_draft(self):
+        for out, name in product(["photo.pgm", "new.pgm"], ["fflush", "fsync", "rename"]):
+            with self.subTest(out=out, name=name), inputs() as folder:
+                before = contents(folder)
+                self.assertEqual(call(folder, out, env=failing(name, -1)).returncode, -signal.SIGKILL)
+                (draft,) = folder.glob("negative-draft*")
+                draft.unlink()
+                self.assertEqual(contents(folder), before)
+
+    def test_a_new_file_is_open_to_those_that_any_new_file_would_be(self):
+        for mask, is_shared in product([0o002, 0o022, 0o077], [False, True]):
+            with self.subTest(mask=mask, is_shared=is_shared), inputs() as folder:
+                if is_shared:
+                    set_list(folder, DEFAULT_LIST, list_for(88))
+                subprocess.run(["touch", "plain"], cwd=folder, umask=mask, check=True)
+                self.assertEqual(call(folder, "new.pgm", umask=mask).returncode, 0)
+                self.assertEqual(access_to(folder / "new.pgm"), access_to(folder / "plain"))
+
+    def test_several_tools_can_save_in_one_folder_at_once(self):
+        with inputs(photo=row([0, 204, 255] * 100_000)) as folder:
+            outs = ["a.pgm", "b.pgm", "c.pgm"] * 3
+            expected = contents(folder) | {out: row([204, 51, 0] * 100_000) for out in outs}
+            with ThreadPoolExecutor(len(outs)) as pool:
+                self.assertEqual({done.returncode for done in pool.map(lambda out: call(folder, out), outs)}, {0})
+            self.assertTrue(contents(folder) == expected)
 
     def test_a_replaced_file_keeps_its_permissions(self):
         with inputs() as folder:
@@ -631,6 +657,36 @@ class Names(unittest.TestCase):
                 self.assertEqual(set(folder.iterdir()), before)
 
 
+@contextmanager
+def dead_end(kind, stream):
+    """Gives the options with which a stream of the tool's can't be written, and the error that it gets."""
+    if kind == "full disk":
+        with open("/dev/full", "w") as full:
+            yield {stream: full}, errno.ENOSPC
+    elif kind == "closed pipe":
+        reader, writer = os.pipe()
+        os.close(reader)
+        yield {stream: writer}, errno.EPIPE
+        os.close(writer)
+    elif kind == "nearly full file":
+        with tempfile.TemporaryFile(buffering=0) as log:
+            log.write(bytes(4096 - 30))
+            yield {stream: log, "preexec_fn": with_room_for(4096, signal.SIG_DFL)}, errno.EFBIG
+    else:
+        yield {"preexec_fn": lambda: os.close(1 if stream == "stdout" else 2)}, errno.EBADF
+
+
+DEAD_ENDS = ["full disk", "closed pipe", "nearly full file", "closed"]
+
+
+def calls_of(name, save, out, **files):
+    """Returns how often a save calls a C function, by killing the tool at each call in turn."""
+    for calls in count():
+        with inputs(**files) as folder:
+            if save(folder, out, env=failing(name, -1, calls + 1)).returncode != -signal.SIGKILL:
+                return calls
+
+
 class FailedWrites(unittest.TestCase):
     def test_a_lost_report_costs_neither_the_photograph_nor_the_exit_code(self):
         with inputs(scan=row(STEEP_MIDDLE), photo=row([0, 51, 255])) as folder, open("/dev/full", "w") as full:
@@ -645,6 +701,49 @@ class FailedWrites(unittest.TestCase):
             done = call(folder, "new.pgm", preexec_fn=with_room_for(4096))
             self.assertEqual((done.returncode, done.stderr), (2, b"negative: new.pgm: File too large\n"))
             self.assertEqual(contents(folder).keys(), before.keys())
+
+    def test_any_report_that_is_lost_fails_the_run(self):
+        too_spoiled = [40, 60, 80, 170, 170, 130, 140, 180, 200, 220, 240]
+        for tones, out, kind in product(
+            [GOOD_STRIP, [40] * 6, too_spoiled], ["photo.pgm", "new.pgm", "/dev/null"], DEAD_ENDS
+        ):
+            patches = "".join(f"{i} 0 1 1 {10 * i}\n" for i in range(len(tones)))
+            with self.subTest(tones=tones, out=out, kind=kind), inputs(scan=row(tones), patches=patches) as folder:
+                before = contents(folder)
+                with dead_end(kind, "stdout") as (options, error):
+                    done = call(folder, out, text=True, **options)
+                message = f"negative: the report: {os.strerror(error)}\n"
+                self.assertEqual((done.returncode, done.stderr, contents(folder)), (2, message, before))
+
+    def test_a_picture_that_a_pipe_or_a_device_loses_fails_the_run(self):
+        for kind, (save, _) in product(["full disk", "closed pipe"], SAVES):
+            with self.subTest(kind=kind), inputs() as folder, dead_end(kind, "stdout") as (options, error):
+                done = save(folder, "/dev/stdout", text=True, **options)
+                self.assertEqual((done.returncode, done.stderr), (2, f"negative: /dev/stdout: {os.strerror(error)}\n"))
+
+    def test_a_file_behind_standard_output_is_put_back(self):
+        for mode, old, kind in product(["wb", "ab", "r+b"], [b"old", b"older" * 500], [None, *DEAD_ENDS]):
+            with self.subTest(mode=mode, size=len(old), kind=kind), inputs(photo=row([51] * 1000)) as folder:
+                (folder / "caught").write_bytes(old)
+                with open(folder / "caught", mode) as caught:
+                    before, start = contents(folder), caught.tell()
+                    if kind:  # The picture is written, and then the report is lost.
+                        with dead_end(kind, "stderr") as (options, _):
+                            done = call(folder, "/dev/stdout", stdout=caught, **options)
+                    else:
+                        done = call(folder, "/dev/stdout", stdout=caught, preexec_fn=with_room_for(start + 500))
+                    self.assertEqual((done.returncode, os.lseek(caught.fileno(), 0, os.SEEK_CUR)), (2, start))
+                self.assertTrue(contents(folder) == before)
+
+    def test_whichever_step_fails_the_output_is_as_it_was(self):
+        for (save, _), out, name in product(SAVES, ["photo.pgm", "new.pgm"], ["fflush", "fclose", "fsync", "rename"]):
+            first = 4 if name == "fclose" and save is call else 1  # The three inputs are closed first.
+            for nth in range(first, calls_of(name, save, out) + 1):
+                with self.subTest(out=out, name=name, nth=nth), inputs() as folder:
+                    before = contents(folder)
+                    done = save(folder, out, env=failing(name, errno.EIO, nth, nth), text=True)
+                    self.assertEqual((done.returncode, contents(folder)), (2, before))
+                    self.assertRegex(done.stderr, f"^negative: ({out}|the report): Input/output error\n$")
 
 
 def squares(columns, tones):
