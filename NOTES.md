@@ -22,6 +22,7 @@
 16. With no limit, or one that no patch passes, I get just the negative and the report that I got before there were limits.
 17. Patches beyond the first ink that reaches my limit never change my negative or my report, whatever they read.
 18. Replacing a file never changes who can read or write it.
+19. When the tool refuses or fails, my output file is as it was, or still absent.
 
 ## Other rules
 - Under an ink limit, a strip counts only as far as its least ink that's at or above the limit, with every patch of that ink. If no ink reaches the limit, all patches count.
@@ -56,7 +57,8 @@
 - A cell's patch is the largest upright square with an odd side that's centered on the pixel holding the cell's center, and lies wholly in the middle. It may touch the middle's edge. A center between pixels belongs to the one to the right, or below.
 - Finding a chart's patches is refused for columns and rows outside the limits, then for corners whose outline crosses itself, is dented or has three on a line, and then for any cell that's too small for a patch of one pixel. The corners may be outside the scan, so long as the patches aren't.
 - In the patch file, a line `chart COLUMNS ROWS X1 Y1 X2 Y2 X3 Y3 X4 Y4` stands for that chart's patches, at that place in the list, and each counts when patches are numbered. The word is in lower case.
-- The C tool replaces a file only once the whole negative or chart is saved beside it, so the output may be the photograph itself. That needs a folder that it can write to. If it's killed, it may leave that draft behind, with a name that begins `negative-draft`.
+- The C tool makes or replaces a file only once the whole negative or chart is saved beside it and the report is written, so the output may be the photograph itself. That needs a folder that it can write to. If it's killed, it may leave that draft behind, with a name that begins `negative-draft`.
+- If the picture or the report can't be written in full, the C tool exits with 2, even where it would have exited with 1. If only its last step fails, which gives the draft its name, the report has already been printed. A file behind standard output is put back as it was, but a pipe or a device may have had part of the picture.
 - A replaced file keeps its owner, group, whole mode and access list, and gains no list from its folder. If the C tool can't keep one of those, it says which, leaves the file as it was and exits with 2.
 - If the negative goes to standard output, the C tool's report goes to standard error.
 - The C tool refuses a PGM file with bytes after its last pixel, even a second picture. It allows white space there, unless the first pixel could be white space or a comment from the header.

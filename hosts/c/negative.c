@@ -4,10 +4,12 @@
 //     negative --chart COLUMNS ROWS SIDE CHART.pgm
 //
 // It exits with 0 if it wrote the negative or the chart, 1 if the strip has too few tones or too many
-// spoiled patches, and 2 for bad input or a failed save.
+// spoiled patches, and 2 for bad input or a failed write. Unless it exits with 0, the output is as it was.
 #include <ctype.h>
 #include <errno.h>
+#include <fcntl.h>
 #include <limits.h>
+#include <signal.h>
 #include <stdio.h>
 #include <stdlib.h>
 #include <string.h>
@@ -21,7 +23,7 @@ static void undo_save(void);
 static _Noreturn void give_up(const char *path, const char *why) {
   undo_save();
   fprintf(stderr, "negative: %s: %s\n", path, why);
-  exit(2);
+  _exit(2);  // `exit` would flush what's left of a picture.
 }
 
 static FILE *open_file(const char *path, const char *mode) {
@@ -166,13 +168,52 @@ static void keep_access(const char *target, const char *draft, int descriptor, c
   if (now.status.st_mode != old.status.st_mode || !have_same_list(&now, &old)) cannot_keep(path, "mode", error);
 }
 
-// ---- Saving ----
+// ---- Saving. Until a save is finished, giving up puts the output back as it was ----
 
-static char draft[] = "negative-draft.XXXXXX";
-static bool has_draft;
+// The old file may be the artist's only photograph, so it stays until a whole draft can take its place.
+static struct {
+  bool exists;
+  char name[64];
+  const char *target;
+} draft;
+
+// Standard output is already open, so a file behind it can't be replaced, and has to be mended instead.
+static struct {
+  bool is_file;
+  off_t position, size;
+  size_t tail_size;
+  void *tail;  // These are the bytes that the picture may overwrite.
+} old_output;
 
 static void undo_save(void) {
-  if (has_draft) unlink(draft);
+  if (draft.exists) unlink(draft.name);
+  if (!old_output.is_file) return;
+
+  if (ftruncate(STDOUT_FILENO, old_output.size) != 0) perror("negative: can't restore standard output");
+  lseek(STDOUT_FILENO, old_output.position, SEEK_SET);
+  for (size_t done = 0; done < old_output.tail_size;) {
+    ssize_t size = pwrite(STDOUT_FILENO, (char *)old_output.tail + done, old_output.tail_size - done,
+      old_output.position + done);
+    if (size <= 0) break;  // The picture can't have got past here either.
+    done += size;
+  }
+}
+
+static void remember_standard_output(const char *path, off_t size) {
+  old_output.position = lseek(STDOUT_FILENO, 0, SEEK_CUR);
+  old_output.size = size;
+  if (old_output.position < size && !(fcntl(STDOUT_FILENO, F_GETFL) & O_APPEND)) {
+    old_output.tail_size = size - old_output.position;
+    old_output.tail = malloc(old_output.tail_size);
+    if (!old_output.tail) give_up(path, "too large for memory");
+
+    FILE *file = open_file(path, "rb");
+    if (fseeko(file, old_output.position, SEEK_SET) != 0 || fread(old_output.tail, old_output.tail_size, 1, file) != 1) {
+      give_up(path, "can't be read, so it couldn't be put back after a failure");
+    }
+    fclose(file);
+  }
+  old_output.is_file = true;
 }
 
 // Moves to the folder of the file that a path leads to, through any links, and returns its name there.
@@ -189,25 +230,33 @@ static const char *enter_folder_of(const char *path) {
     }
 
     ssize_t size = readlink(name, link, sizeof link - 1);
-    if (size < 0 && errno == EINVAL) return name;
+    if (size < 0 && *name && (errno == EINVAL || errno == ENOENT)) return name;
     if (size < 0) give_up(path, strerror(errno));
     snprintf(target, sizeof target, "%.*s", (int)size, link);
   }
   give_up(path, strerror(ELOOP));
 }
 
-// The old file may be the artist's only photograph, so it stays until a whole draft can take its place.
-static void replace_file(const char *path, Picture *picture) {
-  const char *target = enter_folder_of(path);
-  if (access(target, W_OK) != 0) give_up(path, strerror(errno));
-  int descriptor = mkstemp(draft);
-  if (descriptor < 0) give_up(path, strerror(errno));
-  has_draft = true;
+// mkstemp always makes a private file, but a new picture gets what the umask or its folder gives.
+static int create_draft(mode_t mode, const char *path) {
+  for (unsigned attempt = 0;; attempt++) {
+    snprintf(draft.name, sizeof draft.name, "negative-draft.%ld.%u", (long)getpid(), attempt);
+    int descriptor = open(draft.name, O_WRONLY | O_CREAT | O_EXCL, mode);
+    draft.exists = descriptor >= 0;
+    if (draft.exists) return descriptor;
+    if (errno != EEXIST) give_up(path, strerror(errno));
+  }
+}
 
+static void write_draft(const char *path, bool is_replacing, Picture *picture) {
+  draft.target = enter_folder_of(path);
+  if (is_replacing && access(draft.target, W_OK) != 0) give_up(path, strerror(errno));
+
+  int descriptor = create_draft(is_replacing ? 0600 : 0666, path);
   FILE *file = fdopen(descriptor, "wb");
   if (!file || !write_picture(file, picture)) give_up(path, strerror(errno));
-  keep_access(target, draft, descriptor, path);
-  if (fsync(descriptor) != 0 || fclose(file) != 0 || rename(draft, target) != 0) give_up(path, strerror(errno));
+  if (is_replacing) keep_access(draft.target, draft.name, descriptor, path);
+  if (fsync(descriptor) != 0 || fclose(file) != 0) give_up(path, strerror(errno));
 }
 
 static bool is_standard_output(const char *path) {
@@ -216,16 +265,31 @@ static bool is_standard_output(const char *path) {
     named.st_ino == output.st_ino;
 }
 
-static void save_picture(const char *path, Picture *picture) {
+// A network disk may not fail until a descriptor is closed, and this stream has to stay open.
+static bool has_arrived(FILE *stream) {
+  return fflush(stream) == 0 && !ferror(stream) && close(dup(fileno(stream))) == 0;
+}
+
+// This may change the working folder, so no other path can be opened afterward.
+static void begin_save(const char *path, Picture *picture) {
   struct stat old;
-  if (is_standard_output(path)) {
-    if (!write_picture(stdout, picture)) give_up(path, strerror(errno));
-  } else if (stat(path, &old) == 0 && S_ISREG(old.st_mode)) {
-    replace_file(path, picture);
+  bool exists = stat(path, &old) == 0;
+  if (!exists && errno != ENOENT) give_up(path, strerror(errno));
+
+  if (exists && is_standard_output(path)) {
+    if (S_ISREG(old.st_mode)) remember_standard_output(path, old.st_size);
+    if (!write_picture(stdout, picture) || !has_arrived(stdout)) give_up(path, strerror(errno));
+  } else if (!exists || S_ISREG(old.st_mode)) {
+    write_draft(path, exists, picture);
   } else {
     FILE *file = open_file(path, "wb");
     if (!write_picture(file, picture) || fclose(file) != 0) give_up(path, strerror(errno));
   }
+}
+
+// This can't be undone, so it has to be the last thing that may fail.
+static void finish_save(const char *path) {
+  if (draft.exists && rename(draft.name, draft.target) != 0) give_up(path, strerror(errno));
 }
 
 // ---- The patch file. A line is a patch's x, y, width, height and ink in percent, or a chart ----
@@ -383,7 +447,8 @@ static void save_chart(const char *columns, const char *rows, const char *cell_s
   if (drawn.kind != sunprint_ChartPictureOrChartRefusal_ok) give_up("--chart", chart_refusals[drawn.failed]);
 
   sunprint_U8List pixels = drawn.ok.pixels;
-  save_picture(path, &(Picture){drawn.ok.width, drawn.ok.height, 255, pixels.size, pixels.data});
+  begin_save(path, &(Picture){drawn.ok.width, drawn.ok.height, 255, pixels.size, pixels.data});
+  finish_save(path);
   sunprint_drop_ChartPicture(&drawn.ok);
 }
 
@@ -418,6 +483,10 @@ static void print_lists(FILE *report, sunprint_Findings found, sunprint_PatchSli
 }
 
 int main(int argc, char **argv) {
+  // These would kill the tool at a failed write, before it could say why or undo its save.
+  signal(SIGPIPE, SIG_IGN);
+  signal(SIGXFSZ, SIG_IGN);
+
   if (argc > 1 && strcmp(argv[1], "--chart") == 0) {
     if (argc != 6) give_up("usage", "negative --chart COLUMNS ROWS SIDE CHART.pgm");
     save_chart(argv[2], argv[3], argv[4], argv[5]);
@@ -443,7 +512,7 @@ int main(int argc, char **argv) {
   sunprint_CalibrationOrRefusal result = convert(&strip, patches, max_ink, &photo);
   bool is_made = result.kind == sunprint_CalibrationOrRefusal_ok;
   if (is_made) {
-    save_picture(argv[4], &photo);
+    begin_save(argv[4], &photo);
     fprintf(report, "Distinguishable tones: %lld\n", (long long)result.ok.findings.tones);
     fprintf(report, "Usable ink: %.0f%% to %.0f%%\n", percent_of(result.ok.darkest.ink),
       percent_of(result.ok.lightest.ink));
@@ -472,6 +541,9 @@ int main(int argc, char **argv) {
   } else {
     give_up(argv[1], "its size doesn't match its pixels");
   }
+
+  if (!has_arrived(report)) give_up("the report", strerror(errno));
+  if (is_made) finish_save(argv[4]);
 
   free(strip.pixels);
   free((void *)patches.data);
