@@ -1,8 +1,9 @@
 // Makes the C library's calls fail for the tests of the tool, which load this by LD_PRELOAD.
 //
 // FAULT="CALL FIRST LAST ERRNO" fails those calls of one function, counting from 1. With an ERRNO of 0,
-// they do nothing but say that they worked, and with -1 they kill the tool. With FAULT_CARD set, the disk
-// acts as a memory card, whose files all have the same owner and mode.
+// they do nothing but say that they worked, and with -1 they kill the tool.
+// FAULT_CARD makes the disk act as a memory card, whose files all have the same owner and mode.
+// FAULT_LARGEST_BLOCK is the most bytes of memory that can be had at once.
 #define _GNU_SOURCE
 #include <dlfcn.h>
 #include <errno.h>
@@ -79,3 +80,19 @@ int fclose(FILE *file) {
 int fsync(int file) { return fails("fsync") ? -1 : REAL(fsync)(file); }
 
 int rename(const char *from, const char *to) { return fails("rename") ? -1 : REAL(rename)(from, to); }
+
+// dlsym may allocate, so these go by glibc's own names. To FAULT, all three are `malloc`.
+void *__libc_malloc(size_t size), *__libc_calloc(size_t count, size_t size), *__libc_realloc(void *block, size_t size);
+
+static bool lacks(size_t size) {
+  const char *most = getenv("FAULT_LARGEST_BLOCK");
+  if (!most || size <= strtoull(most, NULL, 10)) return fails("malloc");
+  errno = ENOMEM;
+  return true;
+}
+
+void *malloc(size_t size) { return lacks(size) ? NULL : __libc_malloc(size); }
+
+void *calloc(size_t count, size_t size) { return lacks(count * size) ? NULL : __libc_calloc(count, size); }
+
+void *realloc(void *block, size_t size) { return lacks(size) ? NULL : __libc_realloc(block, size); }

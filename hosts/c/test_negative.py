@@ -746,6 +746,16 @@ class FailedWrites(unittest.TestCase):
                     self.assertRegex(done.stderr, f"^negative: ({out}|the report): Input/output error\n$")
 
 
+class Memory(unittest.TestCase):
+    def test_a_patch_that_is_too_large_to_measure_is_reported(self):
+        # There's room for the scan, but not for its patch in 16 bits.
+        with inputs(scan=b"P5\n2000 2000\n255\n" + bytes(2000 * 2000), patches="0 0 2000 2000 0") as folder:
+            before = contents(folder)
+            done = call(folder, "new.pgm", env={"LD_PRELOAD": FAULTS, "FAULT_LARGEST_BLOCK": "5000000"})
+            self.assertEqual((done.returncode, done.stdout, done.stderr), (2, b"", b"negative: scan.pgm: too large for memory\n"))
+            self.assertTrue(contents(folder) == before)
+
+
 def squares(columns, tones):
     """Returns a scan with a square of 16 pixels for each tone."""
     width, height = 16 * columns, 16 * len(tones) // columns
