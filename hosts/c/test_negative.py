@@ -755,6 +755,30 @@ class Memory(unittest.TestCase):
             self.assertEqual((done.returncode, done.stdout, done.stderr), (2, b"", b"negative: scan.pgm: too large for memory\n"))
             self.assertTrue(contents(folder) == before)
 
+    def test_wherever_it_runs_out_the_tool_says_so_and_writes_nothing(self):
+        chart = {"scan": MISSED_SIXTH, "patches": "0 0 16 16 100\nchart 4 3 0 0 64 0 64 48 0 48"}
+        for save, out, files in [
+            (call, "photo.pgm", chart),
+            (lambda *args, **options: call(*args, flags=["--max-ink", "90"], **options), "new.pgm", {}),
+            (call, "/dev/null", {"photo": row([0, 1], 65535)}),
+            (call, "new.pgm", {"scan": row([40] * 6)}),
+            (draw_in, "photo.pgm", {}),
+        ]:
+            with inputs(**files) as folder:
+                before = contents(folder)
+                done = save(folder, out)
+                usual = done.returncode, done.stdout, done.stderr, contents(folder)
+
+            calls = calls_of("malloc", save, out, **files)
+            self.assertGreater(calls, 0)
+            for first, stays_out in product(range(1, calls + 1), [False, True]):
+                with self.subTest(out=out, first=first, stays_out=stays_out), inputs(**files) as folder:
+                    done = save(folder, out, env=failing("malloc", errno.ENOMEM, first, 2**30 if stays_out else first))
+                    # The C library can do without a stream's buffer.
+                    if (done.returncode, done.stdout, done.stderr, contents(folder)) != usual:
+                        self.assertRegex(done.stderr, rb"^negative: \S+: too large for memory\n$")
+                        self.assertEqual((done.returncode, done.stdout, contents(folder)), (2, b"", before))
+
 
 def squares(columns, tones):
     """Returns a scan with a square of 16 pixels for each tone."""
