@@ -59,6 +59,7 @@
 - In the patch file, a line `chart COLUMNS ROWS X1 Y1 X2 Y2 X3 Y3 X4 Y4` stands for that chart's patches, at that place in the list, and each counts when patches are numbered. The word is in lower case.
 - The C tool makes or replaces a file only once the whole negative or chart is saved beside it and the report is written, so the output may be the photograph itself. That needs a folder that it can write to. If it's killed, it may leave that draft behind, with a name that begins `negative-draft`.
 - If the picture or the report can't be written in full, the C tool exits with 2, even where it would have exited with 1. If only its last step fails, which gives the draft its name, the report has already been printed. A file behind standard output is put back as it was, but a pipe or a device may have had part of the picture.
+- Wherever memory runs out, the C tool says `too large for memory`, writes nothing and exits with 2. If that's while it measures or converts, it names the scan.
 - A replaced file keeps its owner, group, whole mode and access list, and gains no list from its folder. If the C tool can't keep one of those, it says which, leaves the file as it was and exits with 2.
 - If the negative goes to standard output, the C tool's report goes to standard error.
 - The C tool refuses a PGM file with bytes after its last pixel, even a second picture. It allows white space there, unless the first pixel could be white space or a comment from the header.

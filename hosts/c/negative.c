@@ -4,7 +4,8 @@
 //     negative --chart COLUMNS ROWS SIDE CHART.pgm
 //
 // It exits with 0 if it wrote the negative or the chart, 1 if the strip has too few tones or too many
-// spoiled patches, and 2 for bad input or a failed write. Unless it exits with 0, the output is as it was.
+// spoiled patches, and 2 for bad input, a failed write or a lack of memory. Unless it exits with 0, the
+// output is as it was.
 #include <ctype.h>
 #include <errno.h>
 #include <fcntl.h>
@@ -26,9 +27,17 @@ static _Noreturn void give_up(const char *path, const char *why) {
   _exit(2);  // `exit` would flush what's left of a picture.
 }
 
+static const char *reason_for(int error) { return error == ENOMEM ? "too large for memory" : strerror(error); }
+
+// Each call of the library that allocates goes in this, since it would otherwise abort if memory ran out.
+#define WITHIN_MEMORY(path, ...) \
+  do { \
+    if (sunprint_TRY(NULL, __VA_ARGS__) != sunprint_RETURNED) give_up(path, reason_for(ENOMEM)); \
+  } while (0)
+
 static FILE *open_file(const char *path, const char *mode) {
   FILE *file = fopen(path, mode);
-  if (!file) give_up(path, strerror(errno));
+  if (!file) give_up(path, reason_for(errno));
   return file;
 }
 
@@ -87,7 +96,7 @@ static Picture read_picture(const char *path) {
 
   picture.size = (size_t)picture.width * picture.height;
   picture.pixels = calloc(picture.size, pixel_bytes(&picture));
-  if (!picture.pixels) give_up(path, "too large for memory");
+  if (!picture.pixels) give_up(path, reason_for(ENOMEM));
   if (fread(picture.pixels, pixel_bytes(&picture), picture.size, file) != picture.size) {
     give_up(path, "ends before its last pixel");
   }
@@ -117,13 +126,13 @@ typedef struct {
 
 static _Noreturn void cannot_keep(const char *path, const char *part, int error) {
   char why[200];
-  snprintf(why, sizeof why, "can't keep its %s: %s", part, strerror(error));
+  snprintf(why, sizeof why, "can't keep its %s: %s", part, reason_for(error));
   give_up(path, why);
 }
 
 // `path` is the output as the artist named it, for messages.
 static void read_access(const char *file, Access *access, const char *path) {
-  if (stat(file, &access->status) != 0) give_up(path, strerror(errno));
+  if (stat(file, &access->status) != 0) give_up(path, reason_for(errno));
 
   // A disk has one of these kinds of list, or neither.
   access->list_name = "system.posix_acl_access";
@@ -205,12 +214,12 @@ static void remember_standard_output(const char *path, off_t size) {
   if (old_output.position < size && !(fcntl(STDOUT_FILENO, F_GETFL) & O_APPEND)) {
     old_output.tail_size = size - old_output.position;
     old_output.tail = malloc(old_output.tail_size);
-    if (!old_output.tail) give_up(path, "too large for memory");
+    if (!old_output.tail) give_up(path, reason_for(ENOMEM));
 
     FILE *file = open_file(path, "rb");
-    if (fseeko(file, old_output.position, SEEK_SET) != 0 || fread(old_output.tail, old_output.tail_size, 1, file) != 1) {
-      give_up(path, "can't be read, so it couldn't be put back after a failure");
-    }
+    bool is_read = fseeko(file, old_output.position, SEEK_SET) == 0 &&
+      fread(old_output.tail, old_output.tail_size, 1, file) == 1;
+    if (!is_read) give_up(path, "can't be read, so it couldn't be put back after a failure");
     fclose(file);
   }
   old_output.is_file = true;
@@ -226,15 +235,15 @@ static const char *enter_folder_of(const char *path) {
     char *slash = strrchr(target, '/'), *name = slash ? slash + 1 : target;
     if (slash) {
       *slash = '\0';
-      if (chdir(slash == target ? "/" : target) != 0) give_up(path, strerror(errno));
+      if (chdir(slash == target ? "/" : target) != 0) give_up(path, reason_for(errno));
     }
 
     ssize_t size = readlink(name, link, sizeof link - 1);
     if (size < 0 && *name && (errno == EINVAL || errno == ENOENT)) return name;
-    if (size < 0) give_up(path, strerror(errno));
+    if (size < 0) give_up(path, reason_for(errno));
     snprintf(target, sizeof target, "%.*s", (int)size, link);
   }
-  give_up(path, strerror(ELOOP));
+  give_up(path, reason_for(ELOOP));
 }
 
 // mkstemp always makes a private file, but a new picture gets what the umask or its folder gives.
@@ -244,19 +253,19 @@ static int create_draft(mode_t mode, const char *path) {
     int descriptor = open(draft.name, O_WRONLY | O_CREAT | O_EXCL, mode);
     draft.exists = descriptor >= 0;
     if (draft.exists) return descriptor;
-    if (errno != EEXIST) give_up(path, strerror(errno));
+    if (errno != EEXIST) give_up(path, reason_for(errno));
   }
 }
 
 static void write_draft(const char *path, bool is_replacing, Picture *picture) {
   draft.target = enter_folder_of(path);
-  if (is_replacing && access(draft.target, W_OK) != 0) give_up(path, strerror(errno));
+  if (is_replacing && access(draft.target, W_OK) != 0) give_up(path, reason_for(errno));
 
   int descriptor = create_draft(is_replacing ? 0600 : 0666, path);
   FILE *file = fdopen(descriptor, "wb");
-  if (!file || !write_picture(file, picture)) give_up(path, strerror(errno));
+  if (!file || !write_picture(file, picture)) give_up(path, reason_for(errno));
   if (is_replacing) keep_access(draft.target, draft.name, descriptor, path);
-  if (fsync(descriptor) != 0 || fclose(file) != 0) give_up(path, strerror(errno));
+  if (fsync(descriptor) != 0 || fclose(file) != 0) give_up(path, reason_for(errno));
 }
 
 static bool is_standard_output(const char *path) {
@@ -274,22 +283,22 @@ static bool has_arrived(FILE *stream) {
 static void begin_save(const char *path, Picture *picture) {
   struct stat old;
   bool exists = stat(path, &old) == 0;
-  if (!exists && errno != ENOENT) give_up(path, strerror(errno));
+  if (!exists && errno != ENOENT) give_up(path, reason_for(errno));
 
   if (exists && is_standard_output(path)) {
     if (S_ISREG(old.st_mode)) remember_standard_output(path, old.st_size);
-    if (!write_picture(stdout, picture) || !has_arrived(stdout)) give_up(path, strerror(errno));
+    if (!write_picture(stdout, picture) || !has_arrived(stdout)) give_up(path, reason_for(errno));
   } else if (!exists || S_ISREG(old.st_mode)) {
     write_draft(path, exists, picture);
   } else {
     FILE *file = open_file(path, "wb");
-    if (!write_picture(file, picture) || fclose(file) != 0) give_up(path, strerror(errno));
+    if (!write_picture(file, picture) || fclose(file) != 0) give_up(path, reason_for(errno));
   }
 }
 
 // This can't be undone, so it has to be the last thing that may fail.
 static void finish_save(const char *path) {
-  if (draft.exists && rename(draft.name, draft.target) != 0) give_up(path, strerror(errno));
+  if (draft.exists && rename(draft.name, draft.target) != 0) give_up(path, reason_for(errno));
 }
 
 // ---- The patch file. A line is a patch's x, y, width, height and ink in percent, or a chart ----
@@ -361,7 +370,7 @@ static ssize_t read_line(char **line, size_t *capacity, FILE *file, const char *
     if (size == *capacity) {
       *capacity = 2 * size + 80;
       *line = realloc(*line, *capacity);
-      if (!*line) give_up(path, "too large for memory");
+      if (!*line) give_up(path, reason_for(ENOMEM));
     }
     if (c == '\n' || c == '\r' || c == EOF) break;
     (*line)[size++] = c;
@@ -380,7 +389,7 @@ static _Noreturn void give_up_at(const char *path, size_t line_number, const cha
 
 static void append(sunprint_PatchSlice *patches, const sunprint_Patch *more, size_t count, const char *path) {
   sunprint_Patch *all = realloc((void *)patches->data, (patches->size + count) * sizeof *all);
-  if (!all) give_up(path, "too large for memory");
+  if (!all) give_up(path, reason_for(ENOMEM));
   memcpy(all + patches->size, more, count * sizeof *all);
   *patches = (sunprint_PatchSlice){all, patches->size + count};
 }
@@ -406,7 +415,8 @@ static sunprint_PatchSlice read_patches(const char *path) {
         give_up_at(path, number, "isn't", "chart, columns, rows, and x and y for four corners, in whole numbers");
       }
 
-      sunprint_PatchListOrChartRefusal found = sunprint_Chart_patches(&chart, &corners);
+      sunprint_PatchListOrChartRefusal found;
+      WITHIN_MEMORY(path, found = sunprint_Chart_patches(&chart, &corners));
       if (found.kind != sunprint_PatchListOrChartRefusal_ok) {
         give_up_at(path, number, "is refused:", chart_refusals[found.failed]);
       }
@@ -421,7 +431,7 @@ static sunprint_PatchSlice read_patches(const char *path) {
     }
   }
 
-  if (ferror(file)) give_up(path, strerror(errno));
+  if (ferror(file)) give_up(path, reason_for(errno));
   free(line);
   fclose(file);
   return patches;
@@ -439,11 +449,8 @@ static void save_chart(const char *columns, const char *rows, const char *cell_s
   }
   if (!parse_argument(cell_side, &side)) give_up("--chart", chart_refusals[sunprint_ChartRefusal_bad_side]);
 
-  // The largest chart takes 612 MB, and outside sunprint_TRY a lack of memory would abort.
   sunprint_ChartPictureOrChartRefusal drawn;
-  if (sunprint_TRY(NULL, drawn = sunprint_Chart_draw(&chart, side)) != sunprint_RETURNED) {
-    give_up(path, "too large for memory");
-  }
+  WITHIN_MEMORY(path, drawn = sunprint_Chart_draw(&chart, side));
   if (drawn.kind != sunprint_ChartPictureOrChartRefusal_ok) give_up("--chart", chart_refusals[drawn.failed]);
 
   sunprint_U8List pixels = drawn.ok.pixels;
@@ -455,15 +462,19 @@ static void save_chart(const char *columns, const char *rows, const char *cell_s
 // ---- The call ----
 
 static sunprint_CalibrationOrRefusal convert(
-  const Picture *strip, sunprint_PatchSlice patches, uint16_t max_ink, Picture *photo) {
+  const Picture *strip, sunprint_PatchSlice patches, uint16_t max_ink, Picture *photo, const char *scan_path) {
   sunprint_Scan scan = {.width = strip->width, .height = strip->height, .stride = strip->width};
   scan.pixels = strip->white == 255
     ? (sunprint_Pixels){.kind = sunprint_Pixels_gray8, .gray8 = {strip->pixels, strip->size}}
     : (sunprint_Pixels){.kind = sunprint_Pixels_gray16, .gray16 = {strip->pixels, strip->size}};
 
-  return photo->white == 255
-    ? sunprint_make_negative8_up_to(&scan, patches, max_ink, (sunprint_MutableBytes){photo->pixels, photo->size})
-    : sunprint_make_negative16_up_to(&scan, patches, max_ink, (sunprint_MutableU16Slice){photo->pixels, photo->size});
+  sunprint_MutableBytes narrow = {photo->pixels, photo->size};
+  sunprint_MutableU16Slice wide = {photo->pixels, photo->size};
+  sunprint_CalibrationOrRefusal result;
+  WITHIN_MEMORY(scan_path, result = photo->white == 255
+    ? sunprint_make_negative8_up_to(&scan, patches, max_ink, narrow)
+    : sunprint_make_negative16_up_to(&scan, patches, max_ink, wide));
+  return result;
 }
 
 static double percent_of(uint16_t ink) { return ink / 655.35; }
@@ -509,7 +520,7 @@ int main(int argc, char **argv) {
   Picture photo = read_picture(argv[3]);
   FILE *report = is_standard_output(argv[4]) ? stderr : stdout;
 
-  sunprint_CalibrationOrRefusal result = convert(&strip, patches, max_ink, &photo);
+  sunprint_CalibrationOrRefusal result = convert(&strip, patches, max_ink, &photo, argv[1]);
   bool is_made = result.kind == sunprint_CalibrationOrRefusal_ok;
   if (is_made) {
     begin_save(argv[4], &photo);
@@ -542,7 +553,7 @@ int main(int argc, char **argv) {
     give_up(argv[1], "its size doesn't match its pixels");
   }
 
-  if (!has_arrived(report)) give_up("the report", strerror(errno));
+  if (!has_arrived(report)) give_up("the report", reason_for(errno));
   if (is_made) finish_save(argv[4]);
 
   free(strip.pixels);

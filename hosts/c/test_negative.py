@@ -365,7 +365,8 @@ class Saving(unittest.TestCase):
                 fits = room == len(negative)
                 if fits:
                     target = (folder / out).resolve()
-                    expected |= {name: negative for name in [*expected, "new.pgm"] if (folder / name).resolve() == target}
+                    names = [*expected, "new.pgm"]
+                    expected |= {name: negative for name in names if (folder / name).resolve() == target}
 
                 done = call(folder, out, preexec_fn=with_room_for(room, on_overflow))
                 self.assertEqual(done.returncode, 0 if fits else 2)
@@ -647,7 +648,8 @@ class Names(unittest.TestCase):
             self.assertEqual(os.readlink("a/second", dir_fd=start), "../a/" + "n" * 255)
 
     def test_one_that_the_system_refuses_is_reported(self):
-        for out, error in [("n" * 256, errno.ENAMETOOLONG), ("loop", errno.ELOOP), (".", errno.EISDIR), ("", errno.ENOENT)]:
+        refusals = {"n" * 256: errno.ENAMETOOLONG, "loop": errno.ELOOP, ".": errno.EISDIR, "": errno.ENOENT}
+        for out, error in refusals.items():
             with self.subTest(out=out), inputs() as folder:
                 (folder / "loop").symlink_to("loop")
                 before = set(folder.iterdir())
@@ -752,7 +754,8 @@ class Memory(unittest.TestCase):
         with inputs(scan=b"P5\n2000 2000\n255\n" + bytes(2000 * 2000), patches="0 0 2000 2000 0") as folder:
             before = contents(folder)
             done = call(folder, "new.pgm", env={"LD_PRELOAD": FAULTS, "FAULT_LARGEST_BLOCK": "5000000"})
-            self.assertEqual((done.returncode, done.stdout, done.stderr), (2, b"", b"negative: scan.pgm: too large for memory\n"))
+            message = b"negative: scan.pgm: too large for memory\n"
+            self.assertEqual((done.returncode, done.stdout, done.stderr), (2, b"", message))
             self.assertTrue(contents(folder) == before)
 
     def test_wherever_it_runs_out_the_tool_says_so_and_writes_nothing(self):
