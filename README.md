@@ -3,7 +3,7 @@ A library for C that makes negatives for cyanotypes. Give it a scan of a printed
 
 It reads each patch by its median, so brush streaks are ignored. It leaves out spoiled patches, pools others that came out in the wrong order, drops the flat ends, and inverts the response that's left. If the strip shows fewer than five distinguishable tones, or more than a quarter of its patches are spoiled, it leaves the photograph alone. With those refusals, as with a negative, it lists the flat patches and the spoiled ones. NOTES.md has the finer rules.
 
-If your film only takes so much ink, give that as a limit. The usable range then ends there, and the whole photograph is fitted under it, so no highlights are clipped.
+If your film only takes so much ink, give that as a limit. The usable range then ends there, and the whole photograph is fitted under it, so no highlights are clipped. Patches beyond the first ink that reaches the limit are ignored, so smears there do no harm.
 
 It can also draw a test chart, and find that chart's patches in a crooked scan from four corners. The chart has each ink at two opposite places, to cancel an uneven coat.
 
@@ -15,8 +15,9 @@ Two patches clash if one reads at least 30 levels of 255 lighter than the other,
 - A chart's columns, rows and corners are believed, and its mark isn't read. Wrong ones may give a poor negative with no refusal. The chart in the example below, given as 7 by 6, is accepted, and its ramp strays by 58 levels of 255.
 - A chart has 1 to 32 columns, 1 to 32 rows, and 9 to 512 cells, and is drawn with cells of 1 to 1000 pixels a side. The largest takes 612 MB.
 - The library's inks are out of 65535. Inks out of 100, 255 or 1023 are refused, because a usable range has to span 4 levels of 255. Inks out of 4095 can get past that, and give a very thin negative.
-- An ink limit has to be at least 4 levels of 255 above black's ink, or it's refused. The tones are counted over the whole strip, so a limit that's only a little higher is accepted, and gives a print that's dark all over. An 8-bit negative may be up to half a level over the limit.
-- The tool only replaces a file if it can keep its owner, group, mode and access list. Otherwise it says why, leaves the file as it was and exits with 2. So you can't replace a colleague's file, even if you may write to it, unless you're root. Save under a new name instead. A memory card, which has no permissions, is fine. The tool reads access lists as Linux keeps them, so it needs Linux.
+- If no patch has just the limit's ink, the first ink above the limit still counts, and may be smeared. It can then shorten the range, spoil a good patch or get the strip refused. So put the limit at a patch's ink if you can.
+- An ink limit has to leave five tones among the patches that count, and be at least 4 levels of 255 above black's ink, or it's refused. An 8-bit negative may be up to half a level over the limit.
+- The tool only replaces a file if it can keep its owner, group, mode and access list. Otherwise it says why, leaves the file as it was and exits with 2. So you can't replace a colleague's file, even if you may write to it, unless you're root. Save under a new name instead. A memory card, which has no permissions, is fine. The tool reads access lists as Linux keeps them, so it needs Linux. It knows POSIX and NFSv4 lists, but not a Windows share's, or a security label.
 
 ## Try it
 Build the library, and the small tool that calls it:
@@ -42,7 +43,7 @@ To limit the ink, put `--max-ink` and a percentage from 0 to 100 before the four
 
     dist/negative --max-ink 70 tmp/demo/crooked.pgm tmp/demo/corners.txt tmp/demo/photo.pgm tmp/demo/negative.pgm
 
-The tool reads binary PGM files of 8 or 16 bits. It exits with 0 if it wrote the negative or the chart, 1 if the strip has too few tones or too many spoiled patches, and 2 for bad input, a limit that's too low or a failed save.
+The tool reads binary PGM files of 8 or 16 bits. It exits with 0 if it wrote the negative or the chart, 1 if the strip has too few tones or too many spoiled patches, and 2 for bad input, a limit that's too low, a lack of memory, or a picture or report that couldn't be written in full. Unless it exits with 0, the output file is as it was, or still absent, so the command can be run again. A pipe or a device may already have had part of the picture.
 
 ## Call it from C
 ```c
@@ -92,7 +93,7 @@ int main(void) {
 |-|-|
 | `make_negative8`, `make_negative16` | Reads a strip, and converts a photograph. The scan may have either depth |
 | `calibrate` | Reads a strip, and returns its usable range, its flat and spoiled patches and a curve |
-| `calibrate_up_to`, `make_negative8_up_to`, `make_negative16_up_to` | The same, with an ink limit out of 65535 after the patches. One that's too low is refused as `low_ink_limit` |
+| `calibrate_up_to`, `make_negative8_up_to`, `make_negative16_up_to` | The same, with an ink limit out of 65535 after the patches. One that leaves too few tones is refused as `too_few_tones`, and one that leaves too little ink as `low_ink_limit` |
 | `Curve_convert8`, `Curve_convert16` | Converts more photographs, or one a row at a time. Threads can share a curve |
 | `Curve_ink_for` | Returns the ink for one tone, as for drawing the curve |
 | `measure` | Returns the tone that each patch printed, even if it's spoiled |
@@ -125,10 +126,11 @@ These hold for every scan, list of patches and photograph, in `calibrate`, `make
 
 These hold for every ink limit, in the three `_up_to` calls.
 - **Never over the limit (15).** No tone of the curve and no pixel of a 16-bit negative has more ink than the limit. No pixel of an 8-bit negative is more than half a level over. Charts have no limit, and are drawn up to full ink.
-- **A high limit (16).** If the usable range doesn't pass it, the curve, the range and the findings are just those with no limit. A strip that's refused with no limit gets the same refusal from `calibrate_up_to` with any.
-- **A lower limit (5, 6).** The range ends at the limit, with the tone that's on the fit's straight line there, rounded down. Black keeps its ink, white gets just the limit, and the tones between are even, as above.
-- **Too low a limit (8).** A usable strip is refused just when the limit is less than 4 levels of 255 above black's ink, and the photograph is then untouched.
-- **The rest.** All else in the first list still holds, but "A clean strip" is only proved where the limit doesn't shorten the range. The fit and the findings are those of the whole strip. So patches above the limit still count, and smeared ones can shorten the range or get the strip refused.
+- **Smears (17).** A patch counts unless some other has less ink and already reaches the limit. If two scans differ only in the patches that don't count, `calibrate_up_to` gives the same curve, range and findings, or the same refusal. Those patches are in neither list, and the others keep their numbers.
+- **A high limit (16).** If no patch passes it, `calibrate_up_to` gives just the curve, the range and the findings that `calibrate` does, or the same refusal.
+- **A lower limit (5, 6).** If the range of the patches that count passes the limit, it ends there, with the tone that's on the fit's straight line there, rounded down. Black keeps its ink, white gets just the limit, and the tones between are even, as above.
+- **Too low a limit (8).** If the patches that count are usable, the strip is refused just when the limit is less than 4 levels of 255 above black's ink, and the photograph is then untouched.
+- **The rest.** All else in the first list holds of the patches that count, but "A clean strip" is only proved where their range doesn't pass the limit. A patch that's empty or outside the scan is refused even if it doesn't count.
 
 These hold for every chart, side and set of corners.
 - **The picture.** `Chart_draw` refuses just what's outside the limits, and otherwise each pixel has the ink of its cell or of the frame.
@@ -137,7 +139,7 @@ These hold for every chart, side and set of corners.
 - **No crash (14).** Neither call panics, and both always end.
 
 The proofs stop at these places:
-- Nothing proves that a print has five tones that can be told apart. They're counted over the whole strip, and "No blank negative" is only about ink. Under a low limit, the whole print may look like one tone.
+- Nothing proves that a print has five tones that can be told apart. They're counted over the patches that count, the last of which may be above the limit, and "No blank negative" is only about ink.
 - Evenness is in the scan's own values, with no gamma or color profile applied.
 - A cell is where the corners put it. Nothing checks them against the scan, or allows for a sheet that was cockled.
 - The range and evenness are about 16-bit inks. An 8-bit negative is proved to have the nearest inks that it can hold, which may be half a level off, even past an end of the range.
@@ -145,8 +147,9 @@ The proofs stop at these places:
 
 ## What's only tested
 - That the negative prints evenly on a paper that curves between its patches. The simulated papers have grain and streaks. With 21 equal steps, a 16-bit ramp keeps within 1% of full scale of a straight line. With 11 to 256 inks, uneven steps, repeats and either depth of scan, it strays by at most 0.8% more than the paper bends between its patches. No real print has been measured.
-- That under an ink limit, with 21 equal steps, a ramp also strays by at most 0.8% more than the paper bends, and that the inks are spread in equal steps if the limit leaves a range of just one tone.
+- That under an ink limit, with 21 equal steps, a ramp also strays by at most 0.8% more than the paper bends.
 - That the fit is the least-squares one. It's compared with a textbook formula.
 - That the order of the patches doesn't change the count of tones or which patches are flat, and that `make_negative8` then gives the same pixels.
 - That a chart cancels an uneven coat. In the example above, the printed ramp strays by at most 4 levels of 255.
-- The C tool, with its `--chart`, its `--max-ink` and its reading of the patch file, and calls from C, including those from several threads. test/hosts.sh builds and tests both, and needs cc and python3.
+- The C tool, with its `--chart`, its `--max-ink` and its reading of the patch file, and calls from C, including those from several threads. test/hosts.sh builds and tests both, and needs cc, glibc and python3.
+- That the tool keeps a replaced file's owner, group, mode and access list (18), and that a failed write or a lack of memory leaves the output as it was (19). The tests of owners only run as root. hosts/c/faults.c stands in for a memory card, a lack of memory and a user who can't give a file away. No real card or NFS disk has been tried.
