@@ -7,7 +7,7 @@ If your film only takes so much ink, give that as a limit. The usable range then
 
 It can also draw a test chart, and find that chart's patches in a crooked scan from four corners. The chart has each ink at two opposite places, to cancel an uneven coat.
 
-Two patches clash if one reads at least 30 levels of 255 lighter than the other, though it has the same ink or less. Those with the most clashes are set aside as spoiled, until none has more than one.
+Two patches clash if one reads at least 30 levels of 255 lighter than the other, though it has the same ink or less. All those with the most clashes are set aside as spoiled, and the rest are counted again, until none has more than one.
 
 ## Limits
 - A scan can't always show which patch is wrong. A bad patch that clashes with fewer than two others is still pooled, and good patches may be left out where bad ones lie together or the coat is very uneven.
@@ -108,7 +108,7 @@ The proofs are about the library, and the C tool is only tested. The numbers are
 These hold for every scan, list of patches and photograph, in `calibrate`, `make_negative8` and `make_negative16`.
 - **Order (1, 2).** A lighter tone never gets less ink, and equal values give equal values. That's also true of `Curve_convert8` and `Curve_convert16`.
 - **Streaks (4).** A patch reads as the median of its own pixels, here and in `measure`. So if more than half of it lies between two tones, so does its reading.
-- **Spoiled patches (9, 10, 11).** Just the patches that the rule in NOTES.md spoils are left out, whatever their order. A patch with fewer than two clashes is never one of them. Striking them from the list gives the same curve, and spoils no more.
+- **Spoiled patches (9, 10).** Just the patches that the rule for clashes spoils are left out, whatever their order. A patch with fewer than two clashes is never one of them. Striking them from the list gives the same curve, and spoils no more.
 - **The fit.** Each patch that's left counts once, in one pool. Its fitted tone is that pool's mean, rounded down, and more ink never has a darker one. Different inks share a pool only if they came out in the wrong order: wherever the pool is split between two inks, the side with less ink printed lighter on average.
 - **The usable range (5).** It runs from the most ink whose fitted tone looks like the darkest, to the least whose fitted tone looks like the lightest. Black gets the first of those inks, white gets the second, and the other tones fall between.
 - **Evenness (6).** Equal steps in the photograph print as equal steps, to within one step of ink in 65535, on a paper that follows the fit. Such a paper responds in straight lines from one end of the range, through each pool at its mean ink, to the other end.
@@ -121,26 +121,26 @@ These hold for every scan, list of patches and photograph, in `calibrate`, `make
   5. The usable range spans less than 4 levels of ink in 255.
 - **Findings (3).** A strip that's accepted, or refused for its tones or spoiled patches, comes with a count and two lists. The count is the most fitted tones that can all be told apart. One list has just the spoiled patches, and the other has just those of the rest whose fitted tone looks like another ink's. Each patch comes once, in rising order.
 - **No blank negative (8).** Black and white get inks that are at least 4 levels of 255 apart, at either depth and from any curve.
-- **The patches' order (13).** It never changes whether a strip is accepted, or the curve that `calibrate` returns.
+- **The patches' order (12).** It never changes whether a strip is accepted, or the curve that `calibrate` returns.
 - **No crash (7).** The library doesn't panic, and those three calls always end.
 
 These hold for every ink limit, in the three `_up_to` calls.
-- **Never over the limit (15).** No tone of the curve and no pixel of a 16-bit negative has more ink than the limit. No pixel of an 8-bit negative is more than half a level over. Charts have no limit, and are drawn up to full ink.
-- **Smears (17).** A patch counts unless some other has less ink and already reaches the limit. If two scans differ only in the patches that don't count, `calibrate_up_to` gives the same curve, range and findings, or the same refusal. Those patches are in neither list, and the others keep their numbers.
-- **A high limit (16).** If no patch passes it, `calibrate_up_to` gives just the curve, the range and the findings that `calibrate` does, or the same refusal.
+- **Never over the limit (13).** No tone of the curve and no pixel of a 16-bit negative has more ink than the limit. No pixel of an 8-bit negative is more than half a level over. Charts have no limit, and are drawn up to full ink.
+- **Smears (9).** A patch counts unless some other has less ink and already reaches the limit. If two scans differ only in the patches that don't count, `calibrate_up_to` gives the same curve, range and findings, or the same refusal. Those patches are in neither list, and the others keep their numbers.
+- **A high limit (14).** If no patch passes it, `calibrate_up_to` gives just the curve, the range and the findings that `calibrate` does, or the same refusal.
 - **A lower limit (5, 6).** If the range of the patches that count passes the limit, it ends there, with the tone that's on the fit's straight line there, rounded down. Black keeps its ink, white gets just the limit, and the tones between are even, as above.
 - **Too low a limit (8).** If the patches that count are usable, the strip is refused just when the limit is less than 4 levels of 255 above black's ink, and the photograph is then untouched.
 - **The rest.** All else in the first list holds of the patches that count, but "A clean strip" is only proved where their range doesn't pass the limit. A patch that's empty or outside the scan is refused even if it doesn't count.
 
 These hold for every chart, side and set of corners.
 - **The picture.** `Chart_draw` refuses just what's outside the limits, and otherwise each pixel has the ink of its cell or of the frame.
-- **Its patches (12).** `Chart_patches` gives one for each cell, in order. Each is wholly inside its own cell, and has the ink that's drawn there. It's the largest upright square with an odd side that's centered on the pixel holding the cell's center, and leaves an eighth of the cell clear at each side. The call refuses just what NOTES.md says, and names the first reason.
-- **The opposite corner (13).** Starting there gives the same refusal, or the same patches in reverse. So an accepted strip gives the same curve, whatever other patches are listed with them, with any limit or none.
-- **No crash (14).** Neither call panics, and both always end.
+- **Its patches (11).** `Chart_patches` gives one for each cell, in order. Each is wholly inside its own cell, and has the ink that's drawn there. It's the largest upright square with an odd side that's centered on the pixel holding the cell's center, and leaves an eighth of the cell clear at each side. The call refuses just what NOTES.md says, and names the first reason.
+- **The opposite corner (12).** Starting there gives the same refusal, or the same patches in reverse. So an accepted strip gives the same curve, whatever other patches are listed with them, with any limit or none.
+- **No crash (7).** Neither call panics, and both always end.
 
 The proofs stop at these places:
 - Nothing proves that a print has five tones that can be told apart. They're counted over the patches that count, the last of which may be above the limit, and "No blank negative" is only about ink.
-- Evenness is in the scan's own values, with no gamma or color profile applied.
+- Evenness is in the scan's own values, with no gamma or color profile applied. So the scan should be encoded as the photograph is.
 - A cell is where the corners put it. Nothing checks them against the scan, or allows for a sheet that was cockled.
 - The range and evenness are about 16-bit inks. An 8-bit negative is proved to have the nearest inks that it can hold, which may be half a level off, even past an end of the range.
 - C's pointers and sizes are taken to be true. It's checked on every call that `pixels.kind` is valid, and that the photograph shares no memory with the scan or the patches. The process aborts if that check fails or memory runs out, unless the call is inside `sunprint_TRY`.
@@ -152,4 +152,4 @@ The proofs stop at these places:
 - That the order of the patches doesn't change the count of tones or which patches are flat, and that `make_negative8` then gives the same pixels.
 - That a chart cancels an uneven coat. In the example above, the printed ramp strays by at most 4 levels of 255.
 - The C tool, with its `--chart`, its `--max-ink` and its reading of the patch file, and calls from C, including those from several threads. test/hosts.sh builds and tests both, and needs cc, glibc and python3.
-- That the tool keeps a replaced file's owner, group, mode and access list (18), and that a failed write or a lack of memory leaves the output as it was (19). The tests of owners only run as root. hosts/c/faults.c stands in for a memory card, a lack of memory and a user who can't give a file away. No real card or NFS disk has been tried.
+- That the tool keeps a replaced file's owner, group, mode and access list (15), and that a failed write or a lack of memory leaves the output as it was (16). The tests of owners only run as root. hosts/c/faults.c stands in for a memory card, a lack of memory and a user who can't give a file away. No real card or NFS disk has been tried.

@@ -103,8 +103,8 @@ fn clash(a: Reading, b: Reading) -> Bool {
     or (b.ink <= a.ink and Int(b.tone) - a.tone >= clash_gap)
 }
 
-// The rest of this file is the rule as NOTES.md gives it. The claims have their own copy, so that a
-// slip in the code breaks a proof.
+// The rest of this file is the rule as README.md gives it. The claims have their own copy, so that
+// a slip in the code breaks a proof.
 
 spec fn is_too_light(a: Reading, b: Reading) -> Bool {
   a.tone - b.tone >= 30 * 257 and a.ink <= b.ink

@@ -288,7 +288,7 @@ fn indexes_where(readings: [Reading], is_listed: pure fn(Reading) -> Bool) -> Li
 }
 
 // The rest of this file defines the words that the claims above use. Its limits are written out as
-// NOTES.md gives them, so that a slip in one of the code's constants breaks a proof.
+// README.md gives them, so that a slip in one of the code's constants breaks a proof.
 
 spec fn is_readable(scan: Scan, patches: [Patch]) -> Bool {
   scan.has_all_its_rows() and patches.all(patch => scan.contains(patch))
