@@ -314,6 +314,13 @@ const steep_middle: List<u8> = [40, 60, 100, 180, 220, 240]
 const blocked_shadows: List<u8> = [40, 40, 60, 140, 200, 240]
 const three_quarters: u16 = 49_151
 
+test "inks out of 4095 are accepted, and give a very thin negative" {
+  patches = row_of_patches(6).map(patch => Patch { ..patch, ink: u16(patch.x * 819) })
+  var photo: List<u8> = [0, 255]
+  expect make_negative8(scan_of(steep_middle), patches, edit photo).findings.tones == 6
+  expect photo == [255, 239]
+}
+
 // Returns what a strip shows under a limit, and the negative of an 8-bit photograph.
 fn limited_to(max_ink: u16, tones: [u8], percents: [u8], photo: [u8]) -> (Calibration, List<u8>) {
   var negative = copy photo

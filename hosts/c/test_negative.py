@@ -80,6 +80,23 @@ class Tool(unittest.TestCase):
         )
         self.assertEqual(run(scan=row([40, 40, 41, 140, 240, 238])), (1, report, None))
 
+    def test_a_list_with_no_patches_gives_no_negative(self):
+        report = "Distinguishable tones: 0. A negative needs 5, so none was made.\nFlat patches: none\n"
+        self.assertEqual(run(patches="# a comment\n"), (1, report, None))
+
+    def test_a_tie_draws_a_contour_and_a_near_tie_does_not(self):
+        for third, negative in [(140, [153, 102]), (141, [129, 128])]:
+            outcome = run(scan=row([40, 80, third, 140, 200, 240]), photo=row([127, 128]))
+            self.assertEqual(outcome, made(5, "0% to 100%", "3 (40%), 4 (60%)", negative))
+
+    def test_a_blot_on_the_clear_patch_is_believed(self):
+        rest, light_end = [40, 40, 60, 100, 140, 180, 220, 240, 240, 240], "9 (80%), 10 (90%), 11 (100%)"
+        for first, expected in [
+            (40, made(7, "20% to 80%", f"1 (0%), 2 (10%), 3 (20%), {light_end}", [204, 166, 51])),
+            (10, made(8, "0% to 80%", f"2 (10%), 3 (20%), {light_end}", [255, 184, 51])),
+        ]:
+            self.assertEqual(run_limited(None, [first, *rest], TENTHS), expected)
+
     def test_a_bad_picture_is_refused(self):
         for photo, why in [
             (b"", "not a binary PGM"),
@@ -213,6 +230,13 @@ class InkLimit(unittest.TestCase):
     def test_the_first_ink_above_it_can_be_spoiled(self):
         report = "Distinguishable tones: 8\nUsable ink: 0% to 70%\nFlat patches: none\nSpoiled patches: 9 (80%)\n"
         self.assertEqual(run_limited(75, UP_TO_THE_SMEARS + [60] * 3, TENTHS), (0, report, row([255, 219, 76])))
+
+    def test_the_next_ink_does_not_count_in_place_of_a_spoiled_one(self):
+        outcome = run_limited(75, UP_TO_THE_SMEARS + [220], [*TENTHS[:8], 90])
+        self.assertEqual(outcome, made(9, "0% to 75%", "none", [255, 217, 64]))
+
+        report = "Distinguishable tones: 8\nUsable ink: 0% to 70%\nFlat patches: none\nSpoiled patches: 9 (80%)\n"
+        self.assertEqual(run_limited(75, UP_TO_THE_SMEARS + [60, 220], TENTHS[:10]), (0, report, row([255, 219, 76])))
 
     def test_it_is_written_and_rounded_as_the_ink_of_a_patch(self):
         white = row([65535], 65535)
@@ -403,6 +427,13 @@ class Saving(unittest.TestCase):
             (folder / "photo.pgm").chmod(0o640)
             self.assertEqual(call(folder, "photo.pgm").returncode, 0)
             self.assertEqual((folder / "photo.pgm").stat().st_mode & 0o777, 0o640)
+
+    def test_another_hard_link_keeps_the_old_picture(self):
+        with inputs(scan=row(STEEP_MIDDLE), photo=row([0, 51, 255])) as folder:
+            os.link(folder / "photo.pgm", folder / "other.pgm")
+            self.assertEqual(call(folder, "photo.pgm").returncode, 0)
+            self.assertEqual((folder / "photo.pgm").read_bytes(), row([255, 179, 0]))
+            self.assertEqual((folder / "other.pgm").read_bytes(), row([0, 51, 255]))
 
     def test_a_piped_negative_holds_just_the_picture(self):
         with inputs() as folder:
@@ -809,6 +840,12 @@ class ChartLines(unittest.TestCase):
     def test_a_thinning_coat_cancels_out_from_either_corner(self):
         self.assertEqual(run_chart(CHART_LINE), CHART_OUTCOME)
         self.assertEqual(run_chart("chart 3 3 48 48 0 48 0 0 48 0"), CHART_OUTCOME)
+
+    def test_its_patches_count_under_a_limit_as_any_others_do(self):
+        too_few = "Distinguishable tones: 4. A negative needs 5, so none was made.\nFlat patches: none\n"
+        for percent, expected in [("90", made(5, "0% to 90%", "none", [255, 209, 25])), ("74", (1, too_few, None))]:
+            outcome = run(flags=["--max-ink", percent], scan=THINNING_COAT, patches=CHART_LINE, photo=row([0, 51, 255]))
+            self.assertEqual(outcome, expected)
 
     def test_only_the_patches_have_to_be_inside_the_scan(self):
         self.assertEqual(run_chart(CHART_LINE.replace("48", "49")), CHART_OUTCOME)
