@@ -62,6 +62,10 @@ ssize_t getxattr(const char *path, const char *name, void *value, size_t size) {
   return fails("getxattr") || card_refuses(ENOTSUP) ? -1 : REAL(getxattr)(path, name, value, size);
 }
 
+ssize_t fgetxattr(int file, const char *name, void *value, size_t size) {
+  return fails("fgetxattr") || card_refuses(ENOTSUP) ? -1 : REAL(fgetxattr)(file, name, value, size);
+}
+
 int fsetxattr(int file, const char *name, const void *value, size_t size, int flags) {
   return fails("fsetxattr") || card_refuses(ENOTSUP) ? failure() : REAL(fsetxattr)(file, name, value, size, flags);
 }
@@ -79,7 +83,9 @@ int fclose(FILE *file) {
 
 int fsync(int file) { return fails("fsync") ? -1 : REAL(fsync)(file); }
 
-int rename(const char *from, const char *to) { return fails("rename") ? -1 : REAL(rename)(from, to); }
+int renameat(int from_folder, const char *from, int to_folder, const char *to) {
+  return fails("renameat") ? -1 : REAL(renameat)(from_folder, from, to_folder, to);
+}
 
 // dlsym may allocate, so these go by glibc's own names. To FAULT, all three are `malloc`.
 void *__libc_malloc(size_t size), *__libc_calloc(size_t count, size_t size), *__libc_realloc(void *block, size_t size);

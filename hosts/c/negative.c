@@ -6,6 +6,7 @@
 // It exits with 0 if it wrote the negative or the chart, 1 if the strip has too few tones or too many
 // spoiled patches, and 2 for bad input, a failed write or a lack of memory. Unless it exits with 0, the
 // output is as it was.
+#define _GNU_SOURCE  // This is for O_PATH.
 #include <ctype.h>
 #include <errno.h>
 #include <fcntl.h>
@@ -19,11 +20,8 @@
 #include <unistd.h>
 #include "sunprint.h"
 
-static void undo_save(void);
-
-static _Noreturn void give_up(const char *path, const char *why) {
-  undo_save();
-  fprintf(stderr, "negative: %s: %s\n", path, why);
+static _Noreturn void give_up(const char *subject, const char *why) {
+  fprintf(stderr, "negative: %s: %s\n", subject, why);
   _exit(2);  // `exit` would flush what's left of a picture.
 }
 
@@ -124,25 +122,29 @@ typedef struct {
   char list[XATTR_SIZE_MAX];
 } Access;
 
-static _Noreturn void cannot_keep(const char *path, const char *part, int error) {
-  char why[200];
+static const char *cannot_keep(const char *part, int error) {
+  static char why[200];
   snprintf(why, sizeof why, "can't keep its %s: %s", part, reason_for(error));
-  give_up(path, why);
+  return why;
 }
 
-// `path` is the output as the artist named it, for messages.
-static void read_access(const char *file, Access *access, const char *path) {
-  if (stat(file, &access->status) != 0) give_up(path, reason_for(errno));
+// Reads the file at `path`, or the open one if that's NULL.
+static ssize_t read_list(const char *path, int descriptor, const char *name, Access *access) {
+  access->list_name = name;
+  return path ? getxattr(path, name, access->list, sizeof access->list)
+              : fgetxattr(descriptor, name, access->list, sizeof access->list);
+}
+
+// Reads the file at `path`, or the open one if that's NULL. It returns NULL, or why it couldn't.
+static const char *read_access(const char *path, int descriptor, Access *access) {
+  if ((path ? stat(path, &access->status) : fstat(descriptor, &access->status)) != 0) return reason_for(errno);
 
   // A disk has one of these kinds of list, or neither.
-  access->list_name = "system.posix_acl_access";
-  ssize_t size = getxattr(file, access->list_name, access->list, sizeof access->list);
-  if (size < 0 && errno == ENOTSUP) {
-    access->list_name = "system.nfs4_acl";
-    size = getxattr(file, access->list_name, access->list, sizeof access->list);
-  }
-  if (size < 0 && errno != ENODATA && errno != ENOTSUP) cannot_keep(path, "access list", errno);
+  ssize_t size = read_list(path, descriptor, "system.posix_acl_access", access);
+  if (size < 0 && errno == ENOTSUP) size = read_list(path, descriptor, "system.nfs4_acl", access);
+  if (size < 0 && errno != ENODATA && errno != ENOTSUP) return cannot_keep("access list", errno);
   access->list_size = size < 0 ? 0 : size;
+  return NULL;
 }
 
 static bool have_same_list(const Access *a, const Access *b) {
@@ -152,120 +154,145 @@ static bool have_same_list(const Access *a, const Access *b) {
 // Returns what to blame if a call turns out to have had no effect.
 static int error_from(int result) { return result == 0 ? EPERM : errno; }
 
-// Gives a private draft the target's owner, group, list and mode. Each step is judged by what the draft
-// then has, since a memory card refuses calls that it doesn't need, and some disks ignore them. The order
-// lets nobody else in on the way, and the mode is last because the other steps change it.
-static void keep_access(const char *target, const char *draft, int descriptor, const char *path) {
-  static Access old, now;
-  read_access(target, &old, path);
+// Gives a private draft the owner, group, access list and mode of the file at `path`. It returns NULL, or
+// why it couldn't.
+//
+// Each step is judged by what the draft then has, since a memory card refuses calls that it doesn't need,
+// and some disks ignore them. The order lets nobody else in on the way, and the mode is last because the
+// other steps change it.
+static const char *keep_access(const char *path, int draft) {
+  static Access old, now;  // Each takes 64 KB.
+  const char *why = read_access(path, -1, &old);
+  if (why) return why;
 
-  int error = error_from(fchown(descriptor, old.status.st_uid, old.status.st_gid));
-  read_access(draft, &now, path);
+  int error = error_from(fchown(draft, old.status.st_uid, old.status.st_gid));
+  if ((why = read_access(NULL, draft, &now))) return why;
   if (now.status.st_uid != old.status.st_uid || now.status.st_gid != old.status.st_gid) {
-    cannot_keep(path, "owner and group", error);
+    return cannot_keep("owner and group", error);
   }
 
   // The draft may have got a list from its folder.
-  error = error_from(old.list_size > 0 ? fsetxattr(descriptor, old.list_name, old.list, old.list_size, 0)
-                                       : fremovexattr(descriptor, old.list_name));
-  read_access(draft, &now, path);
-  if (!have_same_list(&now, &old)) cannot_keep(path, "access list", error);
+  error = error_from(old.list_size > 0 ? fsetxattr(draft, old.list_name, old.list, old.list_size, 0)
+                                       : fremovexattr(draft, old.list_name));
+  if ((why = read_access(NULL, draft, &now))) return why;
+  if (!have_same_list(&now, &old)) return cannot_keep("access list", error);
 
-  if (now.status.st_mode == old.status.st_mode) return;
-  error = error_from(fchmod(descriptor, old.status.st_mode & 07777));
-  read_access(draft, &now, path);
-  if (now.status.st_mode != old.status.st_mode || !have_same_list(&now, &old)) cannot_keep(path, "mode", error);
+  if (now.status.st_mode == old.status.st_mode) return NULL;
+  error = error_from(fchmod(draft, old.status.st_mode & 07777));
+  if ((why = read_access(NULL, draft, &now))) return why;
+  return now.status.st_mode == old.status.st_mode && have_same_list(&now, &old) ? NULL : cannot_keep("mode", error);
 }
 
-// ---- Saving. Until a save is finished, giving up puts the output back as it was ----
+// ---- Saving. Until a save is finished, it can be undone ----
 
 // The old file may be the artist's only photograph, so it stays until a whole draft can take its place.
-static struct {
+typedef struct {
   bool exists;
-  char name[64];
-  const char *target;
-} draft;
+  int folder;  // This is open, or is AT_FDCWD. Both names are in it.
+  char name[64], target[PATH_MAX];
+} Draft;
 
 // Standard output is already open, so a file behind it can't be replaced, and has to be mended instead.
-static struct {
+typedef struct {
   bool is_file;
   off_t position, size;
   size_t tail_size;
   void *tail;  // These are the bytes that the picture may overwrite.
-} old_output;
+} OldOutput;
 
-static void undo_save(void) {
-  if (draft.exists) unlink(draft.name);
-  if (!old_output.is_file) return;
+typedef struct {
+  const char *path;  // This is the output as the artist named it.
+  Draft draft;
+  OldOutput old_output;
+} Save;
 
-  if (ftruncate(STDOUT_FILENO, old_output.size) != 0) perror("negative: can't restore standard output");
-  lseek(STDOUT_FILENO, old_output.position, SEEK_SET);
-  for (size_t done = 0; done < old_output.tail_size;) {
-    ssize_t size = pwrite(STDOUT_FILENO, (char *)old_output.tail + done, old_output.tail_size - done,
-      old_output.position + done);
+static void restore_standard_output(const OldOutput *old) {
+  if (ftruncate(STDOUT_FILENO, old->size) != 0) perror("negative: can't restore standard output");
+  lseek(STDOUT_FILENO, old->position, SEEK_SET);
+  for (size_t done = 0; done < old->tail_size;) {
+    ssize_t size = pwrite(STDOUT_FILENO, (char *)old->tail + done, old->tail_size - done, old->position + done);
     if (size <= 0) break;  // The picture can't have got past here either.
     done += size;
   }
 }
 
-static void remember_standard_output(const char *path, off_t size) {
-  old_output.position = lseek(STDOUT_FILENO, 0, SEEK_CUR);
-  old_output.size = size;
-  if (old_output.position < size && !(fcntl(STDOUT_FILENO, F_GETFL) & O_APPEND)) {
-    old_output.tail_size = size - old_output.position;
-    old_output.tail = malloc(old_output.tail_size);
-    if (!old_output.tail) give_up(path, reason_for(ENOMEM));
-
-    FILE *file = open_file(path, "rb");
-    bool is_read = fseeko(file, old_output.position, SEEK_SET) == 0 &&
-      fread(old_output.tail, old_output.tail_size, 1, file) == 1;
-    if (!is_read) give_up(path, "can't be read, so it couldn't be put back after a failure");
-    fclose(file);
-  }
-  old_output.is_file = true;
+// Puts the output back as it was, and then gives up.
+static _Noreturn void abandon_save(const Save *save, const char *subject, const char *why) {
+  if (save->draft.exists) unlinkat(save->draft.folder, save->draft.name, 0);
+  if (save->old_output.is_file) restore_standard_output(&save->old_output);
+  give_up(subject, why);
 }
 
-// Moves to the folder of the file that a path leads to, through any links, and returns its name there.
-// A path that was built from this one might be too long, though this one isn't.
-static const char *enter_folder_of(const char *path) {
+static _Noreturn void fail_save(const Save *save, int error) { abandon_save(save, save->path, reason_for(error)); }
+
+static OldOutput remember_standard_output(const char *path, off_t size) {
+  OldOutput old = {.is_file = true, .position = lseek(STDOUT_FILENO, 0, SEEK_CUR), .size = size};
+  if (old.position >= size || fcntl(STDOUT_FILENO, F_GETFL) & O_APPEND) return old;
+
+  old.tail_size = size - old.position;
+  old.tail = malloc(old.tail_size);
+  if (!old.tail) give_up(path, reason_for(ENOMEM));
+
+  FILE *file = open_file(path, "rb");
+  bool is_read = fseeko(file, old.position, SEEK_SET) == 0 && fread(old.tail, old.tail_size, 1, file) == 1;
+  if (!is_read) give_up(path, "can't be read, so it couldn't be put back after a failure");
+  fclose(file);
+  return old;
+}
+
+static void close_folder(int folder) {
+  if (folder != AT_FDCWD) close(folder);
+}
+
+// Finds the folder and the name of the file that the output leads to, through any links. It goes a folder
+// at a time, since a path that was built from the output's might be too long, though that one isn't.
+static void find_target(Save *save) {
   enum { MOST_LINKS = 40 };  // Linux follows no more.
-  static char target[PATH_MAX], link[PATH_MAX];
-  snprintf(target, sizeof target, "%s", path);
+  Draft *draft = &save->draft;
+  char rest[PATH_MAX];
+  snprintf(rest, sizeof rest, "%s", save->path);
   for (int links = 0; links <= MOST_LINKS; links++) {
-    char *slash = strrchr(target, '/'), *name = slash ? slash + 1 : target;
+    char *slash = strrchr(rest, '/');
+    strcpy(draft->target, slash ? slash + 1 : rest);
     if (slash) {
       *slash = '\0';
-      if (chdir(slash == target ? "/" : target) != 0) give_up(path, reason_for(errno));
+      int folder = openat(draft->folder, slash == rest ? "/" : rest, O_PATH | O_DIRECTORY);
+      if (folder < 0) fail_save(save, errno);
+      close_folder(draft->folder);
+      draft->folder = folder;
     }
 
-    ssize_t size = readlink(name, link, sizeof link - 1);
-    if (size < 0 && *name && (errno == EINVAL || errno == ENOENT)) return name;
-    if (size < 0) give_up(path, reason_for(errno));
-    snprintf(target, sizeof target, "%.*s", (int)size, link);
+    ssize_t size = readlinkat(draft->folder, draft->target, rest, sizeof rest - 1);
+    if (size < 0 && *draft->target && (errno == EINVAL || errno == ENOENT)) return;
+    if (size < 0) fail_save(save, errno);
+    rest[size] = '\0';
   }
-  give_up(path, reason_for(ELOOP));
+  fail_save(save, ELOOP);
 }
 
 // mkstemp always makes a private file, but a new picture gets what the umask or its folder gives.
-static int create_draft(mode_t mode, const char *path) {
+static int create_draft(Save *save, mode_t mode) {
+  Draft *draft = &save->draft;
   for (unsigned attempt = 0;; attempt++) {
-    snprintf(draft.name, sizeof draft.name, "negative-draft.%ld.%u", (long)getpid(), attempt);
-    int descriptor = open(draft.name, O_WRONLY | O_CREAT | O_EXCL, mode);
-    draft.exists = descriptor >= 0;
-    if (draft.exists) return descriptor;
-    if (errno != EEXIST) give_up(path, reason_for(errno));
+    snprintf(draft->name, sizeof draft->name, "negative-draft.%ld.%u", (long)getpid(), attempt);
+    int descriptor = openat(draft->folder, draft->name, O_WRONLY | O_CREAT | O_EXCL, mode);
+    draft->exists = descriptor >= 0;
+    if (draft->exists) return descriptor;
+    if (errno != EEXIST) fail_save(save, errno);
   }
 }
 
-static void write_draft(const char *path, bool is_replacing, Picture *picture) {
-  draft.target = enter_folder_of(path);
-  if (is_replacing && access(draft.target, W_OK) != 0) give_up(path, reason_for(errno));
+static void write_draft(Save *save, bool is_replacing, Picture *picture) {
+  find_target(save);
+  if (is_replacing && faccessat(save->draft.folder, save->draft.target, W_OK, 0) != 0) fail_save(save, errno);
 
-  int descriptor = create_draft(is_replacing ? 0600 : 0666, path);
+  int descriptor = create_draft(save, is_replacing ? 0600 : 0666);
   FILE *file = fdopen(descriptor, "wb");
-  if (!file || !write_picture(file, picture)) give_up(path, reason_for(errno));
-  if (is_replacing) keep_access(draft.target, draft.name, descriptor, path);
-  if (fsync(descriptor) != 0 || fclose(file) != 0) give_up(path, reason_for(errno));
+  if (!file || !write_picture(file, picture)) fail_save(save, errno);
+
+  const char *why = is_replacing ? keep_access(save->path, descriptor) : NULL;
+  if (why) abandon_save(save, save->path, why);
+  if (fsync(descriptor) != 0 || fclose(file) != 0) fail_save(save, errno);
 }
 
 static bool is_standard_output(const char *path) {
@@ -279,26 +306,31 @@ static bool has_arrived(FILE *stream) {
   return fflush(stream) == 0 && !ferror(stream) && close(dup(fileno(stream))) == 0;
 }
 
-// This may change the working folder, so no other path can be opened afterward.
-static void begin_save(const char *path, Picture *picture) {
+// Writes the picture, or gives up. The caller then has to finish the save or abandon it.
+static Save begin_save(const char *path, Picture *picture) {
+  Save save = {.path = path, .draft.folder = AT_FDCWD};
   struct stat old;
   bool exists = stat(path, &old) == 0;
-  if (!exists && errno != ENOENT) give_up(path, reason_for(errno));
+  if (!exists && errno != ENOENT) fail_save(&save, errno);
 
   if (exists && is_standard_output(path)) {
-    if (S_ISREG(old.st_mode)) remember_standard_output(path, old.st_size);
-    if (!write_picture(stdout, picture) || !has_arrived(stdout)) give_up(path, reason_for(errno));
+    if (S_ISREG(old.st_mode)) save.old_output = remember_standard_output(path, old.st_size);
+    if (!write_picture(stdout, picture) || !has_arrived(stdout)) fail_save(&save, errno);
   } else if (!exists || S_ISREG(old.st_mode)) {
-    write_draft(path, exists, picture);
+    write_draft(&save, exists, picture);
   } else {
     FILE *file = open_file(path, "wb");
-    if (!write_picture(file, picture) || fclose(file) != 0) give_up(path, reason_for(errno));
+    if (!write_picture(file, picture) || fclose(file) != 0) fail_save(&save, errno);
   }
+  return save;
 }
 
 // This can't be undone, so it has to be the last thing that may fail.
-static void finish_save(const char *path) {
-  if (draft.exists && rename(draft.name, draft.target) != 0) give_up(path, reason_for(errno));
+static void finish_save(const Save *save) {
+  const Draft *draft = &save->draft;
+  if (draft->exists && renameat(draft->folder, draft->name, draft->folder, draft->target) != 0) fail_save(save, errno);
+  close_folder(draft->folder);
+  free(save->old_output.tail);
 }
 
 // ---- The patch file. A line is a patch's x, y, width, height and ink in percent, or a chart ----
@@ -454,8 +486,8 @@ static void save_chart(const char *columns, const char *rows, const char *cell_s
   if (drawn.kind != sunprint_ChartPictureOrChartRefusal_ok) give_up("--chart", chart_refusals[drawn.failed]);
 
   sunprint_U8List pixels = drawn.ok.pixels;
-  begin_save(path, &(Picture){drawn.ok.width, drawn.ok.height, 255, pixels.size, pixels.data});
-  finish_save(path);
+  Save save = begin_save(path, &(Picture){drawn.ok.width, drawn.ok.height, 255, pixels.size, pixels.data});
+  finish_save(&save);
   sunprint_drop_ChartPicture(&drawn.ok);
 }
 
@@ -523,11 +555,13 @@ int main(int argc, char **argv) {
   sunprint_CalibrationOrRefusal result = convert(&strip, patches, max_ink, &photo, argv[1]);
   bool is_made = result.kind == sunprint_CalibrationOrRefusal_ok;
   if (is_made) {
-    begin_save(argv[4], &photo);
+    Save save = begin_save(argv[4], &photo);
     fprintf(report, "Distinguishable tones: %lld\n", (long long)result.ok.findings.tones);
     fprintf(report, "Usable ink: %.0f%% to %.0f%%\n", percent_of(result.ok.darkest.ink),
       percent_of(result.ok.lightest.ink));
     print_lists(report, result.ok.findings, patches);
+    if (!has_arrived(report)) abandon_save(&save, "the report", reason_for(errno));
+    finish_save(&save);
     sunprint_drop_Calibration(&result.ok);
   } else if (result.failed.kind == sunprint_Refusal_too_few_tones) {
     sunprint_Findings found = result.failed.too_few_tones;
@@ -553,8 +587,7 @@ int main(int argc, char **argv) {
     give_up(argv[1], "its size doesn't match its pixels");
   }
 
-  if (!has_arrived(report)) give_up("the report", reason_for(errno));
-  if (is_made) finish_save(argv[4]);
+  if (!is_made && !has_arrived(report)) give_up("the report", reason_for(errno));
 
   free(strip.pixels);
   free((void *)patches.data);

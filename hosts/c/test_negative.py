@@ -397,7 +397,7 @@ class Saving(unittest.TestCase):
                 self.assertTrue(contents(folder) == expected)
 
     def test_a_tool_that_is_killed_leaves_only_its_draft(self):
-        for out, name in product(["photo.pgm", "new.pgm"], ["fflush", "fsync", "rename"]):
+        for out, name in product(["photo.pgm", "new.pgm"], ["fflush", "fsync", "renameat"]):
             with self.subTest(out=out, name=name), inputs() as folder:
                 before = contents(folder)
                 self.assertEqual(call(folder, out, env=failing(name, -1)).returncode, -signal.SIGKILL)
@@ -598,6 +598,7 @@ class Access(unittest.TestCase):
                 ("fchown", False, "owner and group", [errno.EPERM, errno.EDQUOT, 0]),
                 ("fchmod", False, "mode", [errno.EPERM, errno.ENOTSUP, 0]),
                 ("getxattr", True, "access list", [errno.EIO]),
+                ("fgetxattr", True, "access list", [errno.EIO]),
                 ("fsetxattr", True, "access list", [errno.ENOSPC, errno.ENOTSUP, 0]),
                 ("fremovexattr", False, "access list", [errno.EPERM, 0]),
             ],
@@ -768,10 +769,23 @@ class FailedWrites(unittest.TestCase):
                     self.assertEqual((done.returncode, os.lseek(caught.fileno(), 0, os.SEEK_CUR)), (2, start))
                 self.assertTrue(contents(folder) == before)
 
+    def test_a_draft_in_another_folder_is_removed_too(self):
+        for out, kind in product(["prints/old.pgm", "prints/new.pgm", "link.pgm"], DEAD_ENDS):
+            with self.subTest(out=out, kind=kind), inputs() as folder:
+                (folder / "prints").mkdir()
+                (folder / "prints/old.pgm").write_bytes(b"old")
+                (folder / "link.pgm").symlink_to("prints/old.pgm")
+                with dead_end(kind, "stdout") as (options, error):
+                    done = call(folder, out, text=True, **options)
+                self.assertEqual((done.returncode, done.stderr), (2, f"negative: the report: {os.strerror(error)}\n"))
+                self.assertEqual(contents(folder / "prints"), {"old.pgm": b"old"})
+
     def test_whichever_step_fails_the_output_is_as_it_was(self):
-        for (save, _), out, name in product(SAVES, ["photo.pgm", "new.pgm"], ["fflush", "fclose", "fsync", "rename"]):
+        for (save, _), out, name in product(SAVES, ["photo.pgm", "new.pgm"], ["fflush", "fclose", "fsync", "renameat"]):
             first = 4 if name == "fclose" and save is call else 1  # The three inputs are closed first.
-            for nth in range(first, calls_of(name, save, out) + 1):
+            last = calls_of(name, save, out)
+            self.assertGreaterEqual(last, first)
+            for nth in range(first, last + 1):
                 with self.subTest(out=out, name=name, nth=nth), inputs() as folder:
                     before = contents(folder)
                     done = save(folder, out, env=failing(name, errno.EIO, nth, nth), text=True)
