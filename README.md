@@ -23,7 +23,7 @@ Two patches clash if one reads at least 30 levels of 255 lighter than the other,
 Build the library, and the small tool that calls it:
 
     stet release sunprint.stet --lib c -o dist/c
-    cc -O2 -iquote dist/c hosts/c/negative.c dist/c/sunprint_rt.c dist/c/libsunprint.a -pthread -o dist/negative
+    cc -O2 -iquote dist/c hosts/c/negative.c hosts/c/tool/*.c dist/c/sunprint_rt.c dist/c/libsunprint.a -pthread -o dist/negative
 
 Draw a chart of 6 columns and 7 rows, with cells of 40 pixels. A simulated darkroom supplies a photograph, prints the chart on a coat that thickens by 15% across the sheet, and scans it askew:
 

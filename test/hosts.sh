@@ -5,13 +5,12 @@ set -e
 stet build --lib c sunprint.stet -o dist/c
 
 compile() {
-  cc -O2 -Wall -Wextra -Werror -iquote dist/c "hosts/c/$1.c" dist/c/sunprint_rt.c \
-    dist/c/libsunprint.a -pthread -o "dist/$1"
+  cc -O2 -Wall -Wextra -Werror -iquote dist/c "$@" dist/c/sunprint_rt.c dist/c/libsunprint.a -pthread
 }
 
-compile test_library
+compile -o dist/test_library hosts/c/test_library.c
 dist/test_library
 
-compile negative
+compile -o dist/negative hosts/c/negative.c hosts/c/tool/*.c
 cc -O2 -Wall -Wextra -Werror -shared -fPIC hosts/c/faults.c -ldl -o dist/faults.so
 python3 -B hosts/c/test_negative.py

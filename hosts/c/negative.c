@@ -6,332 +6,14 @@
 // It exits with 0 if it wrote the negative or the chart, 1 if the strip has too few tones or too many
 // spoiled patches, and 2 for bad input, a failed write or a lack of memory. Unless it exits with 0, the
 // output is as it was.
-#define _GNU_SOURCE  // This is for O_PATH.
 #include <ctype.h>
-#include <errno.h>
-#include <fcntl.h>
-#include <limits.h>
 #include <signal.h>
-#include <stdio.h>
 #include <stdlib.h>
 #include <string.h>
-#include <sys/stat.h>
-#include <sys/xattr.h>
-#include <unistd.h>
 #include "sunprint.h"
-
-static _Noreturn void give_up(const char *subject, const char *why) {
-  fprintf(stderr, "negative: %s: %s\n", subject, why);
-  _exit(2);  // `exit` would flush what's left of a picture.
-}
-
-static const char *reason_for(int error) { return error == ENOMEM ? "too large for memory" : strerror(error); }
-
-// Each call of the library that allocates goes in this, since it would otherwise abort if memory ran out.
-#define WITHIN_MEMORY(path, ...) \
-  do { \
-    if (sunprint_TRY(NULL, __VA_ARGS__) != sunprint_RETURNED) give_up(path, reason_for(ENOMEM)); \
-  } while (0)
-
-static FILE *open_file(const char *path, const char *mode) {
-  FILE *file = fopen(path, mode);
-  if (!file) give_up(path, reason_for(errno));
-  return file;
-}
-
-// Returns the next character of a header, in which a comment counts as the end of its line.
-static int header_char(FILE *file) {
-  int c = getc(file);
-  if (c == '#') while ((c = getc(file)) != '\n' && c != '\r' && c != EOF) {}
-  return c;
-}
-
-// Reads a whole number, with the white space before it and one character of white space after it.
-static bool read_number(FILE *file, uint32_t *number) {
-  int c;
-  while (isspace(c = header_char(file))) {}
-
-  uint64_t value = 0;
-  for (; isdigit(c) && value <= UINT32_MAX; c = header_char(file)) value = value * 10 + (c - '0');
-  *number = (uint32_t)value;
-  return isspace(c) && value <= UINT32_MAX;
-}
-
-// ---- Pictures, as binary PGM files ----
-
-typedef struct {
-  uint32_t width, height, white;
-  size_t size;
-  void *pixels;  // These are uint8_t if white is 255, and uint16_t if it's 65535.
-} Picture;
-
-static size_t pixel_bytes(const Picture *picture) { return picture->white == 255 ? 1 : 2; }
-
-// Turns 16-bit pixels from the file's byte order to this machine's, or back.
-static void swap_byte_order(Picture *picture) {
-  if (picture->white == 255) return;
-  const uint8_t *bytes = picture->pixels;
-  uint16_t *pixels = picture->pixels;
-  for (size_t i = 0; i < picture->size; i++) pixels[i] = bytes[2 * i] << 8 | bytes[2 * i + 1];
-}
-
-// Bytes that are left over mean that the header doesn't describe the pixels. White space is harmless,
-// unless the first pixel looks like more of the header, which would have shifted them all.
-static bool ends_cleanly(FILE *file, uint8_t first_byte) {
-  int c = getc(file);
-  bool may_be_shifted = isspace(first_byte) || first_byte == '#';
-  while (!may_be_shifted && isspace(c)) c = getc(file);
-  return c == EOF;
-}
-
-static Picture read_picture(const char *path) {
-  FILE *file = open_file(path, "rb");
-  Picture picture;
-  bool has_header = getc(file) == 'P' && getc(file) == '5' && read_number(file, &picture.width) &&
-    read_number(file, &picture.height) && read_number(file, &picture.white);
-  if (!has_header || picture.width == 0 || picture.height == 0) give_up(path, "not a binary PGM");
-  if (picture.white != 255 && picture.white != 65535) give_up(path, "not 8 or 16 bits deep");
-
-  picture.size = (size_t)picture.width * picture.height;
-  picture.pixels = calloc(picture.size, pixel_bytes(&picture));
-  if (!picture.pixels) give_up(path, reason_for(ENOMEM));
-  if (fread(picture.pixels, pixel_bytes(&picture), picture.size, file) != picture.size) {
-    give_up(path, "ends before its last pixel");
-  }
-  if (!ends_cleanly(file, *(uint8_t *)picture.pixels)) give_up(path, "has more bytes than its header says");
-
-  fclose(file);
-  swap_byte_order(&picture);
-  return picture;
-}
-
-// Returns whether it was all written. This leaves the pixels in the file's byte order.
-static bool write_picture(FILE *file, Picture *picture) {
-  swap_byte_order(picture);
-  fprintf(file, "P5\n%u %u\n%u\n", picture->width, picture->height, picture->white);
-  fwrite(picture->pixels, pixel_bytes(picture), picture->size, file);
-  return fflush(file) == 0 && !ferror(file);
-}
-
-// ---- Who can open a file ----
-
-typedef struct {
-  struct stat status;
-  const char *list_name;
-  size_t list_size;  // This is 0 if the file has no access list.
-  char list[XATTR_SIZE_MAX];
-} Access;
-
-static const char *cannot_keep(const char *part, int error) {
-  static char why[200];
-  snprintf(why, sizeof why, "can't keep its %s: %s", part, reason_for(error));
-  return why;
-}
-
-// Reads the file at `path`, or the open one if that's NULL.
-static ssize_t read_list(const char *path, int descriptor, const char *name, Access *access) {
-  access->list_name = name;
-  return path ? getxattr(path, name, access->list, sizeof access->list)
-              : fgetxattr(descriptor, name, access->list, sizeof access->list);
-}
-
-// Reads the file at `path`, or the open one if that's NULL. It returns NULL, or why it couldn't.
-static const char *read_access(const char *path, int descriptor, Access *access) {
-  if ((path ? stat(path, &access->status) : fstat(descriptor, &access->status)) != 0) return reason_for(errno);
-
-  // A disk has one of these kinds of list, or neither.
-  ssize_t size = read_list(path, descriptor, "system.posix_acl_access", access);
-  if (size < 0 && errno == ENOTSUP) size = read_list(path, descriptor, "system.nfs4_acl", access);
-  if (size < 0 && errno != ENODATA && errno != ENOTSUP) return cannot_keep("access list", errno);
-  access->list_size = size < 0 ? 0 : size;
-  return NULL;
-}
-
-static bool have_same_list(const Access *a, const Access *b) {
-  return a->list_size == b->list_size && memcmp(a->list, b->list, a->list_size) == 0;
-}
-
-// Returns what to blame if a call turns out to have had no effect.
-static int error_from(int result) { return result == 0 ? EPERM : errno; }
-
-// Gives a private draft the owner, group, access list and mode of the file at `path`. It returns NULL, or
-// why it couldn't.
-//
-// Each step is judged by what the draft then has, since a memory card refuses calls that it doesn't need,
-// and some disks ignore them. The order lets nobody else in on the way, and the mode is last because the
-// other steps change it.
-static const char *keep_access(const char *path, int draft) {
-  static Access old, now;  // Each takes 64 KB.
-  const char *why = read_access(path, -1, &old);
-  if (why) return why;
-
-  int error = error_from(fchown(draft, old.status.st_uid, old.status.st_gid));
-  if ((why = read_access(NULL, draft, &now))) return why;
-  if (now.status.st_uid != old.status.st_uid || now.status.st_gid != old.status.st_gid) {
-    return cannot_keep("owner and group", error);
-  }
-
-  // The draft may have got a list from its folder.
-  error = error_from(old.list_size > 0 ? fsetxattr(draft, old.list_name, old.list, old.list_size, 0)
-                                       : fremovexattr(draft, old.list_name));
-  if ((why = read_access(NULL, draft, &now))) return why;
-  if (!have_same_list(&now, &old)) return cannot_keep("access list", error);
-
-  if (now.status.st_mode == old.status.st_mode) return NULL;
-  error = error_from(fchmod(draft, old.status.st_mode & 07777));
-  if ((why = read_access(NULL, draft, &now))) return why;
-  return now.status.st_mode == old.status.st_mode && have_same_list(&now, &old) ? NULL : cannot_keep("mode", error);
-}
-
-// ---- Saving. Until a save is finished, it can be undone ----
-
-// The old file may be the artist's only photograph, so it stays until a whole draft can take its place.
-typedef struct {
-  bool exists;
-  int folder;  // This is open, or is AT_FDCWD. Both names are in it.
-  char name[64], target[PATH_MAX];
-} Draft;
-
-// Standard output is already open, so a file behind it can't be replaced, and has to be mended instead.
-typedef struct {
-  bool is_file;
-  off_t position, size;
-  size_t tail_size;
-  void *tail;  // These are the bytes that the picture may overwrite.
-} OldOutput;
-
-typedef struct {
-  const char *path;  // This is the output as the artist named it.
-  Draft draft;
-  OldOutput old_output;
-} Save;
-
-static void restore_standard_output(const OldOutput *old) {
-  if (ftruncate(STDOUT_FILENO, old->size) != 0) perror("negative: can't restore standard output");
-  lseek(STDOUT_FILENO, old->position, SEEK_SET);
-  for (size_t done = 0; done < old->tail_size;) {
-    ssize_t size = pwrite(STDOUT_FILENO, (char *)old->tail + done, old->tail_size - done, old->position + done);
-    if (size <= 0) break;  // The picture can't have got past here either.
-    done += size;
-  }
-}
-
-// Puts the output back as it was, and then gives up.
-static _Noreturn void abandon_save(const Save *save, const char *subject, const char *why) {
-  if (save->draft.exists) unlinkat(save->draft.folder, save->draft.name, 0);
-  if (save->old_output.is_file) restore_standard_output(&save->old_output);
-  give_up(subject, why);
-}
-
-static _Noreturn void fail_save(const Save *save, int error) { abandon_save(save, save->path, reason_for(error)); }
-
-static OldOutput remember_standard_output(const char *path, off_t size) {
-  OldOutput old = {.is_file = true, .position = lseek(STDOUT_FILENO, 0, SEEK_CUR), .size = size};
-  if (old.position >= size || fcntl(STDOUT_FILENO, F_GETFL) & O_APPEND) return old;
-
-  old.tail_size = size - old.position;
-  old.tail = malloc(old.tail_size);
-  if (!old.tail) give_up(path, reason_for(ENOMEM));
-
-  FILE *file = open_file(path, "rb");
-  bool is_read = fseeko(file, old.position, SEEK_SET) == 0 && fread(old.tail, old.tail_size, 1, file) == 1;
-  if (!is_read) give_up(path, "can't be read, so it couldn't be put back after a failure");
-  fclose(file);
-  return old;
-}
-
-static void close_folder(int folder) {
-  if (folder != AT_FDCWD) close(folder);
-}
-
-// Finds the folder and the name of the file that the output leads to, through any links. It goes a folder
-// at a time, since a path that was built from the output's might be too long, though that one isn't.
-static void find_target(Save *save) {
-  enum { MOST_LINKS = 40 };  // Linux follows no more.
-  Draft *draft = &save->draft;
-  char rest[PATH_MAX];
-  snprintf(rest, sizeof rest, "%s", save->path);
-  for (int links = 0; links <= MOST_LINKS; links++) {
-    char *slash = strrchr(rest, '/');
-    strcpy(draft->target, slash ? slash + 1 : rest);
-    if (slash) {
-      *slash = '\0';
-      int folder = openat(draft->folder, slash == rest ? "/" : rest, O_PATH | O_DIRECTORY);
-      if (folder < 0) fail_save(save, errno);
-      close_folder(draft->folder);
-      draft->folder = folder;
-    }
-
-    ssize_t size = readlinkat(draft->folder, draft->target, rest, sizeof rest - 1);
-    if (size < 0 && *draft->target && (errno == EINVAL || errno == ENOENT)) return;
-    if (size < 0) fail_save(save, errno);
-    rest[size] = '\0';
-  }
-  fail_save(save, ELOOP);
-}
-
-// mkstemp always makes a private file, but a new picture gets what the umask or its folder gives.
-static int create_draft(Save *save, mode_t mode) {
-  Draft *draft = &save->draft;
-  for (unsigned attempt = 0;; attempt++) {
-    snprintf(draft->name, sizeof draft->name, "negative-draft.%ld.%u", (long)getpid(), attempt);
-    int descriptor = openat(draft->folder, draft->name, O_WRONLY | O_CREAT | O_EXCL, mode);
-    draft->exists = descriptor >= 0;
-    if (draft->exists) return descriptor;
-    if (errno != EEXIST) fail_save(save, errno);
-  }
-}
-
-static void write_draft(Save *save, bool is_replacing, Picture *picture) {
-  find_target(save);
-  if (is_replacing && faccessat(save->draft.folder, save->draft.target, W_OK, 0) != 0) fail_save(save, errno);
-
-  int descriptor = create_draft(save, is_replacing ? 0600 : 0666);
-  FILE *file = fdopen(descriptor, "wb");
-  if (!file || !write_picture(file, picture)) fail_save(save, errno);
-
-  const char *why = is_replacing ? keep_access(save->path, descriptor) : NULL;
-  if (why) abandon_save(save, save->path, why);
-  if (fsync(descriptor) != 0 || fclose(file) != 0) fail_save(save, errno);
-}
-
-static bool is_standard_output(const char *path) {
-  struct stat named, output;
-  return stat(path, &named) == 0 && fstat(STDOUT_FILENO, &output) == 0 && named.st_dev == output.st_dev &&
-    named.st_ino == output.st_ino;
-}
-
-// A network disk may not fail until a descriptor is closed, and this stream has to stay open.
-static bool has_arrived(FILE *stream) {
-  return fflush(stream) == 0 && !ferror(stream) && close(dup(fileno(stream))) == 0;
-}
-
-// Writes the picture, or gives up. The caller then has to finish the save or abandon it.
-static Save begin_save(const char *path, Picture *picture) {
-  Save save = {.path = path, .draft.folder = AT_FDCWD};
-  struct stat old;
-  bool exists = stat(path, &old) == 0;
-  if (!exists && errno != ENOENT) fail_save(&save, errno);
-
-  if (exists && is_standard_output(path)) {
-    if (S_ISREG(old.st_mode)) save.old_output = remember_standard_output(path, old.st_size);
-    if (!write_picture(stdout, picture) || !has_arrived(stdout)) fail_save(&save, errno);
-  } else if (!exists || S_ISREG(old.st_mode)) {
-    write_draft(&save, exists, picture);
-  } else {
-    FILE *file = open_file(path, "wb");
-    if (!write_picture(file, picture) || fclose(file) != 0) fail_save(&save, errno);
-  }
-  return save;
-}
-
-// This can't be undone, so it has to be the last thing that may fail.
-static void finish_save(const Save *save) {
-  const Draft *draft = &save->draft;
-  if (draft->exists && renameat(draft->folder, draft->name, draft->folder, draft->target) != 0) fail_save(save, errno);
-  close_folder(draft->folder);
-  free(save->old_output.tail);
-}
+#include "tool/give_up.h"
+#include "tool/picture.h"
+#include "tool/save.h"
 
 // ---- The patch file. A line is a patch's x, y, width, height and ink in percent, or a chart ----
 
