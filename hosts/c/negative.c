@@ -12,42 +12,13 @@
 #include <string.h>
 #include "sunprint.h"
 #include "tool/give_up.h"
+#include "tool/numbers.h"
+#include "tool/options.h"
 #include "tool/picture.h"
+#include "tool/report.h"
 #include "tool/save.h"
 
 // ---- The patch file. A line is a patch's x, y, width, height and ink in percent, or a chart ----
-
-static const char *const chart_refusals[] = {
-  [sunprint_ChartRefusal_bad_grid] = "a chart has 1 to 32 columns, 1 to 32 rows, and 9 to 512 cells",
-  [sunprint_ChartRefusal_bad_side] = "a cell's side is a whole number of pixels, from 1 to 1000",
-  [sunprint_ChartRefusal_bad_corners] = "the corners' outline crosses itself, is dented, or has three on a line",
-  [sunprint_ChartRefusal_small_cell] = "a cell is too small for a patch of one pixel",
-};
-
-// Reads a number that's a whole word, and moves past it and the white space around it.
-static bool parse_number(const char **text, double *number) {
-  char *end;
-  *number = strtod(*text, &end);
-  if (end == *text || !(*end == '\0' || isspace((unsigned char)*end))) return false;
-  while (isspace((unsigned char)*end)) end++;
-  *text = end;
-  return true;
-}
-
-static bool parse_whole(const char **text, uint32_t *whole) {
-  double number;
-  if (!parse_number(text, &number) || !(number >= 0 && number <= UINT32_MAX)) return false;
-  *whole = number;
-  return *whole == number;
-}
-
-// Reads a percentage that ends the text, and rounds it to an ink out of 65535.
-static bool parse_ink(const char *text, uint16_t *ink) {
-  double percent;
-  if (!parse_number(&text, &percent) || *text != '\0' || !(percent >= 0 && percent <= 100)) return false;
-  *ink = percent * 655.35 + 0.5;
-  return true;
-}
 
 static bool parse_patch(const char *line, sunprint_Patch *patch) {
   uint32_t box[4];
@@ -132,7 +103,7 @@ static sunprint_PatchSlice read_patches(const char *path) {
       sunprint_PatchListOrChartRefusal found;
       WITHIN_MEMORY(path, found = sunprint_Chart_patches(&chart, &corners));
       if (found.kind != sunprint_PatchListOrChartRefusal_ok) {
-        give_up_at(path, number, "is refused:", chart_refusals[found.failed]);
+        give_up_at(path, number, "is refused:", chart_refusal_text(found.failed));
       }
       append(&patches, found.ok.data, found.ok.size, path);
       sunprint_drop_PatchList(&found.ok);
@@ -151,60 +122,59 @@ static sunprint_PatchSlice read_patches(const char *path) {
   return patches;
 }
 
-// ---- Drawing a chart ----
+// ---- The calls ----
 
-static bool parse_argument(const char *text, uint32_t *whole) { return parse_whole(&text, whole) && *text == '\0'; }
+// Hands the scan, the patches and the photograph to the library, which turns the photograph into its negative.
+static sunprint_CalibrationOrRefusal convert(
+  const Picture *scanned, sunprint_PatchSlice patches, uint16_t max_ink, Picture *photo) {
+  sunprint_Scan scan = {.width = scanned->width, .height = scanned->height, .stride = scanned->width};
+  scan.pixels = scanned->white == 255
+    ? (sunprint_Pixels){.kind = sunprint_Pixels_gray8, .gray8 = {scanned->pixels, scanned->size}}
+    : (sunprint_Pixels){.kind = sunprint_Pixels_gray16, .gray16 = {scanned->pixels, scanned->size}};
 
-static void save_chart(const char *columns, const char *rows, const char *cell_side, const char *path) {
-  sunprint_Chart chart;
-  uint32_t side;
-  if (!parse_argument(columns, &chart.columns) || !parse_argument(rows, &chart.rows)) {
-    give_up("--chart", chart_refusals[sunprint_ChartRefusal_bad_grid]);
+  return photo->white == 255
+    ? sunprint_make_negative8_up_to(&scan, patches, max_ink, (sunprint_MutableBytes){photo->pixels, photo->size})
+    : sunprint_make_negative16_up_to(&scan, patches, max_ink, (sunprint_MutableU16Slice){photo->pixels, photo->size});
+}
+
+// Returns false if the strip has too few tones or too many spoiled patches.
+static bool make_negative(NegativeOptions options) {
+  Picture scanned = read_picture(options.scan_path);
+  sunprint_PatchSlice patches = read_patches(options.patches_path);
+  Picture photo = read_picture(options.photo_path);
+  FILE *report = is_standard_output(options.out_path) ? stderr : stdout;
+
+  sunprint_CalibrationOrRefusal result;
+  WITHIN_MEMORY(options.scan_path, result = convert(&scanned, patches, options.max_ink, &photo));
+
+  bool is_made = result.kind == sunprint_CalibrationOrRefusal_ok;
+  if (is_made) {
+    Save save = begin_save(options.out_path, &photo);
+    report_negative(report, &result.ok, patches);
+    if (!has_arrived(report)) abandon_save(&save, "the report", reason_for(errno));
+    finish_save(&save);
+    sunprint_drop_Calibration(&result.ok);
+  } else {
+    report_refusal(report, &result.failed, patches, &options);
+    if (!has_arrived(report)) give_up("the report", reason_for(errno));
+    sunprint_drop_Refusal(&result.failed);
   }
-  if (!parse_argument(cell_side, &side)) give_up("--chart", chart_refusals[sunprint_ChartRefusal_bad_side]);
 
+  free(scanned.pixels);
+  free((void *)patches.data);
+  free(photo.pixels);
+  return is_made;
+}
+
+static void draw_chart(ChartOptions options) {
   sunprint_ChartPictureOrChartRefusal drawn;
-  WITHIN_MEMORY(path, drawn = sunprint_Chart_draw(&chart, side));
-  if (drawn.kind != sunprint_ChartPictureOrChartRefusal_ok) give_up("--chart", chart_refusals[drawn.failed]);
+  WITHIN_MEMORY(options.out_path, drawn = sunprint_Chart_draw(&options.chart, options.side));
+  if (drawn.kind != sunprint_ChartPictureOrChartRefusal_ok) give_up("--chart", chart_refusal_text(drawn.failed));
 
-  sunprint_U8List pixels = drawn.ok.pixels;
-  Save save = begin_save(path, &(Picture){drawn.ok.width, drawn.ok.height, 255, pixels.size, pixels.data});
+  Picture picture = {drawn.ok.width, drawn.ok.height, 255, drawn.ok.pixels.size, drawn.ok.pixels.data};
+  Save save = begin_save(options.out_path, &picture);
   finish_save(&save);
   sunprint_drop_ChartPicture(&drawn.ok);
-}
-
-// ---- The call ----
-
-static sunprint_CalibrationOrRefusal convert(
-  const Picture *strip, sunprint_PatchSlice patches, uint16_t max_ink, Picture *photo, const char *scan_path) {
-  sunprint_Scan scan = {.width = strip->width, .height = strip->height, .stride = strip->width};
-  scan.pixels = strip->white == 255
-    ? (sunprint_Pixels){.kind = sunprint_Pixels_gray8, .gray8 = {strip->pixels, strip->size}}
-    : (sunprint_Pixels){.kind = sunprint_Pixels_gray16, .gray16 = {strip->pixels, strip->size}};
-
-  sunprint_MutableBytes narrow = {photo->pixels, photo->size};
-  sunprint_MutableU16Slice wide = {photo->pixels, photo->size};
-  sunprint_CalibrationOrRefusal result;
-  WITHIN_MEMORY(scan_path, result = photo->white == 255
-    ? sunprint_make_negative8_up_to(&scan, patches, max_ink, narrow)
-    : sunprint_make_negative16_up_to(&scan, patches, max_ink, wide));
-  return result;
-}
-
-static double percent_of(uint16_t ink) { return ink / 655.35; }
-
-static void print_list(FILE *report, const char *title, sunprint_IntList list, sunprint_PatchSlice patches) {
-  fprintf(report, "%s:%s", title, list.size == 0 ? " none" : "");
-  for (size_t i = 0; i < list.size; i++) {
-    size_t index = list.data[i];
-    fprintf(report, "%s %zu (%.0f%%)", i == 0 ? "" : ",", index + 1, percent_of(patches.data[index].ink));
-  }
-  fprintf(report, "\n");
-}
-
-static void print_lists(FILE *report, sunprint_Findings found, sunprint_PatchSlice patches) {
-  print_list(report, "Flat patches", found.flat_patches, patches);
-  if (found.spoiled_patches.size > 0) print_list(report, "Spoiled patches", found.spoiled_patches, patches);
 }
 
 int main(int argc, char **argv) {
@@ -212,67 +182,9 @@ int main(int argc, char **argv) {
   signal(SIGPIPE, SIG_IGN);
   signal(SIGXFSZ, SIG_IGN);
 
-  if (argc > 1 && strcmp(argv[1], "--chart") == 0) {
-    if (argc != 6) give_up("usage", "negative --chart COLUMNS ROWS SIDE CHART.pgm");
-    save_chart(argv[2], argv[3], argv[4], argv[5]);
+  if (asks_for_chart(argc, argv)) {
+    draw_chart(read_chart_options(argc, argv));
     return 0;
   }
-
-  uint16_t max_ink = sunprint_full_ink;
-  if (argc > 1 && strcmp(argv[1], "--max-ink") == 0) {
-    if (argc == 2 || !parse_ink(argv[2], &max_ink)) give_up("--max-ink", "needs a number from 0 to 100, with no % sign");
-    argc -= 2;
-    argv += 2;
-  }
-
-  if (argc != 5) {
-    give_up("usage", "negative [--max-ink PERCENT] SCAN.pgm PATCHES.txt PHOTO.pgm NEGATIVE.pgm, "
-      "or --chart COLUMNS ROWS SIDE CHART.pgm");
-  }
-  Picture strip = read_picture(argv[1]);
-  sunprint_PatchSlice patches = read_patches(argv[2]);
-  Picture photo = read_picture(argv[3]);
-  FILE *report = is_standard_output(argv[4]) ? stderr : stdout;
-
-  sunprint_CalibrationOrRefusal result = convert(&strip, patches, max_ink, &photo, argv[1]);
-  bool is_made = result.kind == sunprint_CalibrationOrRefusal_ok;
-  if (is_made) {
-    Save save = begin_save(argv[4], &photo);
-    fprintf(report, "Distinguishable tones: %lld\n", (long long)result.ok.findings.tones);
-    fprintf(report, "Usable ink: %.0f%% to %.0f%%\n", percent_of(result.ok.darkest.ink),
-      percent_of(result.ok.lightest.ink));
-    print_lists(report, result.ok.findings, patches);
-    if (!has_arrived(report)) abandon_save(&save, "the report", reason_for(errno));
-    finish_save(&save);
-    sunprint_drop_Calibration(&result.ok);
-  } else if (result.failed.kind == sunprint_Refusal_too_few_tones) {
-    sunprint_Findings found = result.failed.too_few_tones;
-    fprintf(report, "Distinguishable tones: %lld. A negative needs %d, so none was made.\n", (long long)found.tones,
-      sunprint_min_tones);
-    print_lists(report, found, patches);
-    sunprint_drop_Refusal(&result.failed);
-  } else if (result.failed.kind == sunprint_Refusal_too_many_spoiled) {
-    sunprint_Findings found = result.failed.too_many_spoiled;
-    fprintf(report, "Distinguishable tones: %lld. No negative was made, since too many patches are spoiled.\n",
-      (long long)found.tones);
-    print_lists(report, found, patches);
-    sunprint_drop_Refusal(&result.failed);
-  } else if (result.failed.kind == sunprint_Refusal_bad_patch) {
-    char why[100];
-    snprintf(why, sizeof why, "patch %zu is empty, or isn't inside the scan", (size_t)result.failed.bad_patch + 1);
-    give_up(argv[2], why);
-  } else if (result.failed.kind == sunprint_Refusal_narrow_ink_range) {
-    give_up(argv[2], "its usable inks are nearly the same. Are they in percent?");
-  } else if (result.failed.kind == sunprint_Refusal_low_ink_limit) {
-    give_up("--max-ink", "has to be at least 4 levels of 255 (1.6%) above the start of the usable ink");
-  } else {
-    give_up(argv[1], "its size doesn't match its pixels");
-  }
-
-  if (!is_made && !has_arrived(report)) give_up("the report", reason_for(errno));
-
-  free(strip.pixels);
-  free((void *)patches.data);
-  free(photo.pixels);
-  return is_made ? 0 : 1;
+  return make_negative(read_negative_options(argc, argv)) ? 0 : 1;
 }
