@@ -24,7 +24,7 @@ pub proof fn high_limit_changes_nothing(scan: Scan, patches: [Patch], max_ink: u
       range_ends_at_a_patch(whole, readings)
       prove if patches.all(patch => patch.ink <= max_ink) { whole.lightest.ink <= max_ink }
       if whole.lightest.ink <= max_ink {
-        prove are_usable_up_to(readings, max_ink)
+        prove are_usable(readings, max_ink)
         if calibrate_up_to(scan, patches, max_ink) returns limited {
           calibrations_agree(whole, limited, readings, readings, max_ink)
         }
@@ -74,12 +74,11 @@ pub proof fn smears_change_nothing(scan: Scan, smeared: Scan, patches: [Patch], 
 // **Order.** It never changes whether a strip is accepted, or its curve, with any limit or none.
 pub proof fn order_changes_no_curve(scan: Scan, patches: [Patch], shuffled: [Patch], max_ink: u16) {
   require is_permutation(patches, shuffled)
-  claim is_usable(scan, shuffled) == is_usable(scan, patches)
+  claim is_usable(scan, shuffled, max_ink) == is_usable(scan, patches, max_ink)
   claim if calibrate(scan, patches) returns first {
     identical(calibrate(scan, shuffled).curve, first.curve)
   }
 
-  claim is_usable_up_to(scan, shuffled, max_ink) == is_usable_up_to(scan, patches, max_ink)
   claim if calibrate_up_to(scan, patches, max_ink) returns first {
     identical(calibrate_up_to(scan, shuffled, max_ink).curve, first.curve)
   }

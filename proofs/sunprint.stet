@@ -36,10 +36,3 @@ proof fn part_spans_no_more(strip: [Reading], kept: [Reading]) {
   require every reading in kept { strip.has(reading) }
   claim if spans_too_little(strip) { spans_too_little(kept) }
 }
-
-proof fn every_patch_counts(scan: Scan, patches: [Patch], max_ink: u16) {
-  require every a in patches, b in patches { not (max_ink <= a.ink < b.ink) }
-  claim if is_readable(scan, patches) {
-    counted(readings_of(scan, patches), max_ink) == readings_of(scan, patches)
-  }
-}

@@ -22,6 +22,13 @@ proof fn spoiled_are_the_rest(readings: [Reading]) {
   striking_leaves_the_rest(readings)
 }
 
+proof fn every_patch_counts(scan: Scan, patches: [Patch], max_ink: u16) {
+  require every a in patches, b in patches { not (max_ink <= a.ink < b.ink) }
+  claim if is_readable(scan, patches) {
+    counted(readings_of(scan, patches), max_ink) == readings_of(scan, patches)
+  }
+}
+
 // The two lists differ only in readings that are ignored.
 spec fn count_alike(a: [Reading], b: [Reading], max_ink: u16) -> Bool {
   strip = counted(a, max_ink)
@@ -53,7 +60,7 @@ proof fn filters_are_equal(a: [Reading], b: [Reading], is_kept: fn(Reading) -> B
 }
 
 proof fn range_ends_at_a_patch(calibration: Calibration, readings: [Reading]) {
-  require readings.size <= 1 << 48, uses_whole_range(calibration, readings)
+  require readings.size <= 1 << 48, calibrates(calibration, readings, no_limit)
   claim any reading in readings { reading.ink == calibration.lightest.ink }
 
   range_ends_at_a_reading(unspoiled(readings), calibration.lightest)
@@ -67,7 +74,7 @@ proof fn calibrations_agree(
   max_ink: u16,
 ) {
   require a.size <= 1 << 48, count_alike(a, b, max_ink)
-  require calibrates_up_to(first, a, max_ink), calibrates_up_to(second, b, max_ink)
+  require calibrates(first, a, max_ink), calibrates(second, b, max_ink)
   claim identical(first, second)
 
   reports_agree(first.findings, second.findings, a, b, max_ink)
@@ -75,7 +82,7 @@ proof fn calibrations_agree(
 
 proof fn refusals_agree(first: Refusal, second: Refusal, a: [Reading], b: [Reading], max_ink: u16) {
   require a.size <= 1 << 48, count_alike(a, b, max_ink)
-  require explains_readings_up_to(first, a, max_ink), explains_readings_up_to(second, b, max_ink)
+  require is_first_fault(first, a, max_ink), is_first_fault(second, b, max_ink)
   claim identical(first, second)
 
   if first is :too_few_tones(found) and second is :too_few_tones(other) {
@@ -95,7 +102,7 @@ proof fn reports_agree(
   max_ink: u16,
 ) {
   require a.size <= 1 << 48, count_alike(a, b, max_ink)
-  require reports(first, counted(a, max_ink), a), reports(second, counted(a, max_ink), b)
+  require reports(first, a, max_ink), reports(second, b, max_ink)
   claim first == second
 
   lists_are_equal(first.flat_patches, second.flat_patches, a.size)
