@@ -199,7 +199,11 @@ test "however wild the strip, its negative is in order and fills the usable rang
   patches = row_of_patches(tones.size)
   result = make_negative8(scan_of(tones), patches, edit ramp) catch :too_many_spoiled(found) {
     expect 4 * found.spoiled_patches.size > tones.size
-    make_negative8(scan_of(tones), found.kept_of(tones.size).map(i => patches[i]), edit ramp)
+    make_negative8(
+      scan_of(tones),
+      unspoiled_indexes(found, tones.size).map(i => patches[i]),
+      edit ramp,
+    )
   }
 
   expect ramp.reversed().is_sorted()
@@ -256,15 +260,15 @@ test "the order of the patches only changes how they're numbered" (swatches: Swa
 }
 
 // Returns the indexes of the patches that aren't spoiled.
-fn Findings.kept_of(self, patches: Size) -> List<Size> {
-  List.filled_by(patches, i => Size(i)).filter(i => not @spoiled_patches.has(i))
+fn unspoiled_indexes(found: Findings, patches: Size) -> List<Size> {
+  List.filled_by(patches, i => Size(i)).filter(i => not found.spoiled_patches.has(i))
 }
 
 test "striking the spoiled patches from the list only changes how the rest are numbered" (
   swatches: Swatches,
 ) {
   (found, ramp) = outcome_of(swatches)
-  kept = found.kept_of(swatches.size)
+  kept = unspoiled_indexes(found, swatches.size)
   (found_struck, ramp_struck) = outcome_of(kept.map(i => swatches[i]))
 
   is_too_spoiled = 4 * found.spoiled_patches.size > swatches.size
@@ -277,7 +281,7 @@ test "a strip with more inks than tones always has flat patches to show for it" 
   swatches: Swatches,
 ) {
   (found, _) = outcome_of(swatches)
-  inks = Set.of(found.kept_of(swatches.size).map(i => swatches[i].step % 12)).size
+  inks = Set.of(unspoiled_indexes(found, swatches.size).map(i => swatches[i].step % 12)).size
   expect found.tones <= inks
   expect found.flat_patches.is_empty() == (found.tones == inks)
 }
