@@ -6,7 +6,8 @@
 
 import ./curve { Curve, even_tone, min_ink_range, prints_as }
 import ./response {
-  Reading, Response, clean_strip_is_traced, is_clean, is_cut_at, is_rising, points_up_to,
+  Reading, Response, clean_strip_is_traced, is_clean, is_cut_at, is_rising, limit_leaves_two_tones,
+  points_up_to,
 }
 import ./spoilage { are_spoiled, is_spoiled, spoiled_readings, striking_leaves_the_rest, unspoiled }
 
@@ -50,6 +51,9 @@ pub fn Calibration.of(readings: [Reading], max_ink: u16) -> Calibration fails Re
   prove indexes.count(index => spoiled.has(readings[index]))
     == strip.count(each => spoiled.has(each))
   prove findings.spoiled_patches.size == strip.count(reading => is_spoiled(reading, strip))
+  prove has_enough_tones(counted(readings, max_ink)) == (findings.tones >= 5)
+  prove has_few_spoiled(counted(readings, max_ink))
+    == (findings.spoiled_patches.size <= strip.size / 4)
   proof part_spans_no_more(strip, kept)
   if findings.tones < min_tones { fail :too_few_tones(findings) }
   if findings.spoiled_patches.size > strip.size / 4 { fail :too_many_spoiled(findings) }
@@ -61,6 +65,7 @@ pub fn Calibration.of(readings: [Reading], max_ink: u16) -> Calibration fails Re
 
   points = points_up_to(usable, max_ink)
   lightest = points[points.size - 1]
+  prove darkest.tone < lightest.tone by { limit_leaves_two_tones(kept, usable, max_ink) }
   calibration = Calibration { curve: Curve.invert(points), darkest, lightest, findings }
 
   prove if is_clean(kept) and max_ink >= usable[usable.size - 1].ink {
@@ -235,6 +240,7 @@ pub spec fn calibrates(calibration: Calibration, readings: [Reading], max_ink: u
   reports(findings, readings, max_ink)
     and darkest == points[0]
     and lightest == points[points.size - 1]
+    and darkest.tone < lightest.tone
     and fitted.starts_at(darkest)
     and curve.ink_for(0) == darkest.ink
     and curve.ink_for(65535) == lightest.ink

@@ -50,6 +50,7 @@ pub spec fn Curve.prints_evenly(self, points: [Reading]) -> Bool {
 // last's.
 pub fn Curve.invert(points: [Reading]) -> Curve {
   proved require is_rising(points), points[points.size - 1].ink - points[0].ink >= min_ink_range
+  proved require points[0].tone < points[points.size - 1].tone
 
   // **Usable range.**
   claim result.ink_for(0) == points[0].ink and result.ink_for(white) == points[points.size - 1].ink
@@ -70,11 +71,9 @@ fn ink_to_print(points: [Reading], tone: u16) -> u16 {
   proved require is_rising(points)
   claim is_even_ink(points, tone, result)
 
-  // The points may end in a level stretch, and white still gets the last one's ink. If they're all
-  // level, any ink prints the tone, and equal steps keep the photograph's detail in the negative.
+  // The points may end in a level stretch, and white still gets the last one's ink.
   (first, last) = (points[0], points[points.size - 1])
   if tone == white { return last.ink }
-  if first.tone == last.tone { return between(first.ink, last.ink, tone, white) }
 
   // Printed tones are scaled by `white` here, so that a faint strip loses nothing to rounding.
   target = Int(first.tone) * white + (Int(last.tone) - first.tone) * tone

@@ -1,6 +1,6 @@
 fn curve_through(points: [(u16, u16)]) -> Curve {
   // This is what `invert` needs. `stet test --coverage` calls this helper with points of its own.
-  require points.size >= 2
+  require points.size >= 2, points[0].1 < points[points.size - 1].1
   require Int(points[points.size - 1].0) - points[0].0 >= min_ink_range
   require every i in 1..points.size {
     points[i - 1].0 < points[i].0 and points[i - 1].1 <= points[i].1
@@ -32,12 +32,6 @@ test "the ink skips a stretch where the paper doesn't respond" {
 test "white gets the last ink, even at the end of a level stretch" {
   curve = curve_through([(0, 0), (40_000, 10_000), (50_000, 10_000)])
   expect curve.ink_for(65_534) == 39_999 and curve.ink_for(65_535) == 50_000
-}
-
-test "if every ink prints the same, they're spread in equal steps" {
-  curve = curve_through([(1000, 7000), (4000, 7000)])
-  expect [u16(0), 21_845, 43_690, 65_535].map(tone => curve.ink_for(tone))
-    == [1000, 2000, 3000, 4000]
 }
 
 test "a photograph's black gets the least usable ink, and its white the most" {

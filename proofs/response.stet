@@ -124,3 +124,20 @@ pub proof fn range_ends_at_a_reading(readings: [Reading], point: Reading) {
 
   pools_hold_the_members(Response.fit(readings).pools)
 }
+
+// A middle tone comes from a pool before the last. If only the strip's last ink can reach the
+// limit, that pool is below it, so the limit never leaves a range of just one tone.
+pub proof fn limit_leaves_two_tones(readings: [Reading], points: [Reading], max_ink: u16) {
+  require readings.size <= 1 << 48
+  require Response.fit(readings).has_middle_tone(), Response.fit(readings).is_traced_by(points)
+  require every a in readings, b in readings { not (max_ink <= a.ink < b.ink) }
+  claim any point in points { point.ink < max_ink and points[0].tone < point.tone }
+
+  pools = Response.fit(readings).pools
+  pools_hold_the_members(pools)
+  last = pools[pools.size - 1]
+  prove readings.has(last.members[0])
+  prove every i in 0..pools.size - 1 { pools[i].last_ink < max_ink } by {
+    prove readings.has(pools[i].members[pools[i].patches - 1])
+  }
+}

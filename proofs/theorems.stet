@@ -48,6 +48,7 @@ proof fn same_patches_count(a: [Reading], b: [Reading], max_ink: u16) {
   prove every ink: u16 { counts(ink, a, max_ink) == counts(ink, b, max_ink) }
 
   filters_are_equal(a, b, reading => counts(reading.ink, a, max_ink))
+  prove counted(b, max_ink) == b.filter(reading => counts(reading.ink, a, max_ink))
 }
 
 proof fn filters_are_equal(a: [Reading], b: [Reading], is_kept: fn(Reading) -> Bool) {
