@@ -41,6 +41,45 @@ pub fn Calibration.of(readings: [Reading], max_ink: u16) -> Calibration fails Re
   claim if succeeds { calibrates(result, readings, max_ink) }
   claim if spans_too_little(counted(readings, max_ink)) { fails }
 
+  // The theorems need to know that a call returns.
+  claim never panics
+  claim terminates
+
+  (response, findings) = fit_strip(readings, max_ink)
+  usable = response.usable_points()
+  darkest = usable[0]
+  if usable[usable.size - 1].ink - darkest.ink < min_ink_range { fail :narrow_ink_range }
+  if Int(max_ink) - darkest.ink < min_ink_range { fail :low_ink_limit }
+
+  points = points_up_to(usable, max_ink)
+  lightest = points[points.size - 1]
+  spec kept = unspoiled(counted(readings, max_ink))
+  prove darkest.tone < lightest.tone by { limit_leaves_two_tones(kept, usable, max_ink) }
+  calibration = Calibration { curve: Curve.invert(points), darkest, lightest, findings }
+
+  prove if is_clean(kept) and max_ink >= usable[usable.size - 1].ink {
+    wastes_no_range(calibration, kept) and follows_the_patches(calibration, kept)
+  } by {
+    clean_strip_is_traced(response, kept, usable)
+    neighbors_are_points(calibration, kept, points)
+  }
+
+  calibration
+}
+
+// Fits the patches that are kept, unless they have too few tones or too many are spoiled.
+fn fit_strip(readings: [Reading], max_ink: u16) -> (Response, Findings) fails Refusal {
+  claim succeeds
+    == (has_enough_tones(counted(readings, max_ink))
+      and has_few_spoiled(counted(readings, max_ink)))
+  claim if fails why { is_first_fault(why, readings, max_ink) }
+  claim if succeeds {
+    identical(result.0, Response.fit(unspoiled(counted(readings, max_ink))))
+  }
+
+  claim if succeeds { reports(result.1, readings, max_ink) }
+  claim if spans_too_little(counted(readings, max_ink)) { fails }
+
   indexes = counted_indexes(readings, max_ink)
   strip = indexes.map(index => readings[index])
   spoiled = spoiled_readings(strip)
@@ -57,25 +96,7 @@ pub fn Calibration.of(readings: [Reading], max_ink: u16) -> Calibration fails Re
   proof part_spans_no_more(strip, kept)
   if findings.tones < min_tones { fail :too_few_tones(findings) }
   if findings.spoiled_patches.size > strip.size / 4 { fail :too_many_spoiled(findings) }
-
-  usable = response.usable_points()
-  darkest = usable[0]
-  if usable[usable.size - 1].ink - darkest.ink < min_ink_range { fail :narrow_ink_range }
-  if Int(max_ink) - darkest.ink < min_ink_range { fail :low_ink_limit }
-
-  points = points_up_to(usable, max_ink)
-  lightest = points[points.size - 1]
-  prove darkest.tone < lightest.tone by { limit_leaves_two_tones(kept, usable, max_ink) }
-  calibration = Calibration { curve: Curve.invert(points), darkest, lightest, findings }
-
-  prove if is_clean(kept) and max_ink >= usable[usable.size - 1].ink {
-    wastes_no_range(calibration, kept) and follows_the_patches(calibration, kept)
-  } by {
-    clean_strip_is_traced(response, kept, usable)
-    neighbors_are_points(calibration, kept, points)
-  }
-
-  calibration
+  (response, findings)
 }
 
 // Returns the indexes of the patches that count.

@@ -47,17 +47,26 @@ proof fn same_patches_count(a: [Reading], b: [Reading], max_ink: u16) {
 
   prove every ink: u16 { counts(ink, a, max_ink) == counts(ink, b, max_ink) }
 
-  filters_are_equal(a, b, reading => counts(reading.ink, a, max_ink))
-  prove counted(b, max_ink) == b.filter(reading => counts(reading.ink, a, max_ink))
+  filters_are_equal(
+    a,
+    b,
+    each => counts(each.ink, a, max_ink),
+    each => counts(each.ink, b, max_ink),
+  )
 }
 
-proof fn filters_are_equal(a: [Reading], b: [Reading], is_kept: fn(Reading) -> Bool) {
+proof fn filters_are_equal(
+  a: [Reading],
+  b: [Reading],
+  f: fn(Reading) -> Bool,
+  g: fn(Reading) -> Bool,
+) {
   require a.size == b.size
-  require every i in 0..a.size { a[i] == b[i] or not (is_kept(a[i]) or is_kept(b[i])) }
-  claim a.filter(is_kept) == b.filter(is_kept)
+  require every i in 0..a.size { f(a[i]) == g(b[i]) and (a[i] == b[i] or not f(a[i])) }
+  claim a.filter(f) == b.filter(g)
   decreases a.size
 
-  if a.size > 0 { filters_are_equal(a[..a.size - 1], b[..b.size - 1], is_kept) }
+  if a.size > 0 { filters_are_equal(a[..a.size - 1], b[..b.size - 1], f, g) }
 }
 
 proof fn range_ends_at_a_patch(calibration: Calibration, readings: [Reading]) {
