@@ -19,7 +19,8 @@ pub type ChartRefusal =
 // An 8-bit negative, row by row from the top, in which 0 is full ink and 255 is clear film.
 pub data ChartPicture { width: u32, height: u32, pixels: List<u8> }
 
-const full_ink: u8 = 255
+// A chart is drawn in 8 bits, so its inks are in levels of 255, and a patch's are out of 65535.
+const full_ink8: u8 = 255
 
 fn Chart.is_allowed(self) -> Bool {
   claim result == @is_within_limits()
@@ -35,7 +36,7 @@ fn Chart.ink_of(self, cell: Int) -> u8 {
   last = Int(@columns) * @rows - 1
   steps = last / 2
   steps_from_clear = steps - min(cell, last - cell)
-  u8((2 * steps_from_clear * full_ink + steps) / (2 * steps))
+  u8((2 * steps_from_clear * full_ink8 + steps) / (2 * steps))
 }
 
 // Here the frame counts too, so the first cell is in column 1 of row 1.
@@ -50,7 +51,7 @@ fn Chart.framed_ink_at(self, column: Int, row: Int) -> u8 {
   if not is_beside and not is_above_or_below { return @ink_of((row - 1) * @columns + column - 1) }
 
   is_start_mark = column == 1 and row == 0
-  if (is_beside and is_above_or_below) or is_start_mark { full_ink } else { 0 }
+  if (is_beside and is_above_or_below) or is_start_mark { full_ink8 } else { 0 }
 }
 
 // Draws the chart in its frame, with cells that are `side` pixels square.
@@ -75,7 +76,7 @@ export fn Chart.draw(self, side: u32) -> ChartPicture fails ChartRefusal {
       pixels[y * width + x] == 255 - @framed_ink_at(x / side, y / side)
     }
 
-    line = List.filled_by(width, x => full_ink - @framed_ink_at(x / side, row))
+    line = List.filled_by(width, x => full_ink8 - @framed_ink_at(x / side, row))
     for y in row * side..(row + 1) * side {
       invariant pixels.size == y * width
       invariant every above in 0..y, x in 0..Int(width) {

@@ -190,7 +190,8 @@ fn Response.fit_sorted(sorted: [Reading]) -> Response {
 
 // **Order.** It never changes the fit.
 pub proof fn fit_ignores_order(a: [Reading], b: [Reading]) {
-  require is_permutation(a, b), a.size <= 1 << 48
+  require is_permutation(a, b)
+  require a.size <= Size.max_items()  // No real list is longer, though one in a proof may be.
   claim identical(Response.fit(a), Response.fit(b))
 
   prove in_order(a) == in_order(b)

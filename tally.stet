@@ -4,13 +4,13 @@ part proofs/tally
 
 const band = 256
 
-// No list in Stet has more items than this, so a sum of a few hundred counts can't overflow.
-const longest_list = 1 << 48
-
 // There's a count for each tone, and a total for each band of tones.
 pub type Tally { by_tone: List<Int>, by_band: List<Int>, pub readonly tones: ProofOnly<List<u16>> }
   claim @by_tone.size == 65_536 and @by_band.size == 65_536 / band
-  claim @tones.size <= longest_list
+
+  // It counts no more tones than a list can hold, so a sum of a few hundred counts can't overflow.
+  claim @tones.size <= Size.max_items()
+
   claim every i, count in @by_tone { count == count_between(@tones, i, i + 1) }
   claim every i, count in @by_band { count == count_between(@tones, i * band, (i + 1) * band) }
 
@@ -29,7 +29,7 @@ pub fn Tally.new() -> Tally {
 }
 
 pub fn Tally.add(edit self, tone: u16) {
-  proved require @tones.size < longest_list
+  proved require @tones.size < Size.max_items()
   claim @tones == old @tones + [tone]
 
   @by_tone[tone] += 1
@@ -45,7 +45,7 @@ pub fn Tally.count_below(self, limit: Int) -> Int {
   bands = end / band
   proof bands_add_up(self, bands)
   proof tones_add_up(self, bands * band, end)
-  prove every count in @by_band[..bands] { 0 <= count <= longest_list }
-  prove every count in @by_tone[bands * band..end] { 0 <= count <= longest_list }
+  prove every count in @by_band[..bands] { 0 <= count <= Size.max_items() }
+  prove every count in @by_tone[bands * band..end] { 0 <= count <= Size.max_items() }
   @by_band[..bands].sum() + @by_tone[bands * band..end].sum()
 }

@@ -102,7 +102,8 @@ pub proof fn opposite_corner_changes_no_curve(
   after: [Patch],
   max_ink: u16,
 ) {
-  require before.size + after.size + 512 <= 1 << 48  // No list in Stet is longer.
+  // The whole list has to be a real one, and a chart has at most 512 patches.
+  require before.size + after.size + 512 <= Size.max_items()
 
   spec (a, b, c, d) = (corners[0], corners[1], corners[2], corners[3])
   claim if chart.patches([a, b, c, d]) returns found {

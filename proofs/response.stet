@@ -1,4 +1,7 @@
 // Lemmas for the claims in response.stet.
+//
+// A list in a proof may be of any length, but one that's given to real code has at most
+// `Size.max_items()`. So a lemma that passes one on requires that, and every real list meets it.
 
 part of response
 
@@ -119,7 +122,7 @@ pub proof fn clean_strip_is_traced(response: Response, readings: [Reading], poin
 }
 
 pub proof fn range_ends_at_a_reading(readings: [Reading], point: Reading) {
-  require readings.size <= 1 << 48, Response.fit(readings).ends_at(point)
+  require readings.size <= Size.max_items(), Response.fit(readings).ends_at(point)
   claim any reading in readings { reading.ink == point.ink }
 
   pools_hold_the_members(Response.fit(readings).pools)
@@ -128,7 +131,7 @@ pub proof fn range_ends_at_a_reading(readings: [Reading], point: Reading) {
 // A middle tone comes from a pool before the last. If only the strip's last ink can reach the
 // limit, that pool is below it, so the limit never leaves a range of just one tone.
 pub proof fn limit_leaves_two_tones(readings: [Reading], points: [Reading], max_ink: u16) {
-  require readings.size <= 1 << 48
+  require readings.size <= Size.max_items()
   require Response.fit(readings).has_middle_tone(), Response.fit(readings).is_traced_by(points)
   require every a in readings, b in readings { not (max_ink <= a.ink < b.ink) }
   claim any point in points { point.ink < max_ink and points[0].tone < point.tone }

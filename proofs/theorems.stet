@@ -1,9 +1,12 @@
 // Lemmas for the claims in theorems.stet.
+//
+// A list in a proof may be of any length, but one that's given to real code has at most
+// `Size.max_items()`. So a lemma that passes one on requires that, and every real list meets it.
 
 part of sunprint
 
 proof fn order_changes_no_fit(a: [Reading], b: [Reading]) {
-  require is_permutation(a, b), a.size <= 1 << 48
+  require is_permutation(a, b), a.size <= Size.max_items()
   claim identical(Response.fit(unspoiled(a)), Response.fit(unspoiled(b)))
   claim has_few_spoiled(a) == has_few_spoiled(b)
 
@@ -70,7 +73,7 @@ proof fn filters_are_equal(
 }
 
 proof fn range_ends_at_a_patch(calibration: Calibration, readings: [Reading]) {
-  require readings.size <= 1 << 48, calibrates(calibration, readings, no_limit)
+  require readings.size <= Size.max_items(), calibrates(calibration, readings, no_limit)
   claim any reading in readings { reading.ink == calibration.lightest.ink }
 
   range_ends_at_a_reading(unspoiled(readings), calibration.lightest)
@@ -83,7 +86,7 @@ proof fn calibrations_agree(
   b: [Reading],
   max_ink: u16,
 ) {
-  require a.size <= 1 << 48, count_alike(a, b, max_ink)
+  require a.size <= Size.max_items(), count_alike(a, b, max_ink)
   require calibrates(first, a, max_ink), calibrates(second, b, max_ink)
   claim identical(first, second)
 
@@ -91,7 +94,7 @@ proof fn calibrations_agree(
 }
 
 proof fn refusals_agree(first: Refusal, second: Refusal, a: [Reading], b: [Reading], max_ink: u16) {
-  require a.size <= 1 << 48, count_alike(a, b, max_ink)
+  require a.size <= Size.max_items(), count_alike(a, b, max_ink)
   require is_first_fault(first, a, max_ink), is_first_fault(second, b, max_ink)
   claim identical(first, second)
 
@@ -111,7 +114,7 @@ proof fn reports_agree(
   b: [Reading],
   max_ink: u16,
 ) {
-  require a.size <= 1 << 48, count_alike(a, b, max_ink)
+  require a.size <= Size.max_items(), count_alike(a, b, max_ink)
   require reports(first, a, max_ink), reports(second, b, max_ink)
   claim first == second
 
