@@ -111,54 +111,93 @@ fn patches_at(percents: [u8]) -> List<Patch> {
 }
 
 const tenths: List<u8> = [0, 10, 20, 30, 40, 50, 60, 70, 80, 90, 100]
+const fifths: List<u8> = [0, 20, 40, 60, 80, 100]
 
-// Returns a strip's count of tones, its flat and spoiled patches, and a small negative.
-fn summary_of(tones: [u8], percents: [u8]) -> (Size, List<Size>, List<Size>, List<u8>) {
-  var photo: List<u8> = [0, 85, 255]
-  found = make_negative8(scan_of(tones), patches_at(percents), edit photo).findings
-  (found.tones, found.flat_patches, found.spoiled_patches, photo)
+// Makes an 8-bit negative by the call that takes a limit, or by the one that doesn't.
+fn convert(tones: [u8], patches: [Patch], edit photo: [u8], max_ink: u16?) -> Calibration {
+  if max_ink is some(limit) {
+    make_negative8_up_to(scan_of(tones), patches, limit, edit photo)
+  } else {
+    make_negative8(scan_of(tones), patches, edit photo)
+  }
+}
+
+// Returns what a strip shows, and the negative of a photograph.
+fn negative_of(
+  photo: [u8],
+  tones: [u8],
+  percents: [u8],
+  max_ink: u16? = none,
+) -> (Calibration, List<u8>) {
+  var negative = copy photo
+  calibration = convert(tones, patches_at(percents), edit negative, max_ink)
+  (calibration, negative)
+}
+
+const every_tone: List<u8> = List.filled_by(256, tone => u8(tone))
+
+// Returns a strip's findings, and `every_tone` after the call, which is its negative unless the
+// strip is refused.
+fn outcome_of(tones: [u8], patches: [Patch], max_ink: u16? = none) -> (Findings, List<u8>) {
+  var ramp = copy every_tone
+  calibration = convert(tones, patches, edit ramp, max_ink) catch :too_few_tones(found)
+      | :too_many_spoiled(found) {
+    return (found, ramp)
+  }
+
+  (calibration.findings, ramp)
 }
 
 test "a patch that the brush missed doesn't cost the print its shadows" {
   tones: List<u8> = [240, 60, 80, 100, 120, 140, 160, 180, 200, 220, 240]
-  expect summary_of(tones, tenths) == (10, [], [0], [229, 153, 0])
+  (result, negative) = negative_of([0, 85, 255], tones, tenths)
+  expect result.findings == Findings { tones: 10, flat_patches: [], spoiled_patches: [0] }
+  expect negative == [229, 153, 0]
 
-  result = calibrate(scan_of(tones), patches_at(tenths))
-  expect result.darkest.ink == 6554 and result.lightest.ink == 65535
+  calibration = calibrate(scan_of(tones), patches_at(tenths))
+  expect calibration.darkest.ink == 6554 and calibration.lightest.ink == 65535
   expect measure(scan_of(tones), patches_at(tenths)).map(reading => u8(reading.tone / 257)) == tones
 }
 
 test "clashes are counted again once a patch is set aside" {
-  expect summary_of([40, 60, 80, 240, 120, 140, 160, 180, 200, 40, 240], tenths)
-    == (9, [], [3, 9], [255, 170, 0])
+  tones: List<u8> = [40, 60, 80, 240, 120, 140, 160, 180, 200, 40, 240]
+  (result, negative) = negative_of([0, 85, 255], tones, tenths)
+  expect result.findings == Findings { tones: 9, flat_patches: [], spoiled_patches: [3, 9] }
+  expect negative == [255, 170, 0]
 }
 
-test "a patch with two clashes is spoiled, and a patch with one is pooled" {
-  expect summary_of([40, 60, 150, 100, 120, 140, 160, 180, 200, 220, 240], tenths)
-    == (10, [], [2], [255, 170, 0])
-  expect summary_of([40, 60, 149, 100, 120, 140, 160, 180, 200, 220, 240], tenths)
-    == (9, [2, 3, 4], [], [255, 192, 0])
+test "a patch with two clashes is spoiled" {
+  tones: List<u8> = [40, 60, 150, 100, 120, 140, 160, 180, 200, 220, 240]
+  (result, negative) = negative_of([0, 85, 255], tones, tenths)
+  expect result.findings == Findings { tones: 10, flat_patches: [], spoiled_patches: [2] }
+  expect negative == [255, 170, 0]
+}
+
+test "a patch with one clash is pooled" {
+  tones: List<u8> = [40, 60, 149, 100, 120, 140, 160, 180, 200, 220, 240]
+  (result, negative) = negative_of([0, 85, 255], tones, tenths)
+  expect result.findings == Findings { tones: 9, flat_patches: [2, 3, 4], spoiled_patches: [] }
+  expect negative == [255, 192, 0]
 }
 
 test "one repeat of an ink can be spoiled, and isn't flat even if the others are" {
   percents: List<u8> = [0, 20, 40, 40, 40, 60, 80, 100]
-  expect summary_of([40, 80, 120, 120, 150, 160, 200, 240], percents) == (6, [], [4], [255, 170, 0])
-  expect summary_of([40, 120, 120, 120, 150, 160, 200, 240], percents).1 == [1, 2, 3]
+  (result, negative) = negative_of([0, 85, 255], [40, 80, 120, 120, 150, 160, 200, 240], percents)
+  expect result.findings == Findings { tones: 6, flat_patches: [], spoiled_patches: [4] }
+  expect negative == [255, 170, 0]
+
+  (flatter, _) = negative_of([0, 85, 255], [40, 120, 120, 120, 150, 160, 200, 240], percents)
+  expect flatter.findings.flat_patches == [1, 2, 3]
 }
 
 test "spoiled patches don't count toward the five tones" {
-  fifths: List<u8> = [0, 20, 40, 60, 80, 100]
-  expect summary_of([240, 40, 40, 100, 160, 220], fifths) fails :too_few_tones(Findings {
-    tones: 4,
-    flat_patches: [1, 2],
-    spoiled_patches: [0],
-  })
+  expect negative_of([0, 85, 255], [240, 40, 40, 100, 160, 220], fifths) fails :too_few_tones(
+    Findings { tones: 4, flat_patches: [1, 2], spoiled_patches: [0] }
+  )
 
-  expect summary_of([240, 200, 160, 120, 80, 40], fifths) fails :too_few_tones(Findings {
-    tones: 0,
-    flat_patches: [],
-    spoiled_patches: [0, 1, 2, 3, 4, 5],
-  })
+  expect negative_of([0, 85, 255], [240, 200, 160, 120, 80, 40], fifths) fails :too_few_tones(
+    Findings { tones: 0, flat_patches: [], spoiled_patches: [0, 1, 2, 3, 4, 5] }
+  )
 }
 
 test "a strip with more than a quarter of its patches spoiled is refused" {
@@ -195,7 +234,7 @@ test "however wild the strip, its negative is in order and fills the usable rang
   // These ends leave room for five tones, whatever comes between them.
   tones: List<u8> =
     [0, 0, 0, 0, 0, 0, 0, 0, 30, 60] + middle.map(tone => 80 + tone / 3) + [190, 220, 255, 255]
-  var ramp = List.filled_by(256, tone => u8(tone))
+  var ramp = copy every_tone
   patches = row_of_patches(tones.size)
   result = make_negative8(scan_of(tones), patches, edit ramp) catch :too_many_spoiled(found) {
     expect 4 * found.spoiled_patches.size > tones.size
@@ -216,41 +255,25 @@ test "however wild the strip, its negative is in order and fills the usable rang
 data Swatch { step: u8, stray: u8 }
 type Swatches = List<Swatch> where it.size <= 30
 
-fn strip_of(swatches: [Swatch]) -> (List<u8>, List<Patch>) {
-  tones = swatches.map(swatch => if swatch.stray % 16 == 7 {
+fn tones_of(swatches: [Swatch]) -> List<u8> {
+  swatches.map(swatch => if swatch.stray % 16 == 7 {
     u8(240)
   } else {
     swatch.step % 12 * 17 + swatch.stray % 40
   })
-
-  patches = List.filled_by(swatches.size, i => Patch {
-    x: u32(i),
-    y: 0,
-    width: 1,
-    height: 1,
-    ink: u16(swatches[i].step % 12) * 5000,
-  })
-
-  (tones, patches)
 }
 
-// Returns a strip's findings, and a ramp after the call, which is its negative unless it's refused.
-fn outcome_of(swatches: [Swatch]) -> (Findings, List<u8>) {
-  (tones, patches) = strip_of(swatches)
-  var ramp = List.filled_by(256, tone => u8(tone))
-  calibration = make_negative8(scan_of(tones), patches, edit ramp) catch :too_few_tones(found)
-      | :too_many_spoiled(found) {
-    return (found, ramp)
-  }
-
-  (calibration.findings, ramp)
+fn patches_of(swatches: [Swatch]) -> List<Patch> {
+  row_of_patches(swatches.size)
+    .map(patch => Patch { ..patch, ink: u16(swatches[patch.x].step % 12) * 5000 })
 }
 
 test "the order of the patches only changes how they're numbered" (swatches: Swatches, seed: u32) {
   var order = List.filled_by(swatches.size, i => i), rng = random.new(seed)
   rng.shuffle(edit order)
-  (found, ramp) = outcome_of(swatches)
-  (found_shuffled, ramp_shuffled) = outcome_of(order.map(i => swatches[i]))
+  (found, ramp) = outcome_of(tones_of(swatches), patches_of(swatches))
+  shuffled = order.map(i => swatches[i])
+  (found_shuffled, ramp_shuffled) = outcome_of(tones_of(shuffled), patches_of(shuffled))
 
   expect ramp_shuffled == ramp and found_shuffled.tones == found.tones
   expect found_shuffled.flat_patches.map(i => order[i]).sorted()
@@ -267,12 +290,13 @@ fn unspoiled_indexes(found: Findings, patches: Size) -> List<Size> {
 test "striking the spoiled patches from the list only changes how the rest are numbered" (
   swatches: Swatches,
 ) {
-  (found, ramp) = outcome_of(swatches)
+  (found, ramp) = outcome_of(tones_of(swatches), patches_of(swatches))
   kept = unspoiled_indexes(found, swatches.size)
-  (found_struck, ramp_struck) = outcome_of(kept.map(i => swatches[i]))
+  struck = kept.map(i => swatches[i])
+  (found_struck, ramp_struck) = outcome_of(tones_of(struck), patches_of(struck))
 
   is_too_spoiled = 4 * found.spoiled_patches.size > swatches.size
-  expect ramp == if is_too_spoiled { List.filled_by(256, tone => u8(tone)) } else { ramp_struck }
+  expect ramp == if is_too_spoiled { every_tone } else { ramp_struck }
   expect found_struck.tones == found.tones and found_struck.spoiled_patches.is_empty()
   expect found_struck.flat_patches.map(i => kept[i]) == found.flat_patches
 }
@@ -280,20 +304,20 @@ test "striking the spoiled patches from the list only changes how the rest are n
 test "a strip with more inks than tones always has flat patches to show for it" (
   swatches: Swatches,
 ) {
-  (found, _) = outcome_of(swatches)
+  (found, _) = outcome_of(tones_of(swatches), patches_of(swatches))
   inks = Set.of(unspoiled_indexes(found, swatches.size).map(i => swatches[i].step % 12)).size
   expect found.tones <= inks
   expect found.flat_patches.is_empty() == (found.tones == inks)
 }
 
-// Five patches in equal steps, from clear film to `most` ink.
-fn patches_up_to(most: Int) -> List<Patch> {
-  row_of_patches(5).map(patch => Patch { ..patch, ink: u16(patch.x * most / 4) })
+// Five patches in equal steps, from clear film to the last ink.
+fn five_steps_to(last_ink: Int) -> List<Patch> {
+  row_of_patches(5).map(patch => Patch { ..patch, ink: u16(patch.x * last_ink / 4) })
 }
 
 test "inks that are given in percent, or out of 255, don't wipe out the photograph" {
   scan = scan_of([40, 80, 120, 160, 200])
-  patches = patches_up_to(each(100, 255))
+  patches = five_steps_to(each(100, 255))
   var narrow: List<u8> = [0, 128, 255], wide: List<u16> = [0, 32_768, 65_535]
   expect make_negative8(scan, patches, edit narrow) fails :narrow_ink_range
   expect make_negative16(scan, patches, edit wide) fails :narrow_ink_range
@@ -303,17 +327,16 @@ test "inks that are given in percent, or out of 255, don't wipe out the photogra
 test "the usable range has to span four levels of ink" {
   scan = scan_of([40, 80, 120, 160, 200])
   var photo: List<u8> = [0, 64, 128, 192, 255]
-  expect make_negative8(scan, patches_up_to(1027), edit photo) fails :narrow_ink_range
-  _ = make_negative8(scan, patches_up_to(1028), edit photo)
+  expect make_negative8(scan, five_steps_to(1027), edit photo) fails :narrow_ink_range
+  _ = make_negative8(scan, five_steps_to(1028), edit photo)
   expect photo == [255, 254, 253, 252, 251]
 }
 
 test "flat ends don't count toward the range of ink" {
-  patches = patches_up_to(100) + [Patch { x: 4, y: 0, width: 1, height: 1, ink: 65_535 }]
+  patches = five_steps_to(100) + [Patch { x: 4, y: 0, width: 1, height: 1, ink: 65_535 }]
   expect calibrate(scan_of([40, 80, 120, 160, 200]), patches) fails :narrow_ink_range
 }
 
-const six_inks: List<u8> = [0, 20, 40, 60, 80, 100]
 const steep_middle: List<u8> = [40, 60, 100, 180, 220, 240]
 const blocked_shadows: List<u8> = [40, 40, 60, 140, 200, 240]
 const three_quarters: u16 = 49_151
@@ -325,35 +348,28 @@ test "inks out of 4095 are accepted, and give a very thin negative" {
   expect photo == [255, 239]
 }
 
-// Returns what a strip shows under a limit, and the negative of an 8-bit photograph.
-fn limited_to(max_ink: u16, tones: [u8], percents: [u8], photo: [u8]) -> (Calibration, List<u8>) {
-  var negative = copy photo
-  result = make_negative8_up_to(scan_of(tones), patches_at(percents), max_ink, edit negative)
-  (result, negative)
-}
-
 test "the whole photograph fits under an ink limit" {
   (result, negative) =
-    limited_to(three_quarters, steep_middle, six_inks, [0, 51, 102, 153, 204, 255])
+    negative_of([0, 51, 102, 153, 204, 255], steep_middle, fifths, three_quarters)
   expect negative == [255, 186, 148, 126, 105, 64]
   expect result.findings == Findings { tones: 5, flat_patches: [], spoiled_patches: [] }
 }
 
 test "the range ends at the limit, with the tone that's on the line there" {
   var photo: List<u16> = [0, 32_768, 65_535]
-  result = make_negative16_up_to(scan_of(steep_middle), patches_at(six_inks), 49_151, edit photo)
+  result = make_negative16_up_to(scan_of(steep_middle), patches_at(fifths), 49_151, edit photo)
   expect result.lightest == Reading { ink: 49_151, tone: 53_969 }
   expect photo == [65_535, 35_226, 16_384]
 }
 
 test "a limit may be at a patch, or between two" {
-  expect limited_to(52_428, steep_middle, six_inks, [0, 51, 255]).1 == [255, 184, 51]
-  expect limited_to(47_513, steep_middle, six_inks, [0, 51, 255]).1 == [255, 187, 70]
+  expect negative_of([0, 51, 255], steep_middle, fifths, 52_428).1 == [255, 184, 51]
+  expect negative_of([0, 51, 255], steep_middle, fifths, 47_513).1 == [255, 187, 70]
 }
 
 test "a flat light end is only listed if it counts under the limit" {
   max_ink = each(three_quarters, 52_428, 62_258, full_ink)
-  (result, negative) = limited_to(max_ink, [40, 60, 100, 180, 240, 240], six_inks, [0, 51, 255])
+  (result, negative) = negative_of([0, 51, 255], [40, 60, 100, 180, 240, 240], fifths, max_ink)
   expect negative == if max_ink == three_quarters { [255, 182, 64] } else { [255, 179, 51] }
   expect result.lightest.ink == min(max_ink, 52_428)
   flat_patches: List<Size> = if max_ink <= 52_428 { [] } else { [4, 5] }
@@ -361,7 +377,7 @@ test "a flat light end is only listed if it counts under the limit" {
 }
 
 test "black keeps its ink under a limit, and white gets the nearest that 8 bits hold" {
-  (result, negative) = limited_to(55_705, blocked_shadows, six_inks, [0, 51, 255])
+  (result, negative) = negative_of([0, 51, 255], blocked_shadows, fifths, 55_705)
   expect result.darkest.ink == 13_107 and result.lightest.ink == 55_705
   expect negative == [204, 144, 38]
 }
@@ -369,13 +385,13 @@ test "black keeps its ink under a limit, and white gets the nearest that 8 bits 
 test "white gets the limit, even where less ink prints the same" {
   tones: List<u8> = [40, 80, 120, 160, 200, 200, 205]
   (result, negative) =
-    limited_to(three_quarters + 1, tones, [0, 20, 40, 60, 70, 75, 100], [0, 254, 255])
+    negative_of([0, 254, 255], tones, [0, 20, 40, 60, 70, 75, 100], three_quarters + 1)
   expect result.lightest.tone == 200 * 257 and negative == [255, 77, 64]
 }
 
 test "the range ends short of the limit if the last patch that counts is flat" {
   tones: List<u8> = [40, 80, 120, 160, 200, 200, 240]
-  expect limited_to(three_quarters, tones, [0, 20, 40, 60, 70, 80, 100], [0, 254, 255]).1
+  expect negative_of([0, 254, 255], tones, [0, 20, 40, 60, 70, 80, 100], three_quarters).1
     == [255, 77, 76]
 }
 
@@ -384,7 +400,8 @@ const up_to_the_smears: List<u8> = [40, 60, 80, 100, 120, 140, 160, 180]
 
 test "smears beyond the limit don't spoil a good patch, or the strip" {
   smear = each(u8(135), 60)
-  (result, negative) = limited_to(seven_tenths, up_to_the_smears + [smear; 3], tenths, [0, 51, 255])
+  (result, negative) =
+    negative_of([0, 51, 255], up_to_the_smears + [smear; 3], tenths, seven_tenths)
   expect negative == [255, 219, 76]
   expect result.darkest.ink == 0 and result.lightest.ink == seven_tenths
   expect result.findings == Findings { tones: 8, flat_patches: [], spoiled_patches: [] }
@@ -392,7 +409,7 @@ test "smears beyond the limit don't spoil a good patch, or the strip" {
 
 test "ignored patches keep their numbers, and have to be in the scan" {
   tones: List<u8> = [135, 135, 135, 180, 160, 140, 120, 100, 80, 40, 40]
-  (result, negative) = limited_to(seven_tenths, tones, tenths.reversed(), [0, 51, 255])
+  (result, negative) = negative_of([0, 51, 255], tones, tenths.reversed(), seven_tenths)
   expect negative == [229, 212, 76]
   expect result.darkest.ink == 6554 and result.lightest.ink == seven_tenths
   expect result.findings == Findings { tones: 7, flat_patches: [9, 10], spoiled_patches: [] }
@@ -404,7 +421,7 @@ test "ignored patches keep their numbers, and have to be in the scan" {
 
 test "the first ink above the limit counts, and the next doesn't take its place if it's spoiled" {
   tones = up_to_the_smears + [60, each(u8(60), 220), 60]
-  (result, negative) = limited_to(three_quarters, tones, tenths, [0, 51, 255])
+  (result, negative) = negative_of([0, 51, 255], tones, tenths, three_quarters)
   expect negative == [255, 219, 76]
   expect result.darkest.ink == 0 and result.lightest.ink == seven_tenths
   expect result.findings == Findings { tones: 8, flat_patches: [], spoiled_patches: [8] }
@@ -413,7 +430,7 @@ test "the first ink above the limit counts, and the next doesn't take its place 
 test "every patch of the first ink above the limit counts" {
   (ink, spoiled) = each((u8(80), 1), (81, 0))
   (result, negative) =
-    limited_to(three_quarters, steep_middle + [40], six_inks + [ink], [0, 51, 255])
+    negative_of([0, 51, 255], steep_middle + [40], fifths + [ink], three_quarters)
   expect result.findings.spoiled_patches == List.filled(spoiled, Size(6))
   expect negative == [255, 186, 64]
 }
@@ -430,9 +447,9 @@ test "ignored patches don't count toward the quarter that may be spoiled" {
 
 test "a limit that leaves too few tones is refused" {
   (max_ink, tones) = each((u16(0), 1), (13_107, 2), (13_108, 3), (39_321, 4))
-  (found, ramp) = outcome_up_to(max_ink, steep_middle, patches_at(six_inks))
+  (found, ramp) = outcome_of(steep_middle, patches_at(fifths), max_ink)
   expect found == Findings { tones, flat_patches: [], spoiled_patches: [] }
-  expect ramp == List.filled_by(256, tone => u8(tone))
+  expect ramp == every_tone
 }
 
 test "a limit has to leave four levels of ink above black's" {
@@ -451,41 +468,23 @@ test "a limit has to leave four levels of ink above black's" {
 
 test "the refusal of the patches that count comes before the limit's" {
   scan = scan_of([40, 80, 120, 160, 200])
-  expect calibrate_up_to(scan, patches_up_to(1027), 1000) fails :narrow_ink_range
+  expect calibrate_up_to(scan, five_steps_to(1027), 1000) fails :narrow_ink_range
   expect calibrate_up_to(scan, row_of_patches(4), 0) fails :too_few_tones(_)
 }
 
-test "a limit that leaves just one tone doesn't cost the photograph" {
+test "a limit in the faint first steps leaves two tones, and doesn't cost the photograph" {
   tones: List<u16> = [0, 1284, 1285, 20_000, 40_000, 60_000]
   scan = Scan { width: 6, height: 1, stride: 6, pixels: :gray16(tones) }
   var photo: List<u8> = [0, 85, 170, 255]
-  expect make_negative8_up_to(
-    scan,
-    patches_at(six_inks),
-    81 * 257,
-    edit photo,
-  ) fails :too_few_tones(_)
+  expect make_negative8_up_to(scan, patches_at(fifths), 81 * 257, edit photo) fails :too_few_tones(
+    Findings { tones: 2, flat_patches: [0, 1, 2], spoiled_patches: [] }
+  )
   expect photo == [0, 85, 170, 255]
 }
 
 // Returns the patches that count under a limit, as if the artist had struck the others by hand.
 fn struck_beyond(max_ink: u16, patches: [Patch]) -> List<Patch> {
   patches.filter(patch => not patches.any(other => max_ink <= other.ink < patch.ink))
-}
-
-// This is `outcome_of` with a limit.
-fn outcome_up_to(max_ink: u16, tones: [u8], patches: [Patch]) -> (Findings, List<u8>) {
-  var ramp = List.filled_by(256, tone => u8(tone))
-  calibration = make_negative8_up_to(
-    scan_of(tones),
-    patches,
-    max_ink,
-    edit ramp,
-  ) catch :too_few_tones(found) | :too_many_spoiled(found) {
-    return (found, ramp)
-  }
-
-  (calibration.findings, ramp)
 }
 
 test "ignored patches might as well be struck from the list, whatever they read" (seed: u32) {
@@ -496,20 +495,20 @@ test "ignored patches might as well be struck from the list, whatever they read"
   })
 
   max_ink = u16(rng.below(27) * 2500)
-  (tones, patches) = strip_of(swatches)
+  (tones, patches) = (tones_of(swatches), patches_of(swatches))
   struck = struck_beyond(max_ink, patches)
   smeared =
     patches.map(patch => if struck.has(patch) { tones[patch.x] } else { u8(rng.below(256)) })
 
-  (found, ramp) = outcome_up_to(max_ink, smeared, patches)
-  (found_struck, ramp_struck) = outcome_up_to(max_ink, tones, struck)
+  (found, ramp) = outcome_of(smeared, patches, max_ink)
+  (found_struck, ramp_struck) = outcome_of(tones, struck, max_ink)
   expect ramp == ramp_struck and found.tones == found_struck.tones
   expect found.flat_patches.map(i => patches[i]) == found_struck.flat_patches.map(i => struck[i])
   expect found.spoiled_patches.map(i => patches[i])
     == found_struck.spoiled_patches.map(i => struck[i])
 
   // What's left is judged as it is with no limit.
-  expect found_struck == outcome_up_to(full_ink, tones, struck).0
+  expect found_struck == outcome_of(tones, struck, full_ink).0
 }
 
 // A simulated paper, which stays dark up to the `toe` ink and is blank from the `shoulder` on.
