@@ -555,41 +555,57 @@ fn Paper.scan_pixels(self, patches: [Patch], edit rng: random.Rng) -> List<u16> 
   pixels
 }
 
-fn twenty_equal_steps() -> List<Patch> {
-  List.filled_by(21, i => Patch {
+// Patches for `scan_pixels`, one above the other.
+fn column_of_patches(inks: [u16]) -> List<Patch> {
+  List.filled_by(inks.size, i => Patch {
     x: 0,
     y: u32(i * side),
     width: side,
     height: side,
-    ink: u16(i * 65535 / 20),
+    ink: inks[i],
   })
+}
+
+fn column_scan(pixels: Pixels, patches: [Patch]) -> Scan {
+  Scan { width: side, height: u32(patches.size * side), stride: side, pixels }
+}
+
+const twentieths: List<u16> = List.filled_by(21, i => u16(i * 65535 / 20))
+const wide_ramp: List<u16> = List.filled_by(256, step => u16(step * 257))
+
+// Returns the tones that a negative prints.
+fn Paper.print(self, negative: [u16]) -> List<F64> { negative.map(value => @tone(65535 - value)) }
+
+// Checks that the print of `wide_ramp` strays from a straight line by less than `allowed`.
+fn expect_even(print: [F64], allowed: F64) {
+  for step, tone in print {
+    even = print[0] + (print[255] - print[0]) * F64(step) / 255.0
+    expect (tone - even).abs() < allowed
+  }
 }
 
 test "a ramp prints evenly on the paper that the strip was printed on" (seed: u32) {
   var rng = random.new(seed)
   paper = Paper.random(edit rng)
-  patches = twenty_equal_steps()
+  patches = column_of_patches(twentieths)
   pixels = paper.scan_pixels(patches, edit rng)
-  scan = Scan { width: side, height: 21 * side, stride: side, pixels: :gray16(pixels) }
+  scan = column_scan(:gray16(pixels), patches)
 
-  var ramp = List.filled_by(256, step => u16(step * 257))
+  var ramp = copy wide_ramp
   _ = make_negative16(scan, patches, edit ramp)
-  print = ramp.map(value => paper.tone(65535 - value))
+  print = paper.print(ramp)
 
   // It reaches within 2.5% of each of the paper's ends, and keeps within 1% of a straight line.
   expect print[0] < 0.175 and print[255] > 0.875
-  for step, tone in print {
-    even = print[0] + (print[255] - print[0]) * F64(step) / 255.0
-    expect (tone - even).abs() < 0.01
-  }
+  expect_even(print, 0.01)
 }
 
 test "a ramp prints evenly under any limit that leaves room for it" (seed: u32) {
   var rng = random.new(seed)
   paper = Paper.random(edit rng)
-  patches = twenty_equal_steps()
+  patches = column_of_patches(twentieths)
   pixels = paper.scan_pixels(patches, edit rng)
-  scan = Scan { width: side, height: 21 * side, stride: side, pixels: :gray16(pixels) }
+  scan = column_scan(:gray16(pixels), patches)
   least = Int(calibrate(scan, patches).darkest.ink) + 4 * 257
   max_ink = u16(least + rng.below(65_536 - least))
   unlimited = calibrate(scan, struck_beyond(max_ink, patches)) catch :too_few_tones(_) {
@@ -597,19 +613,14 @@ test "a ramp prints evenly under any limit that leaves room for it" (seed: u32) 
     return
   }
 
-  var ramp = List.filled_by(256, step => u16(step * 257))
+  var ramp = copy wide_ramp
   result = make_negative16_up_to(scan, patches, max_ink, edit ramp)
   inks = ramp.map(value => 65535 - value)
   expect result.findings == unlimited.findings and inks.is_sorted()
   expect inks[0] == unlimited.darkest.ink and inks[255] == min(max_ink, unlimited.lightest.ink)
 
   // The limit may be between two patches, where the paper bends away from the line.
-  allowed = paper.sag(patches) + 0.008
-  print = inks.map(ink => paper.tone(ink))
-  for step, tone in print {
-    even = print[0] + (print[255] - print[0]) * F64(step) / 255.0
-    expect (tone - even).abs() < allowed
-  }
+  expect_even(paper.print(ramp), paper.sag(patches) + 0.008)
 }
 
 // How a strip's inks are chosen: in equal steps, in steps that are finer at the dark end, or in
@@ -635,13 +646,7 @@ fn shuffled_strip(inks: Size, spacing: Spacing, edit rng: random.Rng) -> List<Pa
   }
 
   rng.shuffle(edit chosen)
-  List.filled_by(chosen.size, i => Patch {
-    x: 0,
-    y: u32(i * side),
-    width: side,
-    height: side,
-    ink: chosen[i],
-  })
+  column_of_patches(chosen)
 }
 
 // Returns how far the paper strays from straight lines between a strip's inks. The strip can't
@@ -660,26 +665,22 @@ fn Paper.sag(self, patches: [Patch]) -> F64 {
   sag
 }
 
-fn expect_an_even_print(seed: u32, inks: Size, spacing: Spacing, is_deep: Bool) {
+fn try_shuffled_strip(seed: u32, inks: Size, spacing: Spacing, is_deep: Bool) {
   var rng = random.new(seed)
   paper = Paper.random(edit rng)
   patches = shuffled_strip(inks, spacing, edit rng)
   wide = paper.scan_pixels(patches, edit rng)
   narrow = wide.map(tone => u8((Int(tone) + 128) / 257))
   pixels = if is_deep { Pixels.gray16(wide) } else { Pixels.gray8(narrow) }
-  scan = Scan { width: side, height: u32(patches.size * side), stride: side, pixels }
+  scan = column_scan(pixels, patches)
 
-  var ramp = List.filled_by(256, step => u16(step * 257))
+  var ramp = copy wide_ramp
   _ = make_negative16(scan, patches, edit ramp)
-  print = ramp.map(value => paper.tone(65535 - value))
+  print = paper.print(ramp)
+  expect print[0] < 0.175 and print[255] > 0.875
 
   // Grain, streaks and an 8-bit scan's rounding may add 0.8% to what the strip can't show.
-  allowed = paper.sag(patches) + 0.008
-  expect print[0] < 0.175 and print[255] > 0.875
-  for step, tone in print {
-    even = print[0] + (print[255] - print[0]) * F64(step) / 255.0
-    expect (tone - even).abs() < allowed
-  }
+  expect_even(print, paper.sag(patches) + 0.008)
 }
 
 // With fewer inks, the steepest of these papers can rightly be refused for too few tones.
@@ -692,9 +693,9 @@ test "a ramp prints evenly from a strip with uneven steps and repeats, at either
   is_deep: Bool,
 ) {
   set_time_limit(120s)
-  expect_an_even_print(seed, inks, spacing, is_deep)
+  try_shuffled_strip(seed, inks, spacing, is_deep)
 }
 
 test "a ramp prints evenly from a strip whose steps are finer than its grain" {
-  expect_an_even_print(1, 256, each(Spacing.all), each(true, false))
+  try_shuffled_strip(1, 256, each(Spacing.all), each(true, false))
 }
