@@ -13,4 +13,4 @@ dist/test_library
 
 compile -o dist/negative hosts/c/negative.c hosts/c/tool/*.c
 cc -O2 -Wall -Wextra -Werror -shared -fPIC hosts/c/faults.c -ldl -o dist/faults.so
-python3 -B hosts/c/test_negative.py
+python3 -B -m unittest discover -s hosts/c

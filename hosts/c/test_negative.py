@@ -1,20 +1,13 @@
 """Runs the built tool, dist/negative, on files."""
-import errno
-import os
-import resource
-import signal
-import struct
 import subprocess
 import sys
 import tempfile
 import unittest
-from concurrent.futures import ThreadPoolExecutor
 from contextlib import contextmanager
-from itertools import count, product
+from itertools import product
 from pathlib import Path
 
 TOOL = Path("dist/negative").resolve()
-FAULTS = Path("dist/faults.so").resolve()
 SIX_PATCHES = "# x y width height ink\n\n" + "".join(f"{i} 0 1 1 {i * 20}  # a step\n" for i in range(6))
 GOOD_STRIP = [40, 40, 60, 140, 200, 240]
 GOOD_REPORT = "Distinguishable tones: 5\nUsable ink: 20% to 100%\nFlat patches: 1 (0%), 2 (20%)\n"
@@ -141,9 +134,6 @@ class Tool(unittest.TestCase):
         patches = "".join(f"{i} 0 1 1 {i / 5}\n" for i in range(6))
         message = "negative: patches.txt: its usable inks are nearly the same. Are they in percent?\n"
         self.assertEqual(run(patches=patches), (2, message, None))
-
-    def test_a_negative_that_cannot_be_saved_is_reported(self):
-        self.assertEqual(run(out="no/such.pgm"), (2, "negative: no/such.pgm: No such file or directory\n", None))
 
 
 def run_steps(tones):
@@ -347,112 +337,8 @@ class PatchFile(unittest.TestCase):
                 self.assertEqual(run_even_strip(gap + "1 0 1"), bad_line(len(gap.splitlines()) + 1))
 
 
-def with_room_for(size, on_overflow=signal.SIG_IGN):
-    """Returns a setup after which a write past `size` fails. With SIG_DFL, it would kill a tool that let it."""
-
-    def limit():
-        signal.signal(signal.SIGXFSZ, on_overflow)
-        resource.setrlimit(resource.RLIMIT_CORE, (0, 0))
-        resource.setrlimit(resource.RLIMIT_FSIZE, (size, size))
-
-    return limit
-
-
-def failing(name, error, first=1, last=2**30):
-    """Returns an environment in which these calls of a C function fail, as faults.c describes."""
-    return {"LD_PRELOAD": FAULTS, "FAULT": f"{name} {first} {last} {error}"}
-
-
 def contents(folder):
     return {file.name: file.read_bytes() if file.exists() else None for file in folder.iterdir()}
-
-
-class Saving(unittest.TestCase):
-    def test_a_full_disk_does_not_cost_the_photograph(self):
-        with inputs() as folder:
-            done = call(folder, "photo.pgm", preexec_fn=with_room_for(5))
-            self.assertEqual((done.returncode, done.stderr), (2, b"negative: photo.pgm: File too large\n"))
-            self.assertEqual((folder / "photo.pgm").read_bytes(), row([0, 204, 255]))
-
-    def test_a_file_is_kept_whole_or_replaced_whole(self):
-        photo, negative = row([0, 204, 255] * 5000), row([204, 51, 0] * 5000)
-        for out, room, on_overflow in product(
-            ["scan.pgm", "patches.txt", "photo.pgm", "earlier.pgm", "link.pgm", "new.pgm", "link-to-new.pgm"],
-            [0, 1, 4096, 8192, len(negative) - 1, len(negative)],
-            [signal.SIG_IGN, signal.SIG_DFL],
-        ):
-            with self.subTest(out=out, room=room, on_overflow=on_overflow), inputs(photo=photo) as folder:
-                (folder / "earlier.pgm").write_bytes(row([1, 2, 3]))
-                (folder / "link.pgm").symlink_to("earlier.pgm")
-                (folder / "link-to-new.pgm").symlink_to("new.pgm")
-                expected = contents(folder)
-                fits = room == len(negative)
-                if fits:
-                    target = (folder / out).resolve()
-                    names = [*expected, "new.pgm"]
-                    expected |= {name: negative for name in names if (folder / name).resolve() == target}
-
-                done = call(folder, out, preexec_fn=with_room_for(room, on_overflow))
-                self.assertEqual(done.returncode, 0 if fits else 2)
-                self.assertTrue(contents(folder) == expected)
-
-    def test_a_tool_that_is_killed_leaves_only_its_draft(self):
-        for out, name in product(["photo.pgm", "new.pgm"], ["fflush", "fsync", "renameat"]):
-            with self.subTest(out=out, name=name), inputs() as folder:
-                before = contents(folder)
-                self.assertEqual(call(folder, out, env=failing(name, -1)).returncode, -signal.SIGKILL)
-                (draft,) = folder.glob("negative-draft*")
-                draft.unlink()
-                self.assertEqual(contents(folder), before)
-
-    def test_a_new_file_is_open_to_those_that_any_new_file_would_be(self):
-        for mask, is_shared in product([0o002, 0o022, 0o077], [False, True]):
-            with self.subTest(mask=mask, is_shared=is_shared), inputs() as folder:
-                if is_shared:
-                    set_list(folder, DEFAULT_LIST, list_for(88))
-                subprocess.run(["touch", "plain"], cwd=folder, umask=mask, check=True)
-                self.assertEqual(call(folder, "new.pgm", umask=mask).returncode, 0)
-                self.assertEqual(access_to(folder / "new.pgm"), access_to(folder / "plain"))
-
-    def test_several_tools_can_save_in_one_folder_at_once(self):
-        with inputs(photo=row([0, 204, 255] * 100_000)) as folder:
-            outs = ["a.pgm", "b.pgm", "c.pgm"] * 3
-            expected = contents(folder) | {out: row([204, 51, 0] * 100_000) for out in outs}
-            with ThreadPoolExecutor(len(outs)) as pool:
-                self.assertEqual({done.returncode for done in pool.map(lambda out: call(folder, out), outs)}, {0})
-            self.assertTrue(contents(folder) == expected)
-
-    def test_a_replaced_file_keeps_its_permissions(self):
-        with inputs() as folder:
-            (folder / "photo.pgm").chmod(0o640)
-            self.assertEqual(call(folder, "photo.pgm").returncode, 0)
-            self.assertEqual((folder / "photo.pgm").stat().st_mode & 0o777, 0o640)
-
-    def test_another_hard_link_keeps_the_old_picture(self):
-        with inputs(scan=row(STEEP_MIDDLE), photo=row([0, 51, 255])) as folder:
-            os.link(folder / "photo.pgm", folder / "other.pgm")
-            self.assertEqual(call(folder, "photo.pgm").returncode, 0)
-            self.assertEqual((folder / "photo.pgm").read_bytes(), row([255, 179, 0]))
-            self.assertEqual((folder / "other.pgm").read_bytes(), row([0, 51, 255]))
-
-    def test_a_piped_negative_holds_just_the_picture(self):
-        with inputs() as folder:
-            done = call(folder, "/dev/stdout")
-            self.assertEqual((done.returncode, done.stdout, done.stderr), (0, row([204, 51, 0]), GOOD_REPORT.encode()))
-
-    def test_the_report_stays_out_of_the_negative_wherever_that_goes(self):
-        for out, is_piped, (strip, code) in product(
-            ["/dev/stdout", "/dev/fd/1", "caught", "negative.pgm"], [True, False], [(GOOD_STRIP, 0), ([40] * 6, 1)]
-        ):
-            _, report, negative = run(scan=row(strip))
-            with self.subTest(out=out, is_piped=is_piped, code=code), inputs(scan=row(strip)) as folder:
-                with open(folder / "caught", "wb") as caught:
-                    done = call(folder, out, stdout=subprocess.PIPE if is_piped else caught)
-                stdout = done.stdout if is_piped else (folder / "caught").read_bytes()
-
-                is_shared = out.startswith("/dev/") or (out == "caught" and not is_piped)
-                expected = (negative or b"", report.encode()) if is_shared else (report.encode(), b"")
-                self.assertEqual((done.returncode, stdout, done.stderr), (code, *expected))
 
 
 BAD_GRID = "a chart has 1 to 32 columns, 1 to 32 rows, and 9 to 512 cells"
@@ -496,13 +382,6 @@ class DrawingAChart(unittest.TestCase):
         for args in [(), (3, 3, "chart.pgm"), (3, 3, 1, "chart.pgm", "more")]:
             self.assertEqual(draw(*args), (2, b"", usage, {}))
 
-    def test_a_file_is_kept_whole_or_replaced_whole(self):
-        for room, expected in [
-            (len(SMALL_CHART) - 1, (2, b"", "negative: chart.pgm: File too large\n", {"chart.pgm": b"old"})),
-            (len(SMALL_CHART), (0, b"", "", {"chart.pgm": SMALL_CHART})),
-        ]:
-            self.assertEqual(draw(3, 3, 1, "chart.pgm", earlier=b"old", preexec_fn=with_room_for(room)), expected)
-
     def test_the_largest_is_drawn_to_its_last_row(self):
         with subprocess.Popen([TOOL, "--chart", "32", "16", "1000", "/dev/stdout"], stdout=subprocess.PIPE) as tool:
             self.assertEqual(tool.stdout.read(19), b"P5\n34000 18000\n255\n")
@@ -511,321 +390,6 @@ class DrawingAChart(unittest.TestCase):
                 line = b"".join(bytes([pixel]) * 1000 for pixel in small[start : start + 34])
                 self.assertTrue(tool.stdout.read(34000 * 1000) == line * 1000)
             self.assertEqual((tool.stdout.read(), tool.wait()), (b"", 0))
-
-
-ACCESS_LIST, DEFAULT_LIST = "system.posix_acl_access", "system.posix_acl_default"
-COLLEAGUE, STUDIO = 4321, 8765
-needs_root = unittest.skipUnless(os.geteuid() == 0, "only root can give a file away")
-
-
-def list_for(user):
-    """Returns an access list that lets the owner and this user read and write, and gives the group nothing."""
-    entries = [(0x01, 6, -1), (0x02, 6, user), (0x04, 0, -1), (0x10, 6, -1), (0x20, 0, -1)]
-    return struct.pack("<I", 2) + b"".join(struct.pack("<HHi", *entry) for entry in entries)
-
-
-def set_list(path, name, entries):
-    try:
-        os.setxattr(path, name, entries)
-    except OSError as error:
-        if error.errno != errno.ENOTSUP:
-            raise
-        raise unittest.SkipTest("this disk has no access lists")
-
-
-def access_to(path):
-    found = path.stat()
-    entries = os.getxattr(path, ACCESS_LIST) if ACCESS_LIST in os.listxattr(path) else None
-    return found.st_uid, found.st_gid, oct(found.st_mode), entries
-
-
-def draw_in(folder, out, **options):
-    options = {"stdout": subprocess.PIPE, "stderr": subprocess.PIPE, **options}
-    return subprocess.run([TOOL, "--chart", "3", "3", "1", out], cwd=folder, **options)
-
-
-SAVES = [(call, row([204, 51, 0])), (draw_in, SMALL_CHART)]
-
-
-class Access(unittest.TestCase):
-    def assert_is_kept(self, prepare):
-        for save, picture in SAVES:
-            with inputs() as folder:
-                photo = folder / "photo.pgm"
-                photo.chmod(0o660)
-                prepare(photo)
-                before = access_to(photo)
-                done = save(folder, "photo.pgm")
-                self.assertEqual((done.returncode, access_to(photo), photo.read_bytes()), (0, before, picture))
-
-    @needs_root
-    def test_a_photograph_stays_in_the_studio(self):
-        self.assert_is_kept(lambda photo: os.chown(photo, -1, STUDIO))
-
-    def test_a_photograph_keeps_its_list(self):
-        self.assert_is_kept(lambda photo: set_list(photo, ACCESS_LIST, list_for(COLLEAGUE)))
-
-    @needs_root
-    def test_root_does_not_take_a_photograph_from_its_owner(self):
-        self.assert_is_kept(lambda photo: os.chown(photo, COLLEAGUE, -1))
-
-    def test_any_file_in_any_folder_is_open_to_just_those_that_it_was(self):
-        owners = product([-1, COLLEAGUE], [-1, STUDIO]) if os.geteuid() == 0 else [(-1, -1)]
-        for (owner, group), mode, entries, is_shared, out, (save, picture) in product(
-            owners, [0o600, 0o606, 0o664, 0o7775], [None, list_for(77)], [False, True], ["photo.pgm", "link.pgm"], SAVES
-        ):
-            with self.subTest(owner=owner, group=group, mode=mode, entries=entries, is_shared=is_shared, out=out):
-                with inputs() as folder:
-                    photo = folder / "photo.pgm"
-                    (folder / "link.pgm").symlink_to("photo.pgm")
-                    os.chown(photo, owner, group)
-                    if entries:
-                        set_list(photo, ACCESS_LIST, entries)
-                    photo.chmod(mode)
-                    if is_shared:  # The folder gives its group and a list to each new file.
-                        os.chown(folder, -1, STUDIO + 1 if os.geteuid() == 0 else -1)
-                        set_list(folder, DEFAULT_LIST, list_for(88))
-                        folder.chmod(0o2770)
-
-                    before = access_to(photo)
-                    done = save(folder, out)
-                    self.assertEqual((done.returncode, access_to(photo), photo.read_bytes()), (0, before, picture))
-
-    @needs_root
-    def test_a_file_is_left_alone_if_any_part_cannot_be_kept(self):
-        for (name, has_list, part, errors), (save, _) in product(
-            [
-                ("fchown", False, "owner and group", [errno.EPERM, errno.EDQUOT, 0]),
-                ("fchmod", False, "mode", [errno.EPERM, errno.ENOTSUP, 0]),
-                ("getxattr", True, "access list", [errno.EIO]),
-                ("fgetxattr", True, "access list", [errno.EIO]),
-                ("fsetxattr", True, "access list", [errno.ENOSPC, errno.ENOTSUP, 0]),
-                ("fremovexattr", False, "access list", [errno.EPERM, 0]),
-            ],
-            SAVES,
-        ):
-            for error in errors:
-                with self.subTest(name=name, error=error), inputs() as folder:
-                    photo = folder / "photo.pgm"
-                    os.chown(photo, COLLEAGUE, STUDIO)
-                    photo.chmod(0o666)
-                    if has_list:
-                        set_list(photo, ACCESS_LIST, list_for(77))
-                    set_list(folder, DEFAULT_LIST, list_for(88))
-
-                    before = access_to(photo), contents(folder)
-                    done = save(folder, "photo.pgm", env=failing(name, error), text=True)
-                    message = f"negative: photo.pgm: can't keep its {part}: {os.strerror(error or errno.EPERM)}\n"
-                    self.assertEqual((done.returncode, done.stdout, done.stderr), (2, "", message))
-                    self.assertEqual((access_to(photo), contents(folder)), before)
-
-    def test_a_memory_card_needs_no_permissions(self):
-        for out, (save, picture) in product(["photo.pgm", "new.pgm"], SAVES):
-            with self.subTest(out=out), inputs() as folder:
-                expected = contents(folder) | {out: picture}
-                done = save(folder, out, env={"LD_PRELOAD": FAULTS, "FAULT_CARD": "1"})
-                self.assertEqual((done.returncode, contents(folder)), (0, expected))
-
-
-@contextmanager
-def nested_folders(depth):
-    """Makes folders with long names inside each other, and gives a descriptor of the innermost."""
-    with tempfile.TemporaryDirectory() as name:
-        folder = os.open(name, os.O_RDONLY)
-        for _ in range(depth):
-            os.mkdir("f" * 255, dir_fd=folder)
-            outer, folder = folder, os.open("f" * 255, os.O_RDONLY, dir_fd=folder)
-            os.close(outer)
-        yield folder
-        os.close(folder)
-
-
-class Names(unittest.TestCase):
-    def test_the_longest_can_be_replaced(self):
-        out = "n" * 251 + ".pgm"
-        with inputs() as folder:
-            for save, picture in [SAVES[0], *SAVES]:
-                self.assertEqual((save(folder, out).returncode, (folder / out).read_bytes()), (0, picture))
-
-    def assert_is_saved_where_it_leads(self, start, out):
-        """Saves a new file and then replaces it, from a folder that's given by its descriptor."""
-        with inputs() as folder:
-            files = [folder / name for name in ["scan.pgm", "patches.txt", "photo.pgm"]]
-            for args, picture in [(files, row([204, 51, 0])), (["--chart", "3", "3", "1"], SMALL_CHART)]:
-                done = subprocess.run([TOOL, *args, out], preexec_fn=lambda: os.fchdir(start), capture_output=True)
-                self.assertEqual((done.returncode, done.stderr), (0, b""))
-                with open(os.open(out, os.O_RDONLY, dir_fd=start), "rb") as saved:
-                    self.assertEqual(saved.read(), picture)
-
-    def test_any_that_the_system_takes_can_be_saved_and_replaced(self):
-        with nested_folders(0) as start:
-            names = ["n" * size for size in range(1, 256)] + ["藍" * 85, "-", " ", "%s\n"]
-            for name in names:
-                with self.subTest(name=name):
-                    self.assert_is_saved_where_it_leads(start, name)
-            self.assertEqual(sorted(os.listdir(start)), sorted(names))
-
-    def test_so_can_the_longest_path_and_a_name_in_a_folder_that_is_deeper_still(self):
-        with nested_folders(20) as deep:
-            self.assert_is_saved_where_it_leads(deep, "n")
-            self.assert_is_saved_where_it_leads(deep, "./" * 2047 + "m")
-
-    def test_a_link_is_followed_even_to_a_file_that_is_not_there_yet(self):
-        with nested_folders(0) as start:
-            os.mkdir("a", dir_fd=start)
-            os.symlink("a/second", "first", dir_fd=start)
-            os.symlink("../a/" + "n" * 255, "a/second", dir_fd=start)
-            self.assert_is_saved_where_it_leads(start, "first")
-            self.assertEqual(os.readlink("first", dir_fd=start), "a/second")
-            self.assertEqual(os.readlink("a/second", dir_fd=start), "../a/" + "n" * 255)
-
-    def test_one_that_the_system_refuses_is_reported(self):
-        refusals = {"n" * 256: errno.ENAMETOOLONG, "loop": errno.ELOOP, ".": errno.EISDIR, "": errno.ENOENT}
-        for out, error in refusals.items():
-            with self.subTest(out=out), inputs() as folder:
-                (folder / "loop").symlink_to("loop")
-                before = set(folder.iterdir())
-                done = call(folder, out, text=True)
-                message = f"negative: {out}: {os.strerror(error)}\n"
-                self.assertEqual((done.returncode, done.stdout, done.stderr), (2, "", message))
-                self.assertEqual(set(folder.iterdir()), before)
-
-
-@contextmanager
-def dead_end(kind, stream):
-    """Gives the options with which a stream of the tool's can't be written, and the error that it gets."""
-    if kind == "full disk":
-        with open("/dev/full", "w") as full:
-            yield {stream: full}, errno.ENOSPC
-    elif kind == "closed pipe":
-        reader, writer = os.pipe()
-        os.close(reader)
-        yield {stream: writer}, errno.EPIPE
-        os.close(writer)
-    elif kind == "nearly full file":
-        with tempfile.TemporaryFile(buffering=0) as log:
-            log.write(bytes(4096 - 30))
-            yield {stream: log, "preexec_fn": with_room_for(4096, signal.SIG_DFL)}, errno.EFBIG
-    else:
-        yield {"preexec_fn": lambda: os.close(1 if stream == "stdout" else 2)}, errno.EBADF
-
-
-DEAD_ENDS = ["full disk", "closed pipe", "nearly full file", "closed"]
-
-
-def calls_of(name, save, out, **files):
-    """Returns how often a save calls a C function, by killing the tool at each call in turn."""
-    for calls in count():
-        with inputs(**files) as folder:
-            if save(folder, out, env=failing(name, -1, calls + 1)).returncode != -signal.SIGKILL:
-                return calls
-
-
-class FailedWrites(unittest.TestCase):
-    def test_a_lost_report_costs_neither_the_photograph_nor_the_exit_code(self):
-        with inputs(scan=row(STEEP_MIDDLE), photo=row([0, 51, 255])) as folder, open("/dev/full", "w") as full:
-            before = contents(folder)
-            done = call(folder, "photo.pgm", stdout=full)
-            self.assertEqual((done.returncode, done.stderr), (2, b"negative: the report: No space left on device\n"))
-            self.assertEqual(contents(folder), before)
-
-    def test_a_failed_save_to_a_new_name_leaves_nothing(self):
-        with inputs(photo=row([51] * 100_000)) as folder:
-            before = contents(folder)
-            done = call(folder, "new.pgm", preexec_fn=with_room_for(4096))
-            self.assertEqual((done.returncode, done.stderr), (2, b"negative: new.pgm: File too large\n"))
-            self.assertEqual(contents(folder).keys(), before.keys())
-
-    def test_any_report_that_is_lost_fails_the_run(self):
-        too_spoiled = [40, 60, 80, 170, 170, 130, 140, 180, 200, 220, 240]
-        for tones, out, kind in product(
-            [GOOD_STRIP, [40] * 6, too_spoiled], ["photo.pgm", "new.pgm", "/dev/null"], DEAD_ENDS
-        ):
-            patches = "".join(f"{i} 0 1 1 {10 * i}\n" for i in range(len(tones)))
-            with self.subTest(tones=tones, out=out, kind=kind), inputs(scan=row(tones), patches=patches) as folder:
-                before = contents(folder)
-                with dead_end(kind, "stdout") as (options, error):
-                    done = call(folder, out, text=True, **options)
-                message = f"negative: the report: {os.strerror(error)}\n"
-                self.assertEqual((done.returncode, done.stderr, contents(folder)), (2, message, before))
-
-    def test_a_picture_that_a_pipe_or_a_device_loses_fails_the_run(self):
-        for kind, (save, _) in product(["full disk", "closed pipe"], SAVES):
-            with self.subTest(kind=kind), inputs() as folder, dead_end(kind, "stdout") as (options, error):
-                done = save(folder, "/dev/stdout", text=True, **options)
-                self.assertEqual((done.returncode, done.stderr), (2, f"negative: /dev/stdout: {os.strerror(error)}\n"))
-
-    def test_a_file_behind_standard_output_is_put_back(self):
-        for mode, old, kind in product(["wb", "ab", "r+b"], [b"old", b"older" * 500], [None, *DEAD_ENDS]):
-            with self.subTest(mode=mode, size=len(old), kind=kind), inputs(photo=row([51] * 1000)) as folder:
-                (folder / "caught").write_bytes(old)
-                with open(folder / "caught", mode) as caught:
-                    before, start = contents(folder), caught.tell()
-                    if kind:  # The picture is written, and then the report is lost.
-                        with dead_end(kind, "stderr") as (options, _):
-                            done = call(folder, "/dev/stdout", stdout=caught, **options)
-                    else:
-                        done = call(folder, "/dev/stdout", stdout=caught, preexec_fn=with_room_for(start + 500))
-                    self.assertEqual((done.returncode, os.lseek(caught.fileno(), 0, os.SEEK_CUR)), (2, start))
-                self.assertTrue(contents(folder) == before)
-
-    def test_a_draft_in_another_folder_is_removed_too(self):
-        for out, kind in product(["prints/old.pgm", "prints/new.pgm", "link.pgm"], DEAD_ENDS):
-            with self.subTest(out=out, kind=kind), inputs() as folder:
-                (folder / "prints").mkdir()
-                (folder / "prints/old.pgm").write_bytes(b"old")
-                (folder / "link.pgm").symlink_to("prints/old.pgm")
-                with dead_end(kind, "stdout") as (options, error):
-                    done = call(folder, out, text=True, **options)
-                self.assertEqual((done.returncode, done.stderr), (2, f"negative: the report: {os.strerror(error)}\n"))
-                self.assertEqual(contents(folder / "prints"), {"old.pgm": b"old"})
-
-    def test_whichever_step_fails_the_output_is_as_it_was(self):
-        for (save, _), out, name in product(SAVES, ["photo.pgm", "new.pgm"], ["fflush", "fclose", "fsync", "renameat"]):
-            first = 4 if name == "fclose" and save is call else 1  # The three inputs are closed first.
-            last = calls_of(name, save, out)
-            self.assertGreaterEqual(last, first)
-            for nth in range(first, last + 1):
-                with self.subTest(out=out, name=name, nth=nth), inputs() as folder:
-                    before = contents(folder)
-                    done = save(folder, out, env=failing(name, errno.EIO, nth, nth), text=True)
-                    self.assertEqual((done.returncode, contents(folder)), (2, before))
-                    self.assertRegex(done.stderr, f"^negative: ({out}|the report): Input/output error\n$")
-
-
-class Memory(unittest.TestCase):
-    def test_a_patch_that_is_too_large_to_measure_is_reported(self):
-        # There's room for the scan, but not for its patch in 16 bits.
-        with inputs(scan=b"P5\n2000 2000\n255\n" + bytes(2000 * 2000), patches="0 0 2000 2000 0") as folder:
-            before = contents(folder)
-            done = call(folder, "new.pgm", env={"LD_PRELOAD": FAULTS, "FAULT_LARGEST_BLOCK": "5000000"})
-            message = b"negative: scan.pgm: too large for memory\n"
-            self.assertEqual((done.returncode, done.stdout, done.stderr), (2, b"", message))
-            self.assertTrue(contents(folder) == before)
-
-    def test_wherever_it_runs_out_the_tool_says_so_and_writes_nothing(self):
-        chart = {"scan": MISSED_SIXTH, "patches": "0 0 16 16 100\nchart 4 3 0 0 64 0 64 48 0 48"}
-        for save, out, files in [
-            (call, "photo.pgm", chart),
-            (lambda *args, **options: call(*args, flags=["--max-ink", "90"], **options), "new.pgm", {}),
-            (call, "/dev/null", {"photo": row([0, 1], 65535)}),
-            (call, "new.pgm", {"scan": row([40] * 6)}),
-            (draw_in, "photo.pgm", {}),
-        ]:
-            with inputs(**files) as folder:
-                before = contents(folder)
-                done = save(folder, out)
-                usual = done.returncode, done.stdout, done.stderr, contents(folder)
-
-            calls = calls_of("malloc", save, out, **files)
-            self.assertGreater(calls, 0)
-            for first, stays_out in product(range(1, calls + 1), [False, True]):
-                with self.subTest(out=out, first=first, stays_out=stays_out), inputs(**files) as folder:
-                    done = save(folder, out, env=failing("malloc", errno.ENOMEM, first, 2**30 if stays_out else first))
-                    # The C library can do without a stream's buffer.
-                    if (done.returncode, done.stdout, done.stderr, contents(folder)) != usual:
-                        self.assertRegex(done.stderr, rb"^negative: \S+: too large for memory\n$")
-                        self.assertEqual((done.returncode, done.stdout, contents(folder)), (2, b"", before))
 
 
 def squares(columns, tones):
