@@ -74,7 +74,7 @@ Outcome = namedtuple("Outcome", "code printed negative")
 
 
 def call(folder, *args, **options):
-    """Runs the tool in a folder. Its standard output is given as bytes, since it may be a picture."""
+    """Runs the tool in a folder, or here if that's None. Its standard output is bytes, since it may be a picture."""
     options = {"stdout": subprocess.PIPE, "stderr": subprocess.PIPE, **options}
     done = subprocess.run([TOOL, *map(str, args)], cwd=folder, **options)
     return Done(done.returncode, done.stdout or b"", (done.stderr or b"").decode())
