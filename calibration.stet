@@ -35,6 +35,7 @@ pub type Refusal =
 // `curve` converts any number of photographs.
 pub data Calibration { curve: Curve, darkest: Reading, lightest: Reading, findings: Findings }
 
+// Returns the correction for the patches that count under a limit, or why they can't be used.
 pub fn Calibration.of(readings: [Reading], max_ink: u16) -> Calibration fails Refusal {
   claim succeeds == are_usable(readings, max_ink)
   claim if fails why { is_first_fault(why, readings, max_ink) }
@@ -87,10 +88,7 @@ fn fit_strip(readings: [Reading], max_ink: u16) -> (Response, Findings) fails Re
   response = Response.fit(kept)
   findings = Findings.of(response, spoiled, readings, indexes)
   prove reports(findings, readings, max_ink)
-  prove indexes.count(index => spoiled.has(readings[index]))
-    == strip.count(each => spoiled.has(each))
   prove findings.spoiled_patches.size == strip.count(reading => is_spoiled(reading, strip))
-  prove has_enough_tones(counted(readings, max_ink)) == (findings.tones >= 5)
   prove has_few_spoiled(counted(readings, max_ink))
     == (findings.spoiled_patches.size <= strip.size / 4)
   proof part_spans_no_more(strip, kept)
@@ -115,8 +113,6 @@ fn counted_indexes(readings: [Reading], max_ink: u16) -> List<Size> {
   var indexes = List<Size>()
   for index, reading in readings {
     invariant lists_in_order(indexes, index)
-    invariant indexes.map(i => readings[i])
-      == readings[..index].filter(each => each.ink <= last_ink)
 
     if reading.ink <= last_ink { indexes.push(index) }
   }
@@ -151,8 +147,9 @@ fn Findings.of(
 
   var flat_patches = List<Size>(), spoiled_patches = List<Size>()
   for at, index in indexes {
-    invariant lists_in_order(flat_patches, indexes.get(at) else readings.size)
-    invariant lists_in_order(spoiled_patches, indexes.get(at) else readings.size)
+    // Both lists are in order, and all of their indexes are below the next one.
+    invariant lists_in_order(flat_patches, indexes.get(at) else readings.size),
+      lists_in_order(spoiled_patches, indexes.get(at) else readings.size)
 
     if spoiled.has(readings[index]) {
       spoiled_patches.push(index)

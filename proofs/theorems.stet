@@ -48,8 +48,6 @@ proof fn same_patches_count(a: [Reading], b: [Reading], max_ink: u16) {
 
   claim count_alike(a, b, max_ink)
 
-  prove every ink: u16 { counts(ink, a, max_ink) == counts(ink, b, max_ink) }
-
   filters_are_equal(
     a,
     b,
@@ -130,10 +128,9 @@ proof fn lists_are_equal(a: [Size], b: [Size], count: Size) {
 
   if a.size > 0 {
     last = a[a.size - 1]
-    prove b.has(last)
-    prove a.has(b[b.size - 1])
 
     // Each list's last index is in the other, so neither is the greater.
+    prove b.has(last) and a.has(b[b.size - 1])
     prove b[b.size - 1] == last
     lists_are_equal(a[..a.size - 1], b[..b.size - 1], last)
   } else if b.size > 0 {
