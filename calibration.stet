@@ -9,7 +9,10 @@ import ./response {
   Reading, Response, clean_strip_is_traced, is_clean, is_cut_at, is_rising, limit_leaves_two_tones,
   points_up_to,
 }
-import ./spoilage { are_spoiled, is_spoiled, spoiled_readings, striking_leaves_the_rest, unspoiled }
+import ./spoilage {
+  are_spoiled, is_spoiled, spoiled_are_the_rest, spoiled_readings, striking_leaves_the_rest,
+  unspoiled,
+}
 
 part proofs/calibration
 
@@ -81,43 +84,31 @@ fn fit_strip(readings: [Reading], max_ink: u16) -> (Response, Findings) fails Re
   claim if succeeds { reports(result.1, readings, max_ink) }
   claim if spans_too_little(counted(readings, max_ink)) { fails }
 
-  indexes = counted_indexes(readings, max_ink)
-  strip = indexes.map(index => readings[index])
+  (strip, is_counted) = strip_under(max_ink, readings)
   spoiled = spoiled_readings(strip)
   kept = without_spoiled(strip, spoiled)
   response = Response.fit(kept)
-  findings = Findings.of(response, spoiled, readings, indexes)
+  findings = Findings.of(response, spoiled, readings, is_counted)
   prove reports(findings, readings, max_ink)
-  prove findings.spoiled_patches.size == strip.count(reading => is_spoiled(reading, strip))
-  prove has_few_spoiled(counted(readings, max_ink))
-    == (findings.spoiled_patches.size <= strip.size / 4)
+  proof spoiled_are_the_rest(strip)
   proof part_spans_no_more(strip, kept)
   if findings.tones < min_tones { fail :too_few_tones(findings) }
-  if findings.spoiled_patches.size > strip.size / 4 { fail :too_many_spoiled(findings) }
+  if strip.size - kept.size > strip.size / 4 { fail :too_many_spoiled(findings) }
   (response, findings)
 }
 
-// Returns the indexes of the patches that count.
-fn counted_indexes(readings: [Reading], max_ink: u16) -> List<Size> {
-  claim lists_in_order(result, readings.size)
-  claim result.map(index => readings[index]) == counted(readings, max_ink)
-  claim every index, reading in readings {
-    result.has(index) == counts(reading.ink, readings, max_ink)
-  }
+// Returns the patches that count, and says of each of the caller's whether it's one of them.
+fn strip_under(max_ink: u16, readings: [Reading]) -> (List<Reading>, List<Bool>) {
+  claim result.0 == counted(readings, max_ink)
+  claim result.1 == readings.map(reading => counts(reading.ink, readings, max_ink))
 
   last_ink = readings.map(reading => reading.ink).filter(ink => ink >= max_ink).min() else max_ink
   prove every reading in readings {
     (reading.ink <= last_ink) == counts(reading.ink, readings, max_ink)
   }
 
-  var indexes = List<Size>()
-  for index, reading in readings {
-    invariant lists_in_order(indexes, index)
-
-    if reading.ink <= last_ink { indexes.push(index) }
-  }
-
-  indexes
+  strip = readings.filter(reading => reading.ink <= last_ink)
+  (strip, readings.map(reading => reading.ink <= last_ink))
 }
 
 fn without_spoiled(strip: [Reading], spoiled: Set<Reading>) -> List<Reading> {
@@ -127,33 +118,31 @@ fn without_spoiled(strip: [Reading], spoiled: Set<Reading>) -> List<Reading> {
   strip.filter(reading => not spoiled.has(reading))
 }
 
-// `indexes` has those of the readings that count.
 fn Findings.of(
   response: Response,
   spoiled: Set<Reading>,
   readings: [Reading],
-  indexes: [Size],
+  is_counted: [Bool],
 ) -> Findings {
-  proved require lists_in_order(indexes, readings.size)
+  proved require is_counted.size == readings.size
   claim result.tones == response.distinct_tones().size
   claim lists_in_order(result.flat_patches, readings.size)
   claim lists_in_order(result.spoiled_patches, readings.size)
-  claim result.spoiled_patches.size == indexes.count(index => spoiled.has(readings[index]))
   claim every index, reading in readings {
-    result.spoiled_patches.has(index) == (indexes.has(index) and spoiled.has(reading))
+    result.spoiled_patches.has(index) == (is_counted[index] and spoiled.has(reading))
       and result.flat_patches.has(index)
-        == (indexes.has(index) and not spoiled.has(reading) and response.is_flat(reading.ink))
+        == (is_counted[index] and not spoiled.has(reading) and response.is_flat(reading.ink))
   }
 
   var flat_patches = List<Size>(), spoiled_patches = List<Size>()
-  for at, index in indexes {
-    // Both lists are in order, and all of their indexes are below the next one.
-    invariant lists_in_order(flat_patches, indexes.get(at) else readings.size),
-      lists_in_order(spoiled_patches, indexes.get(at) else readings.size)
+  for index, reading in readings {
+    // Both lists are in order, and have only patches before this one.
+    invariant lists_in_order(flat_patches, index), lists_in_order(spoiled_patches, index)
 
-    if spoiled.has(readings[index]) {
+    if not is_counted[index] { continue }
+    if spoiled.has(reading) {
       spoiled_patches.push(index)
-    } else if response.is_flat(readings[index].ink) {
+    } else if response.is_flat(reading.ink) {
       flat_patches.push(index)
     }
   }

@@ -13,7 +13,7 @@ import ./curve { keeps_contrast, keeps_equals, keeps_order }
 import ./mesh { Corner }
 import ./response { Reading, Response, fit_ignores_order, range_ends_at_a_reading }
 import ./scan { Patch, Scan }
-import ./spoilage { is_spoiled, order_is_ignored, striking_leaves_the_rest, unspoiled }
+import ./spoilage { order_is_ignored, spoiled_are_the_rest, unspoiled }
 
 part theorems, proofs/theorems
 

@@ -117,3 +117,9 @@ proof fn narrower_filter_wins(
 
   claim strip.filter(wide).filter(narrow) == strip.filter(narrow)
 }
+
+pub proof fn spoiled_are_the_rest(strip: [Reading]) {
+  claim strip.count(reading => is_spoiled(reading, strip)) == strip.size - unspoiled(strip).size
+
+  striking_leaves_the_rest(strip)
+}

@@ -18,13 +18,6 @@ proof fn order_changes_no_fit(a: [Reading], b: [Reading]) {
   spoiled_are_the_rest(b)
 }
 
-proof fn spoiled_are_the_rest(readings: [Reading]) {
-  claim readings.count(reading => is_spoiled(reading, readings))
-    == readings.size - unspoiled(readings).size
-
-  striking_leaves_the_rest(readings)
-}
-
 proof fn every_patch_counts(scan: Scan, patches: [Patch], max_ink: u16) {
   require every a in patches, b in patches { not (max_ink <= a.ink < b.ink) }
   claim if is_readable(scan, patches) {
