@@ -24,7 +24,6 @@
 - Patches may overlap. Repeats of an ink are averaged, and each patch has the same weight, whatever its size.
 - A patch with an even number of pixels reads as the darker of its two middle tones.
 - Patches that were pooled for being out of order are flat, and so is every patch of a strip whose steps are very fine. Small steps still add up to distinguishable tones, and flat patches alone never cause a refusal.
-- Neighboring patches that print alike are believed, and aren't smoothed. The negative skips the inks between them, which can draw a contour in a smooth sky.
 - A strip with fewer than five different inks is refused for too few tones, and its list of flat patches may be empty.
 - The five tones are counted before the range gives up almost 5 levels at each end, so a faint strip can pass whose print has only three.
 - The refusals for a narrow range of ink and for a low limit list no patches, flat or spoiled.
@@ -36,8 +35,8 @@
 - A chart's cells are numbered row by row from the top left. The first and last have full ink, the second and the last but one have the next, and so on to clear film at the middle cell or pair. The inks are equal steps from 255 to 0, each rounded to a whole level, halves up.
 - A clear frame, one cell wide, goes round the grid. Its four corner cells have full ink, and so does the one above cell 1.
 - The cells come from dividing each of the grid's sides equally, and joining the opposite marks by straight lines. Dividing eight times as finely gives a cell's center, and its middle, which is the cell less an eighth at each side.
-- A cell's patch is the largest upright square with an odd side that's centered on the pixel holding the cell's center, and lies wholly in the middle. It may touch the middle's edge. Pixel x spans from x to x + 1, and a center between pixels belongs to the one to the right, or below.
-- A chart is refused first for columns and rows outside the limits. Drawing it is then refused for its side. Finding its patches is then refused for corners whose outline crosses itself, is dented or has three on a line, and last for any cell that's too small for a patch of one pixel. The corners may be outside the scan, so long as the patches aren't.
+- A cell's patch may touch the edge of its middle. Pixel x spans from x to x + 1, and a center between pixels belongs to the one to the right, or below.
+- A chart is refused first for columns and rows outside the limits. Drawing it is then refused for its side. Finding its patches is then refused for corners whose outline crosses itself, is dented or has three on a line, and last for any cell that's too small for a patch of one pixel.
 
 ### The C tool
 - It makes or replaces a file only once the whole picture is saved beside it as a draft and the report is written. So the output may be the photograph itself, and has to be in a folder that the tool can write to. A failed write gives exit 2 even where the strip would have given 1, and a file behind standard output is put back as it was. If only the last step fails, which gives the draft its name, the report has already been printed. If the tool is killed, it may leave the draft behind, with a name that begins `negative-draft`.

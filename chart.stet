@@ -117,8 +117,8 @@ export fn Chart.patches(self, corners: [Corner; 4]) -> List<Patch> fails ChartRe
   patches
 }
 
-// The rest of this file is the chart as NOTES.md gives it. The claims have their own copy, so that
-// a slip in the code breaks a proof.
+// The rest of this file is the chart as README.md and NOTES.md give it. The claims have their own
+// copy, so that a slip in the code breaks a proof.
 
 spec fn Chart.is_within_limits(self) -> Bool {
   1 <= @columns <= 32 and 1 <= @rows <= 32 and 9 <= @columns * @rows <= 512

@@ -86,7 +86,8 @@ pub fn Mesh.square_in(self, column: Int, row: Int) -> Square? {
   Square { x: u32(x - radius), y: u32(y - radius), side: u32(2 * radius + 1) }
 }
 
-// The rest of this file is the rule as NOTES.md gives it. A pixel is `scale()` of its units wide.
+// The rest of this file is the rule as README.md and NOTES.md give it. A pixel is `scale()` of its
+// units wide.
 
 // The outline turns the same way at each corner, so it isn't crossed or dented, and no three of its
 // corners are on a line.

@@ -1,7 +1,7 @@
 import random
 
-// This is a slow model, from the words of NOTES.md. It draws whole lines between the marks on the
-// grid's sides, and grows a square until it crosses one.
+// This is a slow model, from the words of README.md and NOTES.md. It draws whole lines between the
+// marks on the grid's sides, and grows a square until it crosses one.
 
 // The line holds the points where `x * per_x + y * per_y + offset` is 0.
 data Line { per_x: i128, per_y: i128, offset: i128 }
